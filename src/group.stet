@@ -1,0 +1,32 @@
+// The coworkers, as they described themselves.
+import ./clock { Hours, Weekday }
+import ./travel { Minutes, Travel }
+
+// A position in Group.people.
+pub type PersonId = Size
+
+// The driver's seat counts.
+pub type Seats = Int where it >= 1
+
+pub data Person {
+  name: Text,
+  home: travel.Place,
+  // The minutes that they'll add to each trip that they drive.
+  detour: Minutes = 10,
+  // The minutes that they'll spend at work before their hours, and again after them.
+  wait: Minutes = 20,
+  // These have an item for each day of the week.
+  hours: [Hours?; 7] = [none; 7],
+  seats: [Seats?; 7] = [none; 7],
+}
+
+pub data Group { people: List<Person>, travel: Travel }
+
+pub fn Person.hours_on(self, day: Weekday) -> Hours? { @hours[Int(day)] }
+
+// This is none if they have no car that day.
+pub fn Person.seats_on(self, day: Weekday) -> Seats? { @seats[Int(day)] }
+
+pub fn Person.works_on(self, day: Weekday) -> Bool { @hours_on(day) is not none }
+
+pub fn Person.has_car_on(self, day: Weekday) -> Bool { @seats_on(day) is not none }

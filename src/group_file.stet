@@ -1,0 +1,174 @@
+// Reads the file in which a group describes itself. README.md has the format.
+import unicode
+import ./clock { Weekday }
+import ./group { Group, Person, Seats }
+import ./travel { Minutes, Place, Road, Travel }
+
+// Something that's wrong in an input file. `line` is none if no one line is at fault.
+pub data Mistake { line: Int?, message: Text }
+
+// A place as it was first spelled, and the line where that was.
+data Mention { name: Text, line: Int }
+
+// A person whose lines are still being read. `given` has the settings that have had their line.
+data Draft { person: Person, line: Int, given: Set<Text> = Set() }
+
+type Reader {
+  line: Int = 0,
+  // The keys are name keys, so that "Elm" and "elm" are one place.
+  places: Map<Text, Place> = Map.of_pairs([("work", travel.work)]),
+  mentions: List<Mention> = [Mention { name: "work", line: 0 }],
+  roads: Map<(Place, Place), Road> = Map(),
+  names: Set<Text> = Set(),
+  drafts: List<Draft> = [],
+}
+
+pub fn read_group(text: Str) -> Group {
+  var reader = Reader {}
+  for index, line in text.lines() {
+    reader.line = index + 1
+    (content, _comment) = line.cut('#')
+    reader.read_line(content.words().list())
+  }
+
+  reader.finish()
+}
+
+// Names are printed as they are, so they mustn't be able to move a terminal's cursor.
+pub fn is_printable(name: Str) -> Bool {
+  not unicode.trim(name).is_empty() and not name.char_list().any(c => c.is_unsafe_to_print())
+}
+
+fn Reader.read_line(edit self, words: [Str]) {
+  keyword = words.first() else return
+  values = words[1..]
+  match keyword.lower_ascii()[..] {
+    "travel" => @read_road(values)
+    "person" => @start_person(values.join(" "))
+    "home" => {
+      [name] = values else fail @expected("home PLACE")
+      @set_once("home")
+      home = @place(name)
+      @draft().person.home = home
+    }
+    "hours" => @read_hours(values)
+    "car" => @read_car(values)
+    "detour" => {
+      minutes = @read_limit("detour", values)
+      @draft().person.detour = minutes
+    }
+    "wait" => {
+      minutes = @read_limit("wait", values)
+      @draft().person.wait = minutes
+    }
+    else => fail @mistake("`{keyword}` isn't travel, person, home, hours, car, detour or wait")
+  }
+}
+
+fn Reader.read_road(edit self, values: [Str]) {
+  if values.size is not 3 | 4 { fail @expected("travel PLACE PLACE MINUTES [MINUTES_BACK]") }
+  start = @place(values[0])
+  end = @place(values[1])
+  if start == end { fail @mistake("a travel time needs two different places") }
+
+  pair = (min(start, end), max(start, end))
+  if @roads.has(pair) {
+    fail @mistake("{values[0]} and {values[1]} already have a travel time")
+  }
+
+  there = @minutes(values[2])
+  back = if values.get(3) is some(word) { @minutes(word) } else { there }
+  @roads[pair] = Road { start, end, there, back }
+}
+
+fn Reader.start_person(edit self, name: Str) {
+  if not is_printable(name) { fail @expected("person NAME") }
+  key = unicode.name_key(name)
+  if @names.has(key) { fail @mistake("there's already a person called {name}") }
+  @names.add(key)
+
+  // The home stands in until its line is read, which `finish` insists on.
+  @drafts.push(Draft { person: Person { name, home: travel.work }, line: @line })
+}
+
+fn Reader.read_hours(edit self, values: [Str]) {
+  [days, span] = values else fail @expected("hours DAYS START-END")
+  hours = clock.read_hours(span) else fail @mistake("`{span}` isn't hours such as 9:00-17:30")
+  for day in @days(days) {
+    @set_once("hours for {day.title}")
+    @draft().person.hours[Int(day)] = hours
+  }
+}
+
+fn Reader.read_car(edit self, values: [Str]) {
+  [days, count] = values else fail @expected("car DAYS SEATS")
+  seats =
+    read_seats(count) else fail @mistake("`{count}` isn't a number of seats, counting the driver's")
+  for day in @days(days) {
+    @set_once("car for {day.title}")
+    @draft().person.seats[Int(day)] = seats
+  }
+}
+
+fn Reader.read_limit(edit self, setting: Str, values: [Str]) -> Minutes {
+  [word] = values else fail @expected("{setting} MINUTES")
+  @set_once(setting)
+  @minutes(word)
+}
+
+fn Reader.finish(self) -> Group {
+  if @drafts.is_empty() {
+    fail Mistake { line: none, message: "there's no `person` line" }
+  }
+
+  for draft in @drafts {
+    if not draft.given.has("home") {
+      fail Mistake { line: draft.line, message: "{draft.person.name} has no `home` line" }
+    }
+  }
+
+  times = Travel(@mentions.size, @roads.values()) catch cut_off {
+    mention = @mentions[cut_off.place]
+    fail Mistake { line: mention.line, message: "no travel times lead from {mention.name} to work" }
+  }
+
+  Group { people: @drafts.map(draft => draft.person), travel: times }
+}
+
+// The person whom the current line is about.
+fn Reader.draft(self) -> edit Draft fails Mistake {
+  @drafts.last() else fail @mistake("this line belongs under a `person` line")
+}
+
+fn Reader.set_once(edit self, setting: Str) {
+  if not @draft().given.add(setting) {
+    fail @mistake("{@draft().person.name} has already given their {setting}")
+  }
+}
+
+// Returns the place's number, and gives it one if it's new.
+fn Reader.place(edit self, name: Str) -> Place {
+  key = unicode.name_key(name)
+  if @places.get(key) is some(known) { return known }
+
+  place = @mentions.size
+  @places[key] = place
+  @mentions.push(Mention { name, line: @line })
+  place
+}
+
+fn Reader.days(self, word: Str) -> List<Weekday> {
+  clock.read_days(word) else fail @mistake("`{word}` isn't days such as mon or mon,wed-fri")
+}
+
+fn Reader.minutes(self, word: Str) -> Minutes {
+  read_minutes(word) else fail @mistake("`{word}` isn't a whole number of minutes from 0 to 1440")
+}
+
+fn read_minutes(word: Str) -> Minutes? { Minutes.of(try word.to_int()) }
+
+fn read_seats(word: Str) -> Seats? { Seats.of(try word.to_int()) }
+
+fn Reader.mistake(self, message: Str) -> Mistake { Mistake { line: @line, message } }
+
+fn Reader.expected(self, form: Str) -> Mistake { @mistake("expected `{form}`") }

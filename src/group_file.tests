@@ -1,0 +1,86 @@
+import ./clock { Hours }
+
+const every_part = """
+  # Two neighbors
+  travel Elm work 25 30
+  travel Oak elm 5  # the back lane
+
+  person Ann  Lee
+    home ELM
+    hours mon-tue 9:00-17:00
+    hours fri 22:00-6:00
+    car mon 5
+    car fri 2
+    detour 12
+    wait 0
+
+  Person Bob
+    home Oak
+  """
+
+test "every part of the format is read" {
+  group = read_group(every_part)
+  [ann, bob] = group.people else panic("there are two people")
+  day = Hours { start: 540, end: 1020 }
+  expect ann == Person {
+    name: "Ann Lee",
+    home: 1,
+    detour: 12,
+    wait: 0,
+    hours: [day, day, none, none, Hours { start: 1320, end: 1800 }, none, none],
+    seats: [5, none, none, none, 2, none, none],
+  }
+
+  expect bob == Person { name: "Bob", home: 2, detour: 10, wait: 20 }
+  expect group.travel.minutes(bob.home, travel.work) == 30
+  expect group.travel.minutes(travel.work, bob.home) == 35
+}
+
+test "a file saved on Windows reads the same" {
+  windows = "\u{feff}{every_part.replace("\n", "\r\n")}"
+  expect read_group(windows).people == read_group(every_part).people
+}
+
+// Returns what's wrong with these lines, which start at line 4, under Ann's home.
+fn mistake_in(lines: Str) -> Text {
+  _ = read_group("travel Elm work 25\nperson Ann\nhome Elm\n{lines}") catch mistake {
+    return "{mistake.line else 0}: {mistake.message}"
+  }
+
+  "nothing"
+}
+
+test mistake_in {
+  ""                         => "nothing"
+  "drives 3"                 => "4: `drives` isn't travel, person, home, hours, car, detour or wait"
+  "travel Oak work"          => "4: expected `travel PLACE PLACE MINUTES [MINUTES_BACK]`"
+  "travel Oak oak 3"         => "4: a travel time needs two different places"
+  "travel work elm 9"        => "4: work and elm already have a travel time"
+  "travel Oak work 3 -1"     => "4: `-1` isn't a whole number of minutes from 0 to 1440"
+  "travel Oak Ash 3"         => "4: no travel times lead from Oak to work"
+  "person"                   => "4: expected `person NAME`"
+  "person B\u{1b}[2Job"      => "4: expected `person NAME`"
+  "person ANN"               => "4: there's already a person called ANN"
+  "person Bob"               => "4: Bob has no `home` line"
+  "person Bob\nhome Elk"     => "5: no travel times lead from Elk to work"
+  "home Elm Street"          => "4: expected `home PLACE`"
+  "home Elm"                 => "4: Ann has already given their home"
+  "hours 9:00-17:00"         => "4: expected `hours DAYS START-END`"
+  "hours mon 9-5"            => "4: `9-5` isn't hours such as 9:00-17:30"
+  "hours daily 9:00-17:00"   => "4: `daily` isn't days such as mon or mon,wed-fri"
+  "hours mon-wed 9:00-17:00\nhours tue 8:00-9:00" => "5: Ann has already given their hours for Tue"
+  "car 4"                    => "4: expected `car DAYS SEATS`"
+  "car mon 0"                => "4: `0` isn't a number of seats, counting the driver's"
+  "car mon 2\ncar sun-mon 4" => "5: Ann has already given their car for Mon"
+  "detour"                   => "4: expected `detour MINUTES`"
+  "detour 1441"              => "4: `1441` isn't a whole number of minutes from 0 to 1440"
+  "wait 5\nwait 6"           => "5: Ann has already given their wait"
+}
+
+test "a file needs a person, and a setting needs one above it" {
+  expect read_group("") fails Mistake { line: none, message: "there's no `person` line" }
+  expect read_group("wait 5") fails Mistake {
+    line: 1,
+    message: "this line belongs under a `person` line",
+  }
+}
