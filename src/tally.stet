@@ -1,0 +1,64 @@
+// The running count of rides. A ride is one passenger carried one way.
+import ./group { Group, PersonId }
+import ./trips { Car, Trip }
+
+pub data Row { name: Text, given: Int = 0, taken: Int = 0 }
+
+// This is positive for someone who has done more than their share.
+pub fn Row.balance(self) -> Int { @given - @taken }
+
+// A person's row is at their PersonId.
+pub type Tally { pub readonly rows: List<Row> }
+  claim @rows.sum(row => row.given) == @rows.sum(row => row.taken)
+
+pub fn Tally.new(group: Group) -> Tally {
+  Tally { rows: group.people.map(person => Row { name: person.name }) }
+}
+
+pub spec fn rides_given(cars: [Car], id: Int) -> Int {
+  cars.sum(car => given_in(car.to_work, id) + given_in(car.home, id))
+}
+
+pub spec fn rides_taken(cars: [Car], id: Int) -> Int {
+  cars.sum(car => taken_in(car.to_work, id) + taken_in(car.home, id))
+}
+
+spec fn given_in(trip: Trip, id: Int) -> Int {
+  if trip.stops[0].person == id { trip.stops.size - 1 } else { 0 }
+}
+
+spec fn taken_in(trip: Trip, id: Int) -> Int { trip.stops[1..].count(stop => stop.person == id) }
+
+// Whether `after` is `before` with just the rides in these cars added, each to the right people.
+pub spec fn counts_rides(before: Tally, cars: [Car], after: Tally) -> Bool {
+  after.rows.size == before.rows.size and every id, row in before.rows {
+    after.rows[id].name == row.name
+      and after.rows[id].given == row.given + rides_given(cars, id)
+      and after.rows[id].taken == row.taken + rides_taken(cars, id)
+  }
+}
+
+pub fn Tally.record(edit self, cars: [Car]) {
+  claim counts_rides(old self, cars, self)
+
+  for at, car in cars {
+    invariant counts_rides(old self, cars[..at], self)
+
+    @record_trip(car.to_work)
+    @record_trip(car.home)
+  }
+}
+
+fn Tally.record_trip(edit self, trip: Trip) {
+  claim @rows.size == (old @rows).size
+  claim every id, row in old @rows {
+    @rows[id].name == row.name
+      and @rows[id].given == row.given + given_in(trip, id)
+      and @rows[id].taken == row.taken + taken_in(trip, id)
+  }
+
+  for stop in trip.passengers() {
+    @rows[trip.driver()].given += 1
+    @rows[stop.person].taken += 1
+  }
+}
