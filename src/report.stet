@@ -1,0 +1,115 @@
+// Lays out a planned week for people to read.
+import unicode
+import ./clock { Weekday, time_text }
+import ./group { Group, PersonId }
+import ./tally { Tally }
+import ./trips { Stop, Way }
+import ./week { Day, Seat, Week }
+
+pub fn report(group: Group, plan: Week) -> Text {
+  var sections: List<Text> = [summary(group, plan)]
+  for id in 0..group.people.size { sections.push(personal_week(group, plan, id)) }
+  sections.push(running_tally(group, plan))
+  sections.join("\n")
+}
+
+fn is_workday(group: Group, day: Weekday) -> Bool {
+  group.people.any(person => person.works_on(day))
+}
+
+fn summary(group: Group, plan: Week) -> Text {
+  var rows = List<List<Text>>()
+  for day in plan.days {
+    if not is_workday(group, day.weekday) { continue }
+
+    var left_out = List<Text>()
+    for id, person in group.people {
+      if person.works_on(day.weekday) and day.seat_of(id, :to_work) is none {
+        left_out.push(person.name)
+      }
+    }
+
+    riders = day.cars.sum(car => car.to_work.stops.size)
+    rows.push([
+      day.weekday.title,
+      "{riders.with_noun("person", "people")} in {day.cars.size.with_noun("car", "cars")}",
+      if left_out.is_empty() { "" } else { "NO RIDE for {left_out.join(", ")}" },
+    ])
+  }
+
+  if rows.is_empty() { rows.push(["nobody works"]) }
+  section("This week", rows, [])
+}
+
+fn personal_week(group: Group, plan: Week, id: PersonId) -> Text {
+  person = group.people[id]
+  var rows = List<List<Text>>()
+  for day in plan.days {
+    if not person.works_on(day.weekday) { continue }
+
+    if day.seat_of(id, :to_work) is some(there) {
+      back = day.seat_of(id, :home) else panic("everyone who's taken to work is taken home")
+      rows.push([day.weekday.title] + trip_cells(group, day.weekday, :to_work, there))
+      rows.push([""] + trip_cells(group, day.weekday, :home, back))
+    } else {
+      rows.push([day.weekday.title, "NO RIDE", "", "make your own way there and back"])
+    }
+  }
+
+  if rows.is_empty() { rows.push(["no working hours"]) }
+  section(person.name, rows, [])
+}
+
+fn trip_cells(group: Group, day: Weekday, way: Way, seat: Seat) -> List<Text> {
+  at_door = time_text(day, seat.door_time())
+  at_work = time_text(day, seat.trip.at_work)
+  driver = group.people[seat.trip.driver()].name
+  passengers = seat.trip.passengers()
+  action = match way {
+    :to_work if seat.at > 0 => "{driver} picks you up at {at_door}"
+    :home if seat.at > 0 => "{driver} takes you home"
+    _ if passengers.is_empty() => "drive alone"
+    :to_work => "drive, and pick up {stops_text(group, day, passengers)}"
+    :home => "drive, and drop off {stops_text(group, day, passengers.reversed())}"
+  }
+
+  span = if way is :to_work { "{at_door} - {at_work}" } else { "{at_work} - {at_door}" }
+  [way.title, span, action]
+}
+
+fn stops_text(group: Group, day: Weekday, stops: [Stop]) -> Text {
+  stops.map(stop => "{group.people[stop.person].name} at {time_text(day, stop.time)}").join(", ")
+}
+
+fn running_tally(group: Group, plan: Week) -> Text {
+  closing = plan.closing().rows
+  var columns: List<List<Text>> = [[""] + closing.map(row => row.name) + ["Total"]]
+  columns.push(tally_column("Before", plan.opening))
+  for day in plan.days {
+    if is_workday(group, day.weekday) { columns.push(tally_column(day.weekday.title, day.tally)) }
+  }
+
+  balances = closing.map(row => row.balance())
+  columns.push(["Balance"] + balances.map(signed) + [signed(balances.sum())])
+
+  rows = List.filled_by(columns[0].size, at => columns.map(column => column[at]))
+  alignments = [unicode.Align.left] + List.filled(columns.size - 1, unicode.Align.right)
+  section("Running tally of rides, as given/taken", rows, alignments)
+}
+
+fn tally_column(title: Str, counts: Tally) -> List<Text> {
+  var cells: List<Text> = [title]
+  for row in counts.rows { cells.push("{row.given}/{row.taken}") }
+  cells.push("{counts.rows.sum(row => row.given)}/{counts.rows.sum(row => row.taken)}")
+  cells
+}
+
+fn signed(number: Int) -> Text {
+  if number > 0 { "+{number}" } else { "{number}" }
+}
+
+fn section(title: Str, rows: [List<Text>], alignments: [unicode.Align]) -> Text {
+  var text = "{title}\n"
+  for line in unicode.format_table(rows, alignments).lines() { text.add("  {line.trim_end()}\n") }
+  text
+}

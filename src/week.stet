@@ -1,0 +1,49 @@
+// Plans the days in order, each from the tally that the day before left.
+import ./clock { Weekday }
+import ./group { Group, PersonId }
+import ./search
+import ./tally { Tally }
+import ./trips { Car, Trip, Way }
+
+// `tally` is as it stands at the end of the day.
+pub data Day { weekday: Weekday, cars: List<Car>, tally: Tally }
+
+// `days` runs from Monday to Sunday.
+pub data Week { opening: Tally, days: List<Day> }
+
+pub fn plan_week(group: Group, opening: Tally) -> Week {
+  claim result.opening == opening and result.days.size == 7
+  claim every at, day in result.days {
+    Int(day.weekday) == at
+      and tally.counts_rides(
+        if at == 0 { opening } else { result.days[at - 1].tally },
+        day.cars,
+        day.tally,
+      )
+  }
+
+  var days = List<Day>(), running = opening
+  for weekday in Weekday.all {
+    cars = search.choose_cars(group, weekday)
+    running.record(cars)
+    days.push(Day { weekday, cars, tally: running })
+  }
+
+  Week { opening, days }
+}
+
+pub fn Week.closing(self) -> read Tally { @days[@days.size - 1].tally }
+
+// One person's part in a trip. Their stop is `trip.stops[at]`.
+pub data Seat { trip: read Trip, at: Size }
+
+pub fn Seat.door_time(self) -> clock.Time { @trip.stops[@at].time }
+
+pub fn Day.seat_of(self, person: PersonId, way: Way) -> Seat? {
+  for car in @cars {
+    trip = car.trip(way)
+    if trip.stops.find_where(stop => stop.person == person) is some(at) { return Seat { trip, at } }
+  }
+
+  none
+}
