@@ -42,4 +42,14 @@ pub fn Travel.new(place_count: Size, roads: [Road]) -> Travel {
   Travel { quickest }
 }
 
-pub fn Travel.minutes(self, start: Place, end: Place) -> Int { @quickest[start][end] }
+pub fn Travel.minutes(self, start: Place, end: Place) -> Int {
+  claim result == @known_minutes(start, end)
+
+  @quickest[start][end]
+}
+
+// The same for claims, which need a value even for a place that doesn't exist.
+pub spec fn Travel.known_minutes(self, start: Int, end: Int) -> Int {
+  row = @quickest.get(start) else return 0
+  row.get(end) else 0
+}

@@ -1,6 +1,7 @@
 // Plans the days in order, each from the tally that the day before left.
 import ./clock { Weekday }
 import ./group { Group, PersonId }
+import ./rules
 import ./search
 import ./tally { Tally }
 import ./trips { Car, Trip, Way }
@@ -13,6 +14,7 @@ pub data Week { opening: Tally, days: List<Day> }
 
 pub fn plan_week(group: Group, opening: Tally) -> Week {
   claim result.opening == opening and result.days.size == 7
+  claim every day in result.days { rules.keeps_every_rule(group, day.weekday, day.cars) }
   claim every at, day in result.days {
     Int(day.weekday) == at
       and tally.counts_rides(
@@ -25,6 +27,10 @@ pub fn plan_week(group: Group, opening: Tally) -> Week {
   var days = List<Day>(), running = opening
   for weekday in Weekday.all {
     cars = search.choose_cars(group, weekday)
+    if rules.broken_rule(group, weekday, cars) is some(rule) {
+      panic("the search broke the rule {rule.name}")
+    }
+
     running.record(cars)
     days.push(Day { weekday, cars, tally: running })
   }

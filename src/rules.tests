@@ -1,0 +1,76 @@
+import ./group_file { read_group }
+
+// Fetching Cy costs Ann exactly her limit, and fetching Di a minute more.
+const neighbors = """
+  travel Elm work 20
+  travel Oak work 20
+  travel Ash work 20
+  travel Elm Oak 5
+  travel Elm Ash 6
+  person Ann
+    home Elm
+    hours mon 9:00-17:00
+    car mon 2
+    detour 5
+  person Bob
+    home Elm
+    hours mon 9:00-17:00
+    car mon 4
+  person Cy
+    home Oak
+    hours mon 9:20-16:40
+  person Di
+    home Ash
+    hours mon 9:00-17:00
+  person Ed
+    home Elm
+    hours mon 9:21-17:00
+  person Flo
+    home Elm
+    hours mon 9:00-16:39
+  """
+
+// Each car is given as its riders to work and its riders home.
+fn cars_of(riders: [(List<PersonId>, List<PersonId>)]) -> List<Car> {
+  group = read_group(neighbors)
+  riders.map(((there, back)) => Car {
+    to_work: trips.timetable(group, :mon, :to_work, there),
+    home: trips.timetable(group, :mon, :home, back),
+  })
+}
+
+fn verdict(riders: List<(List<PersonId>, List<PersonId>)>) -> Rule? {
+  broken_rule(read_group(neighbors), :mon, cars_of(riders))
+}
+
+test verdict {
+  [([0, 1], [0, 1])]                   => none
+  [([0, 2], [0]), ([1], [1, 2])]       => none
+  [([0], [0])]                         => :round_trip
+  [([0, 2], [0]), ([1], [1])]          => :round_trip
+  [([0], [0, 2]), ([1], [1])]          => :round_trip
+  [([0, 2], [0, 2]), ([1, 2], [1, 2])] => :round_trip
+  [([0, 1], [0, 1]), ([1], [1])]       => :round_trip
+  [([0, 1], [1, 0])]                   => :own_car
+  [([0, 1], [0, 1]), ([2], [2])]       => :own_car
+  [([0, 1, 2], [0, 1, 2])]             => :seats
+  [([0, 3], [0]), ([1], [1, 3])]       => :detour
+  [([0], [0, 3]), ([1, 3], [1])]       => :detour
+  [([0, 4], [0, 4]), ([1], [1])]       => :working_hours
+  [([0, 5], [0, 5]), ([1], [1])]       => :working_hours
+}
+
+test "a time that's a minute out is caught" {
+  var cars = cars_of([([1, 0, 3], [1, 0, 3])])
+  expect broken_rule(read_group(neighbors), :mon, cars) is none
+
+  edit trip = if each(true, false) { cars[0].to_work } else { cars[0].home }
+  trip.stops[each(0..3)].time += each(-1, 1)
+  expect broken_rule(read_group(neighbors), :mon, cars) == :travel_times
+}
+
+test "nobody rides on a day off" {
+  var group = read_group(neighbors)
+  group.people[3].hours[0] = none
+  expect broken_rule(group, :mon, cars_of([([1, 0, 3], [1, 0, 3])])) == :working_hours
+}
