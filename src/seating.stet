@@ -1,0 +1,255 @@
+// A day's plan while it's being worked out: who sits where, and how good that is. It only offers
+// seats that keep the rules, and every change can be undone, so a search can try things cheaply.
+import ./clock { Time, Weekday }
+import ./group { Group, Person, PersonId }
+import ./tally { Tally }
+import ./travel { Place }
+import ./trips { Car, Way }
+
+// Lower is better, and each field only breaks a tie in those before it.
+pub data Score {
+  left_out: Int,
+  cars: Int = 0,
+  // How much the day adds to the sum of everyone's squared balance.
+  unevenness: Int = 0,
+  minutes: Int = 0,
+}
+
+pub Score is Ordered
+
+// A place in a driver's car, which would be stop number `at` on one of their trips.
+pub data Offer { way: Way, driver: PersonId, at: Size, added_minutes: Int }
+
+// One person's part in the trips that go one way.
+data Half {
+  // The times at which they can arrive at work, or leave it.
+  earliest: Time = 0,
+  latest: Time = 0,
+  // Who drives them, which may be themselves.
+  driver: PersonId? = none,
+  // If they drive: the riders in the order of a Trip's stops, and the detour that those make.
+  riders: List<PersonId> = [],
+  detour: Int = 0,
+}
+
+type Change =
+  | start_car(PersonId)
+  | park_car(PersonId)
+  | board(PersonId, Offer)
+  | alight(PersonId, Offer)
+
+fn Change.inverse(self) -> Change {
+  match self {
+    :start_car(driver) => :park_car(driver)
+    :park_car(driver) => :start_car(driver)
+    :board(rider, offer) => :alight(rider, offer)
+    :alight(rider, offer) => :board(rider, offer)
+  }
+}
+
+pub type Seating {
+  group: read Group,
+  day: Weekday,
+  pub readonly workers: List<PersonId>,
+  pub readonly score: Score,
+  // These two have an item for each person. The balances include the rides that are planned so far.
+  halves: List<[Half; 2]>,
+  balances: List<Int>,
+  changes: List<Change> = [],
+}
+
+// Starts with nobody seated.
+pub fn Seating.new(group: Group, day: Weekday, counts: Tally) -> Seating {
+  ids = List.filled_by(group.people.size, id => PersonId(id))
+  workers = ids.filter(id => group.people[id].works_on(day))
+  Seating {
+    group,
+    day,
+    workers,
+    score: Score { left_out: workers.size },
+    halves: group.people.map(person => halves_of(person, day)),
+    balances: ids.map(id => counts.rows[id].balance()),
+  }
+}
+
+fn halves_of(person: Person, day: Weekday) -> [Half; 2] {
+  hours = person.hours_on(day) else return [Half {}, Half {}]
+  [
+    Half { earliest: hours.start - person.wait, latest: hours.start },
+    Half { earliest: hours.end, latest: hours.end + person.wait },
+  ]
+}
+
+fn Seating.half(self, id: PersonId, way: Way) -> edit Half { @halves[id][Int(way)] }
+
+pub fn Seating.driver_of(self, id: PersonId, way: Way) -> PersonId? { @half(id, way).driver }
+
+pub fn Seating.is_seated(self, id: PersonId) -> Bool { @driver_of(id, :to_work) is not none }
+
+pub fn Seating.is_driving(self, id: PersonId) -> Bool { @driver_of(id, :to_work) == id }
+
+pub fn Seating.has_car(self, id: PersonId) -> Bool { @group.people[id].has_car_on(@day) }
+
+pub fn Seating.balance(self, id: PersonId) -> Int { @balances[id] }
+
+// Whether `driver` could take `rider` this way in an otherwise empty car.
+pub fn Seating.could_carry(self, driver: PersonId, rider: PersonId, way: Way) -> Bool {
+  driver != rider and @fit(rider, way, [driver], 0) is not none
+}
+
+// The quickest place for `rider` on this driver's trip, if they're driving and can take one more.
+pub fn Seating.offer(self, driver: PersonId, rider: PersonId, way: Way) -> Offer? {
+  half = @half(driver, way)
+  if half.riders.is_empty() { none } else { @fit(rider, way, half.riders, half.detour) }
+}
+
+fn Seating.fit(self, rider: PersonId, way: Way, riders: [PersonId], detour: Int) -> Offer? {
+  driver = riders[0]
+  owner = @group.people[driver]
+  if riders.size >= try owner.seats_on(@day) { return none }
+
+  // Ranges of times that overlap in pairs all share some time.
+  mine = @half(rider, way)
+  for other in riders {
+    theirs = @half(other, way)
+    if theirs.latest < mine.earliest or mine.latest < theirs.earliest { return none }
+  }
+
+  var best: Offer? = none, allowed = owner.detour - detour
+  for at in 1..=riders.size {
+    added_minutes = @minutes_for_stop(way, riders[at - 1], rider, riders.get(at))
+    if added_minutes <= allowed {
+      best = Offer { way, driver, at, added_minutes }
+      allowed = added_minutes
+    }
+  }
+
+  best
+}
+
+// What it adds to stop for `rider` between two other stops. If `inner` is none, that one is work.
+fn Seating.minutes_for_stop(
+  self,
+  way: Way,
+  outer: PersonId,
+  rider: PersonId,
+  inner: PersonId?,
+) -> Int {
+  outer_home = @group.people[outer].home
+  home = @group.people[rider].home
+  inner_place = if inner is some(id) { @group.people[id].home } else { travel.work }
+  @leg(way, outer_home, home) + @leg(way, home, inner_place) - @leg(way, outer_home, inner_place)
+}
+
+fn Seating.leg(self, way: Way, outer: Place, inner: Place) -> Int {
+  way.leg_minutes(@group.travel, outer, inner)
+}
+
+pub fn Seating.drive(edit self, driver: PersonId) {
+  require @has_car(driver), not @is_seated(driver)
+
+  @make(:start_car(driver))
+}
+
+// A passenger gets both of their rides at once, so nobody is ever seated just one way.
+pub fn Seating.ride(edit self, rider: PersonId, there: Offer, back: Offer) {
+  require not @is_seated(rider), there.way == :to_work, back.way == :home
+
+  @make(:board(rider, there))
+  @make(:board(rider, back))
+}
+
+// Takes someone out of the plan, with their passengers if they drive, and adds them all to `freed`.
+pub fn Seating.unseat(edit self, id: PersonId, edit freed: List<PersonId>) {
+  require @is_seated(id)
+
+  if @is_driving(id) {
+    for way in Way.all {
+      while @half(id, way).riders.get(1) is some(passenger) { @unseat(passenger, edit freed) }
+    }
+
+    @make(:park_car(id))
+  } else {
+    for way in Way.all { @make(:alight(id, @seat_held(id, way))) }
+  }
+
+  freed.push(id)
+}
+
+fn Seating.seat_held(self, rider: PersonId, way: Way) -> Offer {
+  driver = @driver_of(rider, way) else panic("a passenger has a driver each way")
+  riders = @half(driver, way).riders
+  at = riders.find(rider) else panic("a passenger is among their driver's riders")
+  added_minutes = @minutes_for_stop(way, riders[at - 1], rider, riders.get(at + 1))
+  Offer { way, driver, at, added_minutes }
+}
+
+// Makes the changes so far final.
+pub fn Seating.keep(edit self) { @changes.clear() }
+
+// Undoes all that has changed since the last `keep`.
+pub fn Seating.undo(edit self) {
+  while @changes.pop() is some(change) { @apply(change.inverse()) }
+}
+
+fn Seating.make(edit self, change: Change) {
+  @apply(change)
+  @changes.push(change)
+}
+
+fn Seating.apply(edit self, change: Change) {
+  match change {
+    :start_car(driver) => {
+      for way in Way.all {
+        @half(driver, way).driver = driver
+        @half(driver, way).riders.push(driver)
+      }
+
+      @count_car(driver, 1)
+    }
+    :park_car(driver) => {
+      for way in Way.all {
+        @half(driver, way).driver = none
+        @half(driver, way).riders.clear()
+      }
+
+      @count_car(driver, -1)
+    }
+    :board(rider, offer) => {
+      @half(rider, offer.way).driver = offer.driver
+      @half(offer.driver, offer.way).riders.insert(offer.at, rider)
+      @count_ride(rider, offer, 1)
+    }
+    :alight(rider, offer) => {
+      @half(rider, offer.way).driver = none
+      _ = @half(offer.driver, offer.way).riders.remove(offer.at)
+      @count_ride(rider, offer, -1)
+    }
+  }
+}
+
+// In these two, `sign` is 1 for something that's added to the plan, and -1 for something taken out.
+fn Seating.count_car(edit self, driver: PersonId, sign: Int) {
+  home = @group.people[driver].home
+  @score.left_out -= sign
+  @score.cars += sign
+  @score.minutes += sign * (@leg(:to_work, home, travel.work) + @leg(:home, home, travel.work))
+}
+
+fn Seating.count_ride(edit self, rider: PersonId, offer: Offer, sign: Int) {
+  if offer.way is :to_work { @score.left_out -= sign }
+  @half(offer.driver, offer.way).detour += sign * offer.added_minutes
+  @score.minutes += sign * offer.added_minutes
+
+  // This is the change in the sum of the two squares, which could themselves overflow.
+  @score.unevenness += 2 * sign * (@balances[offer.driver] - @balances[rider]) + 2
+  @balances[offer.driver] += sign
+  @balances[rider] -= sign
+}
+
+pub fn Seating.cars(self) -> List<Car> {
+  @workers.filter(id => @is_driving(id)).map(driver => Car {
+    to_work: trips.timetable(@group, @day, :to_work, @half(driver, :to_work).riders),
+    home: trips.timetable(@group, @day, :home, @half(driver, :home).riders),
+  })
+}
