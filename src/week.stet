@@ -26,7 +26,7 @@ pub fn plan_week(group: Group, opening: Tally) -> Week {
 
   var days = List<Day>(), running = opening
   for weekday in Weekday.all {
-    cars = search.choose_cars(group, weekday)
+    cars = search.choose_cars(group, weekday, running)
     if rules.broken_rule(group, weekday, cars) is some(rule) {
       panic("the search broke the rule {rule.name}")
     }

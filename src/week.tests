@@ -1,0 +1,48 @@
+import ./group_file { read_group }
+
+// Returns each day's cars, as their riders to work and their riders home, driver first.
+fn cars_by_day(text: Str) -> List<Text> {
+  group = read_group(text)
+  days = plan_week(group, Tally(group)).days.filter(day => not day.cars.is_empty())
+  days.map(day => {
+    day.cars.map(car => "{names(group, car.to_work)} / {names(group, car.home)}").join(", ")
+  })
+}
+
+fn names(group: Group, trip: Trip) -> Text {
+  trip.stops.map(stop => group.people[stop.person].name).join(" ")
+}
+
+// The lines for someone who lives at Elm.
+fn neighbor(name: Str, hours: Str, car: Str = "") -> Text {
+  "person {name}\nhome Elm\nhours {hours}\n{if car == "" { "" } else { "car {car}" }}\n"
+}
+
+const elm = "travel Elm work 20\n"
+
+test "someone who leaves later gets a different ride home" {
+  text = elm
+    + neighbor("Ann", "mon 8:00-16:00", "mon 4")
+    + neighbor("Bob", "mon 10:00-18:00", "mon 4")
+    + neighbor("Cy", "mon 8:00-18:00")
+  expect cars_by_day(text) == ["Ann Cy / Ann, Bob / Bob Cy"]
+}
+
+test "with no ride home, there's no ride to work" {
+  text = elm + neighbor("Ann", "mon 8:00-16:00", "mon 4") + neighbor("Cy", "mon 8:00-18:00")
+  expect cars_by_day(text) == ["Ann / Ann"]
+}
+
+test "a car owner with no ride home drives" {
+  text =
+    elm + neighbor("Ann", "mon 8:00-16:00", "mon 4") + neighbor("Bob", "mon 8:00-18:00", "mon 4")
+  expect cars_by_day(text) == ["Ann / Ann, Bob / Bob"]
+}
+
+test "three neighbors with the same hours each drive twice in six days" {
+  people = ["Ann", "Bob", "Cy"].map(name => neighbor(name, "mon-sat 9:00-17:00", "mon-sat 4"))
+  group = read_group(elm + people.join(""))
+  plan = plan_week(group, Tally(group))
+  expect plan.days[..6].all(day => day.cars.size == 1)
+  expect plan.closing().rows.all(row => row.given == 8 and row.taken == 8)
+}
