@@ -1,15 +1,18 @@
-// The command: reads the files, and prints the plan. Only this module touches the outside world.
+// The command: reads the files, prints the plan and saves the tally. No other module uses files.
 import cli
 import io
 import system
 import ./group_file { Mistake }
 import ./report
 import ./tally { Tally }
+import ./tally_file
 import ./week
 
 // Plans a week of carpools, and prints each person's trips and a running tally of rides.
 data Options {
-  group: cli.File,  // the travel times, and each person's home, hours and car
+  group: cli.File,        // the travel times, and each person's home, hours and car
+  tally: cli.File?,       // start from the rides in this CSV file, and not from zero
+  save_tally: cli.File?,  // save the tally at the end of the week, for the next week's --tally
 }
 
 Options is cli.Cli { group as "GROUP" }
@@ -26,9 +29,38 @@ fn load<T: Owned>(file: cli.File, parse: fn(Str) -> T fails Mistake) -> T {
   }
 }
 
+// Saving over --tally would count the week twice if it were planned again after a change of hours.
+fn check_output(options: Options) {
+  output = options.save_tally else return
+  for input in [some(options.group), options.tally] {
+    file = input else continue
+    is_input = io.is_same_file(file.path(), output.path()) catch e {
+      fail Failure.bad_input(e.unquoted())
+    }
+
+    if is_input {
+      fail Failure.bad_input("{output} is an input, so save the tally under a new name")
+    }
+  }
+}
+
 fn run(options: Options) {
+  check_output(options)
   group = load(options.group, text => group_file.read_group(text))
-  plan = week.plan_week(group, Tally(group))
+  opening = match options.tally {
+    some(file) => load(file, text => tally_file.read_tally(group, text))
+    none => Tally(group)
+  }
+
+  plan = week.plan_week(group, opening)
+
+  // This comes first, so that a reader who stops early, as `head` does, can't prevent it.
+  if options.save_tally is some(file) {
+    io.save(file.path(), tally_file.tally_text(plan.closing())) catch e {
+      fail Failure.lost_output("the tally wasn't saved: {e.unquoted()}")
+    }
+  }
+
   io.with_stdout(add => add(report.report(group, plan))) catch e {
     fail Failure.lost_output("the output is incomplete: {e.text()}")
   }

@@ -1,5 +1,5 @@
 // These tests run the real main on a simulated machine.
-import server/scenarios { CommandResult, run_command, write_file }
+import server/scenarios { CommandResult, check_all_or_nothing, read_file, run_command, write_file }
 
 // Runs a test's commands on a machine that has this text in the file `group`.
 fn with_group(text: Str, scene: fn()) {
@@ -63,5 +63,53 @@ test "bad input is refused with its file and line" with scenarios {
     write_file("empty", "")
     expect run_command("empty") == refusal("empty: there's no `person` line")
     expect run_command("").exit_code == 2
+  })
+}
+
+const pair = """
+  travel Elm work 20
+  person Ann
+    home Elm
+    hours mon 9:00-17:00
+    car mon 4
+  person Bob
+    home Elm
+    hours mon 9:00-17:00
+    car mon 4
+  """
+
+test "the tally decides who drives, and carries over from week to week" with scenarios {
+  with_group(pair, () => {
+    write_file("week0", "name,given,taken\nann,3,0\nZed,0,3\n")
+    first = run_command("group --tally week0 --save-tally week1")
+    expect first.stdout.contains("Bob picks you up at 08:40")
+    expect first.stdout.contains("Zed (not in the group)     0/3  0/3       -3")
+    expect read_file("week1") == "name,given,taken\nAnn,3,2\nBob,2,0\nZed,0,3\n"
+
+    second = run_command("group --tally week1 --save-tally week2")
+    expect second.stdout.contains("Ann picks you up at 08:40")
+    expect read_file("week2") == "name,given,taken\nAnn,5,2\nBob,2,2\nZed,0,3\n"
+  })
+}
+
+test "a tally isn't saved over an input, and one that can't be saved is reported" with scenarios {
+  with_group(pair, () => {
+    write_file("week0", "name,given,taken\n")
+    expect run_command("group --tally week0 --save-tally ./week0")
+      == refusal("./week0 is an input, so save the tally under a new name")
+    expect run_command("group --save-tally group")
+      == refusal("group is an input, so save the tally under a new name")
+    expect read_file("group") == pair and read_file("week0") == "name,given,taken\n"
+    expect run_command("group --save-tally nowhere/week1") == CommandResult {
+      exit_code: 3,
+      stderr: "carpool: the tally wasn't saved: nowhere/week1: no such file or folder\n",
+    }
+  })
+}
+
+test "whatever fails, the saved tally is the old one or the new one" with scenarios {
+  with_group(pair, () => {
+    write_file("week1", "name,given,taken\n")
+    check_all_or_nothing("group --save-tally week1")
   })
 }

@@ -83,7 +83,10 @@ fn stops_text(group: Group, day: Weekday, stops: [Stop]) -> Text {
 
 fn running_tally(group: Group, plan: Week) -> Text {
   closing = plan.closing().rows
-  var columns: List<List<Text>> = [[""] + closing.map(row => row.name) + ["Total"]]
+  var names = closing.map(row => row.name)
+  for edit name in names[group.people.size..] { name.add(" (not in the group)") }
+
+  var columns: List<List<Text>> = [[""] + names + ["Total"]]
   columns.push(tally_column("Before", plan.opening))
   for day in plan.days {
     if is_workday(group, day.weekday) { columns.push(tally_column(day.weekday.title, day.tally)) }

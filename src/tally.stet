@@ -1,4 +1,5 @@
 // The running count of rides. A ride is one passenger carried one way.
+import unicode
 import ./group { Group, PersonId }
 import ./trips { Car, Trip }
 
@@ -7,12 +8,40 @@ pub data Row { name: Text, given: Int = 0, taken: Int = 0 }
 // This is positive for someone who has done more than their share.
 pub fn Row.balance(self) -> Int { @given - @taken }
 
-// A person's row is at their PersonId.
+// A person's row is at their PersonId. Any later rows are of people who have left the group, whose
+// rides still count toward the totals.
 pub type Tally { pub readonly rows: List<Row> }
   claim @rows.sum(row => row.given) == @rows.sum(row => row.taken)
 
 pub fn Tally.new(group: Group) -> Tally {
   Tally { rows: group.people.map(person => Row { name: person.name }) }
+}
+
+pub data Unbalanced { given: Int, taken: Int }
+
+// Carries on from an earlier tally's rows, which are matched to the group by name.
+pub fn Tally.resume(group: Group, history: [Row]) -> Tally {
+  claim fails == (history.sum(row => row.given) != history.sum(row => row.taken))
+  claim if succeeds {
+    result.rows.sum(row => row.given) == history.sum(row => row.given)
+  }
+
+  given = history.sum(row => row.given)
+  taken = history.sum(row => row.taken)
+  if given != taken { fail Unbalanced { given, taken } }
+
+  var rows = Tally(group).rows, ids = Map<Text, PersonId>()
+  for id, person in group.people { ids[unicode.name_key(person.name)] = id }
+  for earlier in history {
+    if ids.get(unicode.name_key(earlier.name)) is some(id) {
+      rows[id].given += earlier.given
+      rows[id].taken += earlier.taken
+    } else {
+      rows.push(earlier)
+    }
+  }
+
+  Tally { rows }
 }
 
 pub spec fn rides_given(cars: [Car], id: Int) -> Int {

@@ -1,0 +1,38 @@
+import ./group_file { read_group }
+
+const two = "person Ann Lee\nhome work\nperson Bob\nhome work"
+
+test "rows are matched by name, newcomers start at zero, and leavers are kept" {
+  counts = read_tally(read_group(two), "taken, name, given\r\n1, Zed, 5\r\n6, ann  lee, 2\r\n")
+  expect counts.rows == [
+    Row { name: "Ann Lee", given: 2, taken: 6 },
+    Row { name: "Bob" },
+    Row { name: "Zed", given: 5, taken: 1 },
+  ]
+}
+
+test "a saved tally reads back, whatever the names" {
+  name = each("Lee, Ann", `Ann "Al" Lee`, "=1+1", "'=1", "'tis", "007", "-", "Zoë")
+  group = read_group("person {name}\nhome work\nperson Bob\nhome work")
+  counts =
+    Tally.resume(group, [Row { name, given: 999_999_999 }, Row { name: "Bob", taken: 999_999_999 }])
+  expect read_tally(group, tally_text(counts)).rows == counts.rows
+}
+
+fn mistake_in(text: Str) -> Text {
+  _ = read_tally(read_group(two), text) catch mistake { return mistake.message }
+  "nothing"
+}
+
+test mistake_in {
+  "name,given,taken"                   => "nothing"
+  "name,given,taken\nBob,3,1"          => "rides given add up to 3, but rides taken to 1"
+  "name,given,taken\nBob,1,0\nBOB,0,1" => "BOB has more than one row"
+  "name,given,taken\n,1,1"             => "a name is blank, or has a control character"
+  "name,given,taken\nBob,-1,-1"        => "given: must be 0 to 1000000000, on line 2"
+  "name,given,taken\nBob,1000000001,1000000001" => "given: must be 0 to 1000000000, on line 2"
+  "name,given,taken\nBob,1"            => "a row has a different number of cells than the header, on line 2"
+  "name,given\nBob,0"                  => "taken: there's no column with this name, on line 1"
+  "travel Elm work 20"                 => "name: there's no column with this name (no field matches 'travel Elm work 20'), on line 1"
+  ""                                   => "name: there's no column with this name, on line 1"
+}
