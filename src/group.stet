@@ -8,6 +8,8 @@ pub type PersonId = Size
 // The driver's seat counts.
 pub type Seats = Int where it >= 1
 
+pub type Lead = Int where it >= 0
+
 pub data Person {
   name: Text,
   home: travel.Place,
@@ -15,6 +17,8 @@ pub data Person {
   detour: Minutes = 10,
   // The minutes that they'll spend at work before their hours, and again after them.
   wait: Minutes = 20,
+  // How many rides ahead of someone they can be, and still carry them when they could drive.
+  lead: Lead = 30,
   // These have an item for each day of the week.
   hours: [Hours?; 7] = [none; 7],
   seats: [Seats?; 7] = [none; 7],

@@ -1,7 +1,7 @@
 // Reads the file in which a group describes itself. README.md has the format.
 import unicode
 import ./clock { Weekday }
-import ./group { Group, Person, Seats }
+import ./group { Group, Lead, Person, Seats }
 import ./travel { Minutes, Place, Road, Travel }
 
 // Something that's wrong in an input file. `line` is none if no one line is at fault.
@@ -61,7 +61,9 @@ fn Reader.read_line(edit self, words: [Str]) {
       minutes = @read_limit("wait", values)
       @draft().person.wait = minutes
     }
-    else => fail @mistake("`{keyword}` isn't travel, person, home, hours, car, detour or wait")
+    "lead" => @read_lead(values)
+    else =>
+      fail @mistake("`{keyword}` isn't travel, person, home, hours, car, detour, wait or lead")
   }
 }
 
@@ -116,6 +118,13 @@ fn Reader.read_limit(edit self, setting: Str, values: [Str]) -> Minutes {
   @minutes(word)
 }
 
+fn Reader.read_lead(edit self, values: [Str]) {
+  [word] = values else fail @expected("lead RIDES")
+  lead = read_rides(word) else fail @mistake("`{word}` isn't a number of rides")
+  @set_once("lead")
+  @draft().person.lead = lead
+}
+
 fn Reader.finish(self) -> Group {
   if @drafts.is_empty() {
     fail Mistake { line: none, message: "there's no `person` line" }
@@ -166,6 +175,8 @@ fn Reader.minutes(self, word: Str) -> Minutes {
 }
 
 fn read_minutes(word: Str) -> Minutes? { Minutes.of(try word.to_int()) }
+
+fn read_rides(word: Str) -> Lead? { Lead.of(try word.to_int()) }
 
 fn read_seats(word: Str) -> Seats? { Seats.of(try word.to_int()) }
 

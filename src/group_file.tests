@@ -13,6 +13,7 @@ const every_part = """
     car fri 2
     detour 12
     wait 0
+    lead 8
 
   Person Bob
     home Oak
@@ -27,11 +28,12 @@ test "every part of the format is read" {
     home: 1,
     detour: 12,
     wait: 0,
+    lead: 8,
     hours: [day, day, none, none, Hours { start: 1320, end: 1800 }, none, none],
     seats: [5, none, none, none, 2, none, none],
   }
 
-  expect bob == Person { name: "Bob", home: 2, detour: 10, wait: 20 }
+  expect bob == Person { name: "Bob", home: 2, detour: 10, wait: 20, lead: 30 }
   expect group.travel.minutes(bob.home, travel.work) == 30
   expect group.travel.minutes(travel.work, bob.home) == 35
 }
@@ -52,7 +54,7 @@ fn mistake_in(lines: Str) -> Text {
 
 test mistake_in {
   ""                         => "nothing"
-  "drives 3"                 => "4: `drives` isn't travel, person, home, hours, car, detour or wait"
+  "drives 3"                 => "4: `drives` isn't travel, person, home, hours, car, detour, wait or lead"
   "travel Oak work"          => "4: expected `travel PLACE PLACE MINUTES [MINUTES_BACK]`"
   "travel Oak oak 3"         => "4: a travel time needs two different places"
   "travel work elm 9"        => "4: work and elm already have a travel time"
@@ -74,6 +76,7 @@ test mistake_in {
   "car mon 2\ncar sun-mon 4" => "5: Ann has already given their car for Mon"
   "detour"                   => "4: expected `detour MINUTES`"
   "detour 1441"              => "4: `1441` isn't a whole number of minutes from 0 to 1440"
+  "lead -1"                  => "4: `-1` isn't a number of rides"
   "wait 5\nwait 6"           => "5: Ann has already given their wait"
 }
 

@@ -50,6 +50,7 @@ fn Change.inverse(self) -> Change {
 pub type Seating {
   group: read Group,
   day: Weekday,
+  morning: read Tally,
   pub readonly workers: List<PersonId>,
   pub readonly score: Score,
   // These two have an item for each person. The balances include the rides that are planned so far.
@@ -59,16 +60,17 @@ pub type Seating {
 }
 
 // Starts with nobody seated.
-pub fn Seating.new(group: Group, day: Weekday, counts: Tally) -> Seating {
+pub fn Seating.new(group: Group, day: Weekday, morning: Tally) -> Seating {
   ids = List.filled_by(group.people.size, id => PersonId(id))
   workers = ids.filter(id => group.people[id].works_on(day))
   Seating {
     group,
     day,
+    morning,
     workers,
     score: Score { left_out: workers.size },
     halves: group.people.map(person => halves_of(person, day)),
-    balances: ids.map(id => counts.rows[id].balance()),
+    balances: ids.map(id => morning.rows[id].balance()),
   }
 }
 
@@ -107,6 +109,7 @@ fn Seating.fit(self, rider: PersonId, way: Way, riders: [PersonId], detour: Int)
   driver = riders[0]
   owner = @group.people[driver]
   if riders.size >= try owner.seats_on(@day) { return none }
+  if @is_riders_turn(driver, rider) { return none }
 
   // Ranges of times that overlap in pairs all share some time.
   mine = @half(rider, way)
@@ -125,6 +128,12 @@ fn Seating.fit(self, rider: PersonId, way: Way, riders: [PersonId], detour: Int)
   }
 
   best
+}
+
+// Whether `rider` could drive today, and is so far behind that `driver` has done enough for them.
+fn Seating.is_riders_turn(self, driver: PersonId, rider: PersonId) -> Bool {
+  lead = @morning.rows[driver].balance() - @morning.rows[rider].balance()
+  @has_car(rider) and lead > @group.people[driver].lead
 }
 
 // What it adds to stop for `rider` between two other stops. If `inner` is none, that one is work.

@@ -41,7 +41,8 @@ fn Seating.ride_with(edit self, rider: PersonId, driver: PersonId) {
 
 test "who could carry whom depends on cars, detours and each way's hours" {
   group = read_group(along_a_road)
-  seating = Seating(group, :mon, Tally(group))
+  morning = Tally(group)
+  seating = Seating(group, :mon, morning)
   expect seating.could_carry(ann, di, :home) and not seating.could_carry(bob, di, :home)
   expect seating.could_carry(ann, ed, :to_work) and not seating.could_carry(ann, ed, :home)
   expect not seating.could_carry(cy, ed, :to_work) and not seating.could_carry(ann, ann, :home)
@@ -49,7 +50,8 @@ test "who could carry whom depends on cars, detours and each way's hours" {
 
 test "stops go where they add least, until the car is full" {
   group = read_group(along_a_road)
-  var seating = Seating(group, :mon, Tally(group))
+  morning = Tally(group)
+  var seating = Seating(group, :mon, morning)
   expect seating.offer(ann, di, :to_work) is none
 
   seating.drive(ann)
@@ -62,7 +64,8 @@ test "stops go where they add least, until the car is full" {
 
 test "unseating a driver frees their passengers, and undo puts them back" {
   group = read_group(along_a_road)
-  var seating = Seating(group, :mon, Tally(group)), freed = List<PersonId>()
+  morning = Tally(group)
+  var seating = Seating(group, :mon, morning), freed = List<PersonId>()
   seating.drive(ann)
   seating.ride_with(di, ann)
   seating.ride_with(bob, ann)

@@ -46,3 +46,13 @@ test "three neighbors with the same hours each drive twice in six days" {
   expect plan.days[..6].all(day => day.cars.size == 1)
   expect plan.closing().rows.all(row => row.given == 8 and row.taken == 8)
 }
+
+test "a driver who's past their lead limit only carries those without a car" {
+  // Ann passes the others' home, and is too far out for Bob to fetch.
+  text = elm
+    + "travel Farm Elm 30\nperson Ann\nhome Farm\nhours mon-wed 9:00-17:00\ncar mon-wed 4\nlead 6\n"
+    + neighbor("Bob", "mon-wed 9:00-17:00", "mon-wed 1")
+    + neighbor("Cy", "mon-wed 9:00-17:00")
+  expect cars_by_day(text)
+    == ["Ann Cy Bob / Ann Cy Bob", "Ann Cy Bob / Ann Cy Bob", "Ann Cy / Ann Cy, Bob / Bob"]
+}
