@@ -1,15 +1,44 @@
 // Chooses one day's drivers, passengers and pickup order.
+//
+// It seats everyone once, and then keeps unseating a few people who could share and seating them
+// again in another order. A round that makes the plan worse is undone.
 import random
 import ./clock { Weekday }
 import ./group { Group, PersonId }
-import ./seating { Offer, Seating }
+import ./seating { Offer, Score, Seating }
 import ./tally { Tally }
 import ./trips { Car, Way }
+
+// Each stage of the search has this many rounds for each person.
+const rounds_per_person = 100
+
+// A smaller group than this is searched several times over, for about the same amount of work.
+const people_per_budget = 100
+
+// How many people a round picks to unseat, at most. A driver's passengers come too.
+const max_picked = 7
+
+// While it's saving cars, the search lets the tally and the minutes get worse, since the way to a
+// plan with one car fewer often leads through less even ones.
+type Stage = saving_cars | evening_out
+
+fn Stage.accepts(self, before: Score, after: Score) -> Bool {
+  match self {
+    :saving_cars => (after.left_out, after.cars) <= (before.left_out, before.cars)
+    :evening_out => after <= before
+  }
+}
+
+// How a round chooses among the seats that someone is offered.
+type Preference = furthest_behind | shortest_detour | any_seat
 
 type Search {
   seating: Seating,
   // For each person and each way, the people who could carry them.
   carriers: List<[List<PersonId>; 2]>,
+  // For each person, those who could carry them or be carried by them, either way.
+  partners: List<List<PersonId>>,
+  preference: Preference = :furthest_behind,
   // The seed is fixed, so that the same files always give the same plan.
   rng: random.Rng = random.new(1),
 }
@@ -17,19 +46,41 @@ type Search {
 pub fn choose_cars(group: Group, day: Weekday, counts: Tally) -> List<Car> {
   var search = Search(group, day, counts)
   search.seat_everyone()
-  search.seating.cars()
+  var best_score = search.seating.score, best = search.seating.cars()
+
+  sharers = search.seating.workers.filter(id => not search.partners[id].is_empty())
+  if sharers.is_empty() { return best }
+
+  for attempt in 0..people_per_budget.ceil_div(sharers.size) {
+    if attempt > 0 {
+      search.reseat(sharers)
+      search.seating.keep()
+    }
+
+    for stage in Stage.all { search.improve(sharers, stage) }
+    if search.seating.score < best_score {
+      (best_score, best) = (search.seating.score, search.seating.cars())
+    }
+  }
+
+  best
 }
 
 fn Search.new(group: Group, day: Weekday, counts: Tally) -> Search {
   seating = Seating(group, day, counts)
   var carriers = List<[List<PersonId>; 2]>.filled(group.people.size, [[], []])
-  for rider in seating.workers {
+  var partners = List<List<PersonId>>.filled(group.people.size, [])
+  for id in seating.workers {
     for way in Way.all {
-      carriers[rider][Int(way)] = seating.workers.filter(id => seating.could_carry(id, rider, way))
+      carriers[id][Int(way)] = seating.workers.filter(other => seating.could_carry(other, id, way))
     }
+
+    partners[id] = seating.workers.filter(other => {
+      Way.all.any(way => seating.could_carry(id, other, way) or seating.could_carry(other, id, way))
+    })
   }
 
-  Search { seating, carriers }
+  Search { seating, carriers, partners }
 }
 
 fn Search.carriers_of(self, rider: PersonId, way: Way) -> [PersonId] { @carriers[rider][Int(way)] }
@@ -44,6 +95,41 @@ fn Search.seat_everyone(edit self) {
   @seating.keep()
 }
 
+fn Search.improve(edit self, sharers: [PersonId], stage: Stage) {
+  for round in 0..rounds_per_person * sharers.size {
+    before = @seating.score
+    @reseat(@pick_around(sharers[round % sharers.size]))
+    if stage.accepts(before, @seating.score) { @seating.keep() } else { @seating.undo() }
+  }
+}
+
+// Returns `first`, and a few people who are linked to them by rides that they could share.
+fn Search.pick_around(edit self, first: PersonId) -> List<PersonId> {
+  var picked: List<PersonId> = [first]
+  for _ in 0..@rng.below(max_picked) {
+    from = @rng.choice(picked) else panic("the first is always picked")
+    picked.push_unique(@rng.choice(@partners[from]) else panic("a partner has a partner"))
+  }
+
+  picked
+}
+
+fn Search.reseat(edit self, picked: [PersonId]) {
+  cars_before = @seating.score.cars
+  var freed = picked.filter(id => not @seating.is_seated(id))
+  for id in picked {
+    if @seating.is_seated(id) { @seating.unseat(id, edit freed) }
+  }
+
+  @rng.shuffle(edit freed)
+  @preference = @rng.choice(Preference.all) else panic("there are preferences")
+
+  // Someone who can always find a seat would otherwise never get a turn to drive.
+  new_drivers = @rng.between(0, cars_before - @seating.score.cars)
+  for id in freed.filter(id => @seating.has_car(id)).first_items(new_drivers) { @seating.drive(id) }
+  for id in freed { @seat(id) }
+}
+
 // Finds someone a ride both ways. Failing that they drive, or are left out if they have no car.
 fn Search.seat(edit self, id: PersonId) {
   if @seating.is_seated(id) { return }
@@ -56,20 +142,20 @@ fn Search.seat(edit self, id: PersonId) {
   }
 }
 
-// Prefers the driver who's furthest behind in the tally, and then the shortest detour.
-fn Search.best_offer(self, rider: PersonId, way: Way) -> Offer? {
-  var best: Offer? = none
-  for driver in @carriers_of(rider, way) {
+fn Search.best_offer(edit self, rider: PersonId, way: Way) -> Offer? {
+  var best: Offer? = none, best_rank = (0, 0)
+  for driver in @carriers[rider][Int(way)] {
     offer = @seating.offer(driver, rider, way) else continue
-    if best is some(rival) and @rank(rival) <= @rank(offer) { continue }
-    best = offer
+    rank = match @preference {
+      :furthest_behind => (@seating.balance(driver), offer.added_minutes)
+      :shortest_detour => (offer.added_minutes, @seating.balance(driver))
+      :any_seat => (@rng.below(1 << 30), 0)
+    }
+
+    if best is none or rank < best_rank { (best, best_rank) = (offer, rank) }
   }
 
   best
-}
-
-fn Search.rank(self, offer: Offer) -> (Int, Int) {
-  (@seating.balance(offer.driver), offer.added_minutes)
 }
 
 // Puts more cars on the road, if that's what it takes for `rider` to have a seat both ways.

@@ -1,0 +1,155 @@
+// A slow model of one day, which tries every plan. It's written from README.md's words, and shares
+// no code with the planner.
+import random
+
+// Place 0 is work. `seats` is 0 for someone without a car.
+pub data Worker {
+  home: Int,
+  start: Int,
+  end: Int,
+  seats: Int,
+  detour: Int,
+  wait: Int,
+  lead: Int,
+  balance: Int,
+}
+
+// `given` has the time that the group gave from each place to each other.
+pub data Town { given: List<List<Int>>, workers: List<Worker> }
+
+// People left out, cars, the sum of the squared balances afterward, and minutes driven.
+pub type Cost = (Int, Int, Int, Int)
+
+// Homes are close together and hours are alike, so that most people have several choices.
+pub fn random_town(seed: Int, size: Size) -> Town {
+  var rng = random.new(seed)
+  given = List.filled_by(size + 1, start => List.filled_by(size + 1, end => {
+    if start == end {
+      0
+    } else {
+      rng.below(12) + if start == 0 or end == 0 { 15 } else { 1 }
+    }
+  }))
+
+  var workers = List.filled_by(size, _ => Worker {
+    home: 1 + rng.below(size),
+    start: 480 + 15 * rng.below(3),
+    end: 1020 + 15 * rng.below(3),
+    seats: [0, 0, 1, 2, 2, 3, 3, 5][rng.below(8)],
+    detour: 3 * rng.below(7),
+    wait: [0, 15, 15, 30, 30][rng.below(5)],
+    lead: [4, 30, 30][rng.below(3)],
+    balance: 0,
+  })
+
+  for _ in 0..rng.below(40) {
+    workers[rng.below(size)].balance += 1
+    workers[rng.below(size)].balance -= 1
+  }
+
+  Town { given, workers }
+}
+
+type Model { workers: List<Worker>, minutes: List<List<Int>> }
+
+fn Model.new(town: Town) -> Model {
+  var minutes = town.given
+  for via in 0..minutes.size {
+    for start in 0..minutes.size {
+      for end in 0..minutes.size {
+        minutes[start][end] = min(minutes[start][end], minutes[start][via] + minutes[via][end])
+      }
+    }
+  }
+
+  Model { workers: town.workers, minutes }
+}
+
+// The shortest drive from `start` to `end` that calls at all of `stops`, in any order.
+fn Model.shortest(self, start: Int, stops: [Int], end: Int) -> Int {
+  options = List.filled_by(stops.size, at => {
+    @minutes[start][stops[at]] + @shortest(stops[at], stops[..at] + stops[at + 1..], end)
+  })
+
+  options.min() else @minutes[start][end]
+}
+
+// The minutes of a trip, or none if it breaks a rule.
+fn Model.trip(self, driver: Worker, passengers: [Worker], is_morning: Bool) -> Int? {
+  if passengers.size + 1 > driver.seats { return none }
+  if passengers.any(rider => rider.seats > 0 and driver.balance - rider.balance > driver.lead) {
+    return none
+  }
+
+  riders = [driver] + passengers
+  waits_too_long = riders.any(rider => riders.any(other => {
+    (if is_morning { rider.start - other.start } else { other.end - rider.end }) > rider.wait
+  }))
+
+  if waits_too_long { return none }
+
+  (start, end) = if is_morning { (driver.home, 0) } else { (0, driver.home) }
+  minutes = @shortest(start, passengers.map(rider => rider.home), end)
+  if minutes <= @minutes[start][end] + driver.detour { minutes } else { none }
+}
+
+// Every lawful way to share out the passengers one way, as each driver's load and the total
+// minutes.
+fn Model.shares(
+  self,
+  drivers: [Worker],
+  passengers: [Worker],
+  is_morning: Bool,
+) -> List<(List<Int>, Int)> {
+  driver = drivers.first() else return if passengers.is_empty() { [([], 0)] } else { [] }
+  var shares = List<(List<Int>, Int)>()
+  for mask in 0..1 << passengers.size {
+    (mine, others) = split(passengers, mask)
+    minutes = @trip(driver, mine, is_morning) else continue
+    for (loads, rest) in @shares(drivers[1..], others, is_morning) {
+      shares.push(([mine.size] + loads, minutes + rest))
+    }
+  }
+
+  shares
+}
+
+// Those whose bits are set in `mask`, and the others.
+fn split(workers: [Worker], mask: Int) -> (List<Worker>, List<Worker>) {
+  var chosen = List<Worker>(), others = List<Worker>()
+  for at, worker in workers {
+    if (mask >> at) % 2 == 1 { chosen.push(worker) } else { others.push(worker) }
+  }
+
+  (chosen, others)
+}
+
+pub fn lowest_cost(town: Town) -> Cost {
+  model = Model(town)
+  var best: Cost? = none
+  for driving in 0..1 << town.workers.size {
+    (drivers, others) = split(town.workers, driving)
+    for riding in 0..1 << others.size {
+      (passengers, left_out) = split(others, riding)
+      if left_out.any(worker => worker.seats > 0) { continue }
+      if best is some(known) and (left_out.size, drivers.size) > (known.0, known.1) { continue }
+
+      others_squares = left_out.sum(worker => worker.balance.pow(2))
+        + passengers.sum(worker => (worker.balance - 2).pow(2))
+      evenings = model.shares(drivers, passengers, false)
+      for (loads_there, there) in model.shares(drivers, passengers, true) {
+        for (loads_back, back) in evenings {
+          var squares = others_squares
+          for at, driver in drivers {
+            squares += (driver.balance + loads_there[at] + loads_back[at]).pow(2)
+          }
+
+          cost = (left_out.size, drivers.size, squares, there + back)
+          best = if best is some(known) and known < cost { known } else { cost }
+        }
+      }
+    }
+  }
+
+  best else panic("everyone who has a car can drive alone")
+}
