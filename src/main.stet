@@ -53,6 +53,11 @@ fn run(options: Options) {
   }
 
   plan = week.plan_week(group, opening)
+  if plan.find_clash(group) is some(clash) {
+    days = "{clash.first.title} and {clash.second.title}"
+    name = group.people[clash.person].name
+    fail Failure.bad_input("{options.group}: {name} has no time to get home between {days}")
+  }
 
   // This comes first, so that a reader who stops early, as `head` does, can't prevent it.
   if options.save_tally is some(file) {

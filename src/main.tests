@@ -62,6 +62,9 @@ test "bad input is refused with its file and line" with scenarios {
     expect run_command("missing") == refusal("missing: no such file or folder")
     write_file("empty", "")
     expect run_command("empty") == refusal("empty: there's no `person` line")
+    write_file("double", "person Ann\nhome work\nhours mon 22:00-6:00\nhours tue 5:00-9:00")
+    expect run_command("double")
+      == refusal("double: Ann has no time to get home between Mon and Tue")
     expect run_command("").exit_code == 2
   })
 }

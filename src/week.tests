@@ -56,3 +56,18 @@ test "a driver who's past their lead limit only carries those without a car" {
   expect cars_by_day(text)
     == ["Ann Cy Bob / Ann Cy Bob", "Ann Cy Bob / Ann Cy Bob", "Ann Cy / Ann Cy, Bob / Bob"]
 }
+
+// Ann's drive takes 20 minutes each way.
+fn clash_of(first: Str, second: Str) -> (Weekday, Weekday)? {
+  group = read_group(elm + neighbor("Ann", first, "mon-sun 4") + "hours {second}")
+  clash = try plan_week(group, Tally(group)).find_clash(group)
+  (clash.first, clash.second)
+}
+
+test clash_of {
+  "mon 22:00-6:00", "tue 6:40-12:00" => none
+  "mon 22:00-6:00", "tue 6:39-12:00" => (:mon, :tue)
+  "sun 22:00-6:00", "mon 5:00-12:00" => (:sun, :mon)
+  "mon 23:55-23:50", "wed 0:10-8:00" => (:mon, :wed)
+  "mon 22:00-6:00", "wed 5:00-12:00" => none
+}
