@@ -116,3 +116,14 @@ test "whatever fails, the saved tally is the old one or the new one" with scenar
     check_all_or_nothing("group --save-tally week1")
   })
 }
+
+const example_group: Str = embed "../examples/group.txt"
+const example_tally: Str = embed "../examples/tally.csv"
+const example_plan: Str = embed "../examples/plan.txt"
+
+test "the example in README.md" with scenarios {
+  with_group(example_group, () => {
+    write_file("tally", example_tally)
+    expect run_command("group --tally tally") == CommandResult { stdout: example_plan }
+  })
+}
