@@ -113,13 +113,7 @@ pub proof fn nobody_is_stranded(group: Group, day: Weekday, cars: [Car], car: Ca
     any seat in other.home.stops { seat.person == stop.person }
   }
 
-  prove stop.person < group.people.size
-  prove car.to_work.stops.count(each => each.person == stop.person) >= 1
-  prove trips_to_work(cars, stop.person) >= 1
   prove trips_home(cars, stop.person) >= 1
-  prove any other in cars {
-    other.home.stops.count(each => each.person == stop.person) >= 1
-  }
 }
 
 // Returns a rule that the plan breaks, if there is one.

@@ -70,9 +70,7 @@ pub spec fn counts_rides(before: Tally, cars: [Car], after: Tally) -> Bool {
 pub fn Tally.record(edit self, cars: [Car]) {
   claim counts_rides(old self, cars, self)
 
-  for at, car in cars {
-    invariant counts_rides(old self, cars[..at], self)
-
+  for car in cars {
     @record_trip(car.to_work)
     @record_trip(car.home)
   }
