@@ -76,6 +76,7 @@ test mistake_in {
   "car mon 2\ncar sun-mon 4" => "5: Ann has already given their car for Mon"
   "detour"                   => "4: expected `detour MINUTES`"
   "detour 1441"              => "4: `1441` isn't a whole number of minutes from 0 to 1440"
+  "lead"                     => "4: expected `lead RIDES`"
   "lead -1"                  => "4: `-1` isn't a number of rides"
   "wait 5\nwait 6"           => "5: Ann has already given their wait"
 }

@@ -52,6 +52,12 @@ test "a lone driver, a night shift, someone with no ride and someone on leave" w
   })
 }
 
+test "a week in which nobody works" with scenarios {
+  with_group("person Ann\nhome work", () => {
+    expect run_command("group").stdout.starts_with("This week\n  nobody works\n")
+  })
+}
+
 fn refusal(message: Str) -> CommandResult {
   CommandResult { exit_code: 2, stderr: "carpool: {message}\n" }
 }

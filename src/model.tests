@@ -1,5 +1,5 @@
-// A slow model of one day, which tries every plan. It's written from README.md's words, and shares
-// no code with the planner.
+// A slow model of one day, which tries every plan. It follows the rules and priorities in
+// README.md, and shares no code with the planner.
 import random
 
 // Place 0 is work. `seats` is 0 for someone without a car.

@@ -52,7 +52,7 @@ pub fn choose_cars(group: Group, day: Weekday, counts: Tally) -> List<Car> {
   if sharers.is_empty() { return best }
 
   for attempt in 0..people_per_budget.ceil_div(sharers.size) {
-    if attempt > 0 {
+    if attempt > 0 {  // Start afresh, however poor a plan that gives.
       search.reseat(sharers)
       search.seating.keep()
     }
@@ -95,6 +95,7 @@ fn Search.seat_everyone(edit self) {
   @seating.keep()
 }
 
+// `sharers` are those who have a partner. Nothing can be changed for anyone else.
 fn Search.improve(edit self, sharers: [PersonId], stage: Stage) {
   for round in 0..rounds_per_person * sharers.size {
     before = @seating.score
