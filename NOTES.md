@@ -17,3 +17,23 @@
 5. I'm never late for work or taken home early, and I never wait at work longer than I agreed to.
 6. The pickup times can be kept: each stop is one travel time after the last, and I'm in one car.
 7. Rides given and rides taken add up to the same number, and each ride is counted once.
+
+## Other rules
+- A car reaches work just as its first rider starts, and leaves just as its last one finishes. A stop
+  takes no time, so any margin belongs in the travel times.
+- Passengers have no detour limit of their own. Theirs is never longer than their driver's.
+- When there are too few seats for those without a car, the tally decides too, so those who have
+  taken the most rides tend to be the ones left out.
+- The `lead` limit goes by the balances at the start of the day. So where only one of two car owners
+  can fetch the other, they stop sharing once it's reached, unless the driver raises it.
+- Names, places and keywords match whatever their case. A range of days may run past Sunday.
+- Giving a setting, a day's hours or car, or a pair's travel time twice is a mistake. So is a place
+  with no chain of travel times to work.
+- A length of time is at most 1,440 minutes, and a count in a tally file at most a billion.
+- A time that falls on another day is printed with that day, as in "Tue 06:00".
+- If someone would have to set out before they're home from their last shift, the input is refused.
+  The week is taken to repeat for this, so Sunday night can clash with Monday.
+- Someone who's missing from the tally file starts at zero. A name that's only in the tally is kept,
+  so that the totals still match, and is marked "(not in the group)".
+- `--save-tally` refuses to replace an input, so planning a week again never counts it twice. It does
+  replace any other file, and it saves before the plan is printed.
