@@ -17,6 +17,7 @@
 5. I'm never late for work or taken home early, and I never wait at work longer than I agreed to.
 6. The pickup times can be kept: each stop is one travel time after the last, and I'm in one car.
 7. Rides given and rides taken add up to the same number, and each ride is counted once.
+8. If I start the day more than my `lead` limit ahead of someone who has a car, I don't carry them.
 
 ## Other rules
 - A car reaches work just as its first rider starts, and leaves just as its last one finishes. A stop

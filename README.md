@@ -88,8 +88,9 @@ If a plan failed it, the program would stop and print no plan.
 - No car exceeds its seats or its driver's detour limit.
 - Nobody is late, leaves early or waits longer than they agreed to.
 - Each stop is exactly one travel time after the last.
+- No driver who's past their `lead` limit over someone with a car carries them.
 
 **Only tested:** reading and writing the files, matching the tally's names, finding the quickest
-travel times, the `lead` limit, refusing hours that clash, and the printed text, which a script
+travel times, refusing hours that clash, and the printed text, which a script
 audits for 1,000 people. So is the quality of the plans: for random groups of up to six, they match
 the best that's found by trying every plan.

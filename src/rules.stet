@@ -2,6 +2,7 @@
 // once as the test that every plan passes before it's used. The two are proved to agree.
 import ./clock { Weekday }
 import ./group { Group, PersonId }
+import ./tally { Tally }
 import ./travel
 import ./trips { Car, Stop, Trip, Way }
 
@@ -12,14 +13,18 @@ pub type Rule =
   | detour
   | working_hours
   | travel_times
+  | lead
 
-pub spec fn keeps_every_rule(group: Group, day: Weekday, cars: [Car]) -> Bool {
+// `morning` is the tally at the start of the day.
+pub spec fn keeps_every_rule(group: Group, day: Weekday, morning: Tally, cars: [Car]) -> Bool {
   makes_round_trips(group, day, cars) and every car in cars {
     returns_with_its_driver(group, day, car)
       and fits_its_seats(group, day, car)
       and stays_within_detour(group, car)
       and suits_working_hours(group, day, car)
       and can_be_driven(group, car)
+      and stays_within_lead(group, day, morning, car.to_work)
+      and stays_within_lead(group, day, morning, car.home)
   }
 }
 
@@ -106,9 +111,39 @@ spec fn place_at(group: Group, trip: Trip, at: Int) -> Int {
   group.people.get(stop.person)?.home else travel.work
 }
 
+pub spec fn stays_within_lead(group: Group, day: Weekday, morning: Tally, trip: Trip) -> Bool {
+  every at in 1..trip.stops.size {
+    may_be_asked(group, day, morning, trip.driver(), trip.stops[at].person)
+  }
+}
+
+// A driver who's more than their `lead` ahead isn't asked to carry someone who has a car that day.
+pub spec fn may_be_asked(
+  group: Group,
+  day: Weekday,
+  morning: Tally,
+  driver: Int,
+  rider: Int,
+) -> Bool {
+  group.people.get(driver) is some(owner)
+    and group.people.get(rider) is some(passenger)
+    and morning.rows.get(driver) is some(ahead)
+    and morning.rows.get(rider) is some(behind)
+    and if passenger.has_car_on(day) {
+      ahead.given - ahead.taken <= behind.given - behind.taken + owner.lead
+    }
+}
+
 // The harm that the rules are there to prevent: being left at work.
-pub proof fn nobody_is_stranded(group: Group, day: Weekday, cars: [Car], car: Car, stop: Stop) {
-  require keeps_every_rule(group, day, cars), cars.has(car), car.to_work.stops.has(stop)
+pub proof fn nobody_is_stranded(
+  group: Group,
+  day: Weekday,
+  morning: Tally,
+  cars: [Car],
+  car: Car,
+  stop: Stop,
+) {
+  require keeps_every_rule(group, day, morning, cars), cars.has(car), car.to_work.stops.has(stop)
   claim any other in cars {
     any seat in other.home.stops { seat.person == stop.person }
   }
@@ -117,11 +152,15 @@ pub proof fn nobody_is_stranded(group: Group, day: Weekday, cars: [Car], car: Ca
 }
 
 // Returns a rule that the plan breaks, if there is one.
-pub fn broken_rule(group: Group, day: Weekday, cars: [Car]) -> Rule? {
-  claim (result is none) == keeps_every_rule(group, day, cars)
+pub fn broken_rule(group: Group, day: Weekday, morning: Tally, cars: [Car]) -> Rule? {
+  claim (result is none) == keeps_every_rule(group, day, morning, cars)
 
   for car in cars {
     if rule_broken_by(group, day, car) is some(rule) { return rule }
+    if exceeds_lead(group, day, morning, car.to_work)
+        or exceeds_lead(group, day, morning, car.home) {
+      return :lead
+    }
   }
 
   if has_round_trips(group, day, cars) { none } else { :round_trip }
@@ -168,6 +207,20 @@ fn has_round_trips(group: Group, day: Weekday, cars: [Car]) -> Bool {
   }
 
   true
+}
+
+fn exceeds_lead(group: Group, day: Weekday, morning: Tally, trip: Trip) -> Bool {
+  claim result == not stays_within_lead(group, day, morning, trip)
+
+  driver = trip.driver()
+  limit = group.people[driver].lead
+  for at in 1..trip.stops.size {
+    rider = trip.stops[at].person
+    lead = morning.rows[driver].balance() - morning.rows[rider].balance()
+    if group.people[rider].has_car_on(day) and lead > limit { return true }
+  }
+
+  false
 }
 
 fn is_on_time(group: Group, day: Weekday, way: Way, trip: Trip) -> Bool {

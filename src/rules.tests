@@ -1,4 +1,5 @@
 import ./group_file { read_group }
+import ./tally { Row }
 
 // Fetching Cy costs Ann exactly her limit, and fetching Di a minute more.
 const neighbors = """
@@ -39,8 +40,13 @@ fn cars_of(riders: [(List<PersonId>, List<PersonId>)]) -> List<Car> {
   })
 }
 
+fn broken_on_monday(cars: [Car], history: [Row] = []) -> Rule? {
+  group = read_group(neighbors)
+  broken_rule(group, :mon, Tally.resume(group, history), cars)
+}
+
 fn verdict(riders: List<(List<PersonId>, List<PersonId>)>) -> Rule? {
-  broken_rule(read_group(neighbors), :mon, cars_of(riders))
+  broken_on_monday(cars_of(riders))
 }
 
 test verdict {
@@ -62,15 +68,40 @@ test verdict {
 
 test "a time that's a minute out is caught" {
   var cars = cars_of([([1, 0, 3], [1, 0, 3])])
-  expect broken_rule(read_group(neighbors), :mon, cars) is none
+  expect broken_on_monday(cars) is none
 
   edit trip = if each(true, false) { cars[0].to_work } else { cars[0].home }
   trip.stops[each(0..3)].time += each(-1, 1)
-  expect broken_rule(read_group(neighbors), :mon, cars) == :travel_times
+  expect broken_on_monday(cars) == :travel_times
 }
 
 test "nobody rides on a day off" {
   var group = read_group(neighbors)
   group.people[3].hours[0] = none
-  expect broken_rule(group, :mon, cars_of([([1, 0, 3], [1, 0, 3])])) == :working_hours
+  expect broken_rule(group, :mon, Tally(group), cars_of([([1, 0, 3], [1, 0, 3])])) == :working_hours
+}
+
+// Ann has given these rides, 10 of them to Bob. So she's 10 more than that ahead of him.
+fn after_ann_gave(rides: Int) -> List<Row> {
+  [
+    Row { name: "Ann", given: rides },
+    Row { name: "Bob", taken: 10 },
+    Row { name: "Cy", taken: rides - 10 },
+  ]
+}
+
+test "a driver can be just 30 rides ahead of a passenger who has a car" {
+  cars = cars_of([([0, 1], [0, 1])])
+  expect broken_on_monday(cars, after_ann_gave(20)) is none
+  expect broken_on_monday(cars, after_ann_gave(21)) == :lead
+}
+
+test "the lead limit holds each way" {
+  expect broken_on_monday(cars_of([([0, 1], [0])]), after_ann_gave(21)) == :lead
+  expect broken_on_monday(cars_of([([0], [0, 1])]), after_ann_gave(21)) == :lead
+}
+
+test "someone who's far ahead can still ride, or carry someone without a car" {
+  expect broken_on_monday(cars_of([([1, 0], [1, 0])]), after_ann_gave(99)) is none
+  expect broken_on_monday(cars_of([([0, 2], [0, 2]), ([1], [1])]), after_ann_gave(99)) is none
 }

@@ -36,7 +36,7 @@ fn planned_cost(town: Town) -> Cost {
 
   var counts = Tally.resume(group, history)
   cars = choose_cars(group, :mon, counts)
-  expect rules.broken_rule(group, :mon, cars) is none
+  expect rules.broken_rule(group, :mon, counts, cars) is none
 
   counts.record(cars)
   (

@@ -15,20 +15,17 @@ pub data Week { opening: Tally, days: List<Day> }
 
 pub fn plan_week(group: Group, opening: Tally) -> Week {
   claim result.opening == opening and result.days.size == 7
-  claim every day in result.days { rules.keeps_every_rule(group, day.weekday, day.cars) }
   claim every at, day in result.days {
+    morning = if at == 0 { opening } else { result.days[at - 1].tally }
     Int(day.weekday) == at
-      and tally.counts_rides(
-        if at == 0 { opening } else { result.days[at - 1].tally },
-        day.cars,
-        day.tally,
-      )
+      and rules.keeps_every_rule(group, day.weekday, morning, day.cars)
+      and tally.counts_rides(morning, day.cars, day.tally)
   }
 
   var days = List<Day>(), running = opening
   for weekday in Weekday.all {
     cars = search.choose_cars(group, weekday, running)
-    if rules.broken_rule(group, weekday, cars) is some(rule) {
+    if rules.broken_rule(group, weekday, running, cars) is some(rule) {
       panic("the search broke the rule {rule.name}")
     }
 

@@ -35,6 +35,7 @@ def random_person(homes):
         "home": rng.choice(homes),
         "detour": rng.randrange(16),
         "wait": rng.choice([0, 15, 30]),
+        "lead": rng.choice([0, 4, 12, 30, 30, 30]),
         "hours": {
             day: (rng.randrange(480, 571, 15), rng.randrange(960, 1081, 15))
             for day in DAYS
@@ -55,6 +56,7 @@ def write_group(homes, people):
         for who, person in people.items():
             print(f"person {who}\nhome {name(person['home'])}", file=out)
             print(f"detour {person['detour']}\nwait {person['wait']}", file=out)
+            print(f"lead {person['lead']}", file=out)
             for day, (start, end) in person["hours"].items():
                 print(f"hours {day} {clock(start)}-{clock(end)}", file=out)
             for day, seats in person["seats"].items():
@@ -94,8 +96,9 @@ def audit_people(people, trips):
 
 
 def audit_cars(people, trips, given, taken):
-    """Follows each driver's directions, and adds their rides to the counts."""
-    rides = 0
+    """Follows each driver's directions for one day, and adds their rides to the counts."""
+    morning = {who: given[who] - taken[who] for who in people}
+    rides = rides_at_limit = 0
     for (driver, day, way), (start, end, words) in trips.items():
         if not words.startswith("drive"):
             continue
@@ -114,6 +117,10 @@ def audit_cars(people, trips, given, taken):
                 if way == "to work"
                 else (start, now, f"{driver} takes you home")
             )
+            if day in people[who]["seats"]:
+                lead = morning[driver] - morning[who]
+                assert lead <= owner["lead"], f"{driver} is too far ahead to carry {who} on {day}"
+                rides_at_limit += lead == owner["lead"]
             given[driver] += 1
             taken[who] += 1
             rides += 1
@@ -122,15 +129,23 @@ def audit_cars(people, trips, given, taken):
 
     assert rides == sum(not words.startswith("drive") for _, _, words in trips.values())
     assert rides > len(trips) * 0.6, "too few people share"
+    assert rides_at_limit > 0, "nobody is right at their lead limit, so it isn't being tested"
 
 
-def audit_tally(people, printed, saved, given, taken):
+def audit_column(people, printed, title, given, taken):
+    """Checks one column of the running tally."""
+    _title, header, *lines = printed.splitlines()
+    column = header.split().index(title) + 1
+    expected = {who: f"{given[who]}/{taken[who]}" for who in people}
+    expected["Total"] = f"{sum(given.values())}/{sum(taken.values())}"
+    assert expected == {line.split()[0]: line.split()[column] for line in lines}
+
+
+def audit_saved(people, saved, given, taken):
     assert sum(given.values()) == sum(taken.values())
     expected = {who: f"{given[who]}/{taken[who]}" for who in people}
     with open(saved) as rows:
         assert expected == {row["name"]: f"{row['given']}/{row['taken']}" for row in csv.DictReader(rows)}
-    expected["Total"] = f"{sum(given.values())}/{sum(taken.values())}"
-    assert expected == {line.split()[0]: line.split()[-2] for line in printed.splitlines()[2:]}
 
 
 def main():
@@ -145,8 +160,11 @@ def main():
         _summary, *weeks, tally = output.split("\n\n")
         trips = read_trips(weeks)
         audit_people(people, trips)
-        audit_cars(people, trips, given, taken)
-        audit_tally(people, tally, options[-1], given, taken)
+        audit_column(people, tally, "Before", given, taken)
+        for day in DAYS:
+            audit_cars(people, {key: trip for key, trip in trips.items() if key[1] == day}, given, taken)
+            audit_column(people, tally, day, given, taken)
+        audit_saved(people, options[-1], given, taken)
 
 
 main()
