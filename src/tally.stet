@@ -14,10 +14,47 @@ pub type Tally { pub readonly rows: List<Row> }
   claim @rows.sum(row => row.given) == @rows.sum(row => row.taken)
 
 pub fn Tally.new(group: Group) -> Tally {
+  claim result.rows.size == group.people.size
+  claim every id, person in group.people {
+    result.rows[id] == Row { name: person.name, given: 0, taken: 0 }
+  }
+
   Tally { rows: group.people.map(person => Row { name: person.name }) }
 }
 
 pub data Unbalanced { given: Int, taken: Int }
+
+pub spec fn is_same_name(a: Str, b: Str) -> Bool { unicode.name_key(a) == unicode.name_key(b) }
+
+pub spec fn is_member(group: Group, name: Str) -> Bool {
+  any person in group.people { is_same_name(person.name, name) }
+}
+
+// A group file is refused unless this is true of everyone.
+pub spec fn has_own_name(group: Group, id: Int) -> Bool {
+  group.people.get(id) is some(person) and every other_id, other in group.people {
+    other_id == id or not is_same_name(other.name, person.name)
+  }
+}
+
+// Each person has the rides that are under their name in `history`, and nobody else's.
+pub spec fn credits_by_name(group: Group, history: [Row], rows: [Row]) -> Bool {
+  rows.size >= group.people.size and every id, person in group.people {
+    rows[id].name == person.name
+      and if has_own_name(group, id) {
+        rows[id].given == given_under(history, person.name)
+          and rows[id].taken == taken_under(history, person.name)
+      }
+  }
+}
+
+spec fn given_under(history: [Row], name: Str) -> Int {
+  history.sum(row => if is_same_name(name, row.name) { row.given } else { 0 })
+}
+
+spec fn taken_under(history: [Row], name: Str) -> Int {
+  history.sum(row => if is_same_name(name, row.name) { row.taken } else { 0 })
+}
 
 // Carries on from an earlier tally's rows, which are matched to the group by name.
 pub fn Tally.resume(group: Group, history: [Row]) -> Tally {
@@ -26,13 +63,24 @@ pub fn Tally.resume(group: Group, history: [Row]) -> Tally {
     result.rows.sum(row => row.given) == history.sum(row => row.given)
   }
 
+  claim if succeeds { credits_by_name(group, history, result.rows) }
+
+  // Those who have left keep their rows.
+  claim if succeeds {
+    result.rows[group.people.size..] == history.filter(row => not is_member(group, row.name))
+  }
+
   given = history.sum(row => row.given)
   taken = history.sum(row => row.taken)
   if given != taken { fail Unbalanced { given, taken } }
 
-  var rows = Tally(group).rows, ids = Map<Text, PersonId>()
-  for id, person in group.people { ids[unicode.name_key(person.name)] = id }
-  for earlier in history {
+  ids = ids_by_name_key(group)
+  var rows = Tally(group).rows
+  for at, earlier in history {
+    invariant credits_by_name(group, history[..at], rows)
+    invariant rows[group.people.size..]
+      == history[..at].filter(row => not is_member(group, row.name))
+
     if ids.get(unicode.name_key(earlier.name)) is some(id) {
       rows[id].given += earlier.given
       rows[id].taken += earlier.taken
@@ -42,6 +90,17 @@ pub fn Tally.resume(group: Group, history: [Row]) -> Tally {
   }
 
   Tally { rows }
+}
+
+fn ids_by_name_key(group: Group) -> Map<Text, PersonId> {
+  claim every person in group.people { result.has(unicode.name_key(person.name)) }
+  claim every key, id in result {
+    id < group.people.size and unicode.name_key(group.people[id].name) == key
+  }
+
+  var ids = Map<Text, PersonId>()
+  for id, person in group.people { ids[unicode.name_key(person.name)] = id }
+  ids
 }
 
 pub spec fn rides_given(cars: [Car], id: Int) -> Int {

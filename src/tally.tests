@@ -21,3 +21,19 @@ test "each passenger counts once for each way, and driving alone counts for noth
   ]
   expect tally.rows.map(row => row.balance()) == [-1, -1, 2]
 }
+
+test "earlier rides go to the person with that name, whatever the order of the rows" {
+  tally = Tally.resume(read_group(three), [
+    Row { name: "Zed", given: 7 },
+    Row { name: "CY", given: 1, taken: 2 },
+    Row { name: "Al", taken: 5 },
+    Row { name: "ann", given: 3, taken: 4 },
+  ])
+  expect tally.rows == [
+    Row { name: "Ann", given: 3, taken: 4 },
+    Row { name: "Bob" },
+    Row { name: "Cy", given: 1, taken: 2 },
+    Row { name: "Zed", given: 7 },
+    Row { name: "Al", taken: 5 },
+  ]
+}
