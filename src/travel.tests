@@ -20,6 +20,11 @@ test "a place with no way to work is refused" {
   expect Travel(4, [road(1, work, 20), road(2, 3, 5)]) fails CutOff { place: 2 }
 }
 
+test "a loop of roads that take no time" {
+  travel = Travel(4, [road(1, 2, 0), road(2, 3, 0), road(3, 1, 0), road(3, work, 20)])
+  expect travel.minutes(work, each(1..4)) == 20 and travel.minutes(1, 2) == 0
+}
+
 type FewPlaces = Int where 0 <= it < 5
 
 test "dropping a stop never makes a route longer" (
