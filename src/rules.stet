@@ -6,6 +6,8 @@ import ./tally { Tally }
 import ./travel
 import ./trips { Car, Stop, Trip, Way }
 
+part proofs/rules
+
 pub type Rule =
   | round_trip  // Each person makes one trip each way, or none.
   | own_car     // A car's driver has it that day, and drives both of its trips.

@@ -7,20 +7,26 @@ import ./tally { Tally }
 import ./travel { minutes_per_day }
 import ./trips { Car, Trip, Way }
 
+part proofs/week
+
 // `tally` is as it stands at the end of the day.
 pub data Day { weekday: Weekday, cars: List<Car>, tally: Tally }
 
 // `days` runs from Monday to Sunday.
 pub data Week { opening: Tally, days: List<Day> }
 
-pub fn plan_week(group: Group, opening: Tally) -> Week {
-  claim result.opening == opening and result.days.size == 7
-  claim every at, day in result.days {
-    morning = if at == 0 { opening } else { result.days[at - 1].tally }
+// Each day keeps the rules, and adds just its own rides to the tally.
+pub spec fn Week.keeps_every_rule(self, group: Group) -> Bool {
+  @days.size == 7 and every at, day in @days {
+    morning = if at == 0 { @opening } else { @days[at - 1].tally }
     Int(day.weekday) == at
       and rules.keeps_every_rule(group, day.weekday, morning, day.cars)
       and tally.counts_rides(morning, day.cars, day.tally)
   }
+}
+
+pub fn plan_week(group: Group, opening: Tally) -> Week {
+  claim result.opening == opening and result.keeps_every_rule(group)
 
   var days = List<Day>(), running = opening
   for weekday in Weekday.all {
@@ -43,7 +49,27 @@ pub data Seat { trip: read Trip, at: Size }
 
 pub fn Seat.door_time(self) -> Time { @trip.stops[@at].time }
 
+// Whether some car that's going this way is at the person's door at this time.
+pub spec fn Day.has_stop(self, person: Int, way: Way, time: Int) -> Bool {
+  any car in @cars {
+    any stop in car.trip(way).stops { stop.person == person and stop.time == time }
+  }
+}
+
+pub spec fn Day.has_no_trip(self, person: Int, way: Way) -> Bool {
+  every car in @cars {
+    every stop in car.trip(way).stops { stop.person != person }
+  }
+}
+
 pub fn Day.seat_of(self, person: PersonId, way: Way) -> Seat? {
+  claim (result is none) == @has_no_trip(person, way)
+  claim if result is some(seat) {
+    seat.trip.stops.get(seat.at) is some(stop)
+      and stop.person == person
+      and @has_stop(person, way, stop.time)
+  }
+
   for car in @cars {
     trip = car.trip(way)
     if trip.stops.find_where(stop => stop.person == person) is some(at) { return Seat { trip, at } }
@@ -55,31 +81,102 @@ pub fn Day.seat_of(self, person: PersonId, way: Way) -> Seat? {
 // Someone who would have to set out for one day's work before they're home from the last.
 pub data Clash { person: PersonId, first: Weekday, second: Weekday }
 
+// Whether this is when someone sets out for work, or gets home from it. For someone with no ride,
+// only their working hours are known.
+pub spec fn Day.is_at_door(self, group: Group, person: Int, way: Way, time: Int) -> Bool {
+  group.people.get(person) is some(worker)
+    and worker.hours_on(@weekday) is some(hours)
+    and if @has_no_trip(person, way) {
+      time == if way is :to_work { hours.start } else { hours.end }
+    } else {
+      @has_stop(person, way, time)
+    }
+}
+
+// Whether they get home from day number `first` after they set out for the next `second`.
+pub spec fn Week.clashes(self, group: Group, person: Int, first: Int, second: Int) -> Bool {
+  days_apart = if second > first { second - first } else { second + 7 - first }
+  @days.get(first) is some(earlier) and @days.get(second) is some(later) and any back: Time {
+    earlier.is_at_door(group, person, :home, back) and any leaves: Time {
+      later.is_at_door(group, person, :to_work, leaves)
+        and leaves + days_apart * minutes_per_day < back
+    }
+  }
+}
+
+pub spec fn Week.leaves_time_to_get_home(self, group: Group, person: Int) -> Bool {
+  every first in 0..7 {
+    every second in 0..7 { not @clashes(group, person, first, second) }
+  }
+}
+
 // Each day is planned by itself, so hours with almost no break between them can clash. The week is
 // taken to repeat, which matters for a night shift on Sunday.
 pub fn Week.find_clash(self, group: Group) -> Clash? {
+  proved require @keeps_every_rule(group)
+  claim if result is none {
+    every person in 0..group.people.size { @leaves_time_to_get_home(group, person) }
+  }
+
+  claim if result is some(clash) {
+    @clashes(group, clash.person, Int(clash.first), Int(clash.second))
+  }
+
   for person in 0..group.people.size {
-    absences = @days.filter_map(day => day.absence_of(group, person))
+    invariant every done in 0..person { @leaves_time_to_get_home(group, done) }
+
+    absences = @absences_of(group, person)
     for at, earlier in absences {
+      invariant every done in 0..at {
+        is_back_in_time(absences[done], next_absence(absences, done))
+      }
+
       later = absences[(at + 1) % absences.size]
       days_apart = (Int(later.day) - Int(earlier.day) - 1).floor_mod(7) + 1
+      prove later == next_absence(absences, at)
+      prove is_back_in_time(earlier, later)
+        == (later.leaves + days_apart * minutes_per_day >= earlier.returns)
       if later.leaves + days_apart * minutes_per_day < earlier.returns {
+        proof clash_shows_in_absences(self, group, person, earlier, later)
         return Clash { person, first: earlier.day, second: later.day }
       }
     }
+
+    proof neighbors_are_enough(self, group, person, absences)
   }
 
   none
 }
 
-// When someone is away from home. For someone with no ride, only their working hours are known.
+// When someone is away from home.
 data Absence { day: Weekday, leaves: Time, returns: Time }
 
+fn Week.absences_of(self, group: Group, person: PersonId) -> List<Absence> {
+  proved require @keeps_every_rule(group), person < group.people.size
+  claim lists_absences(self, group, person, result, 7)
+
+  var absences = List<Absence>()
+  for at, day in @days {
+    invariant lists_absences(self, group, person, absences, at)
+
+    if day.absence_of(group, person) is some(absence) { absences.push(absence) }
+  }
+
+  absences
+}
+
 fn Day.absence_of(self, group: Group, person: PersonId) -> Absence? {
+  proved require @has_sound_times(group), person < group.people.size
+  claim (result is not none) == group.people[person].works_on(@weekday)
+  claim if result is some(absence) { @is_absence(group, person, absence) }
+
   hours = try group.people[person].hours_on(@weekday)
-  Absence {
+  absence = Absence {
     day: @weekday,
     leaves: @seat_of(person, :to_work)?.door_time() else hours.start,
     returns: @seat_of(person, :home)?.door_time() else hours.end,
   }
+
+  proof door_times_make_absence(self, group, person, absence)
+  absence
 }

@@ -71,3 +71,20 @@ test clash_of {
   "mon 23:55-23:50", "wed 0:10-8:00" => (:mon, :wed)
   "mon 22:00-6:00", "wed 5:00-12:00" => none
 }
+
+// Cy's night shift ends at 6:00 on Tuesday, with no ride. Ann would call 20 minutes before `start`.
+fn passenger_clash(start: Str) -> Clash? {
+  group = read_group(
+    elm
+      + neighbor("Ann", "tue 6:20-12:00", "tue 4")
+      + neighbor("Cy", "mon 22:00-6:00")
+      + "hours tue {start}-12:00"
+  )
+  plan_week(group, Tally(group)).find_clash(group)
+}
+
+test passenger_clash {
+  "6:20" => none
+  "6:19" => Clash { person: 1, first: :mon, second: :tue }
+  "5:59" => Clash { person: 1, first: :mon, second: :tue }
+}
