@@ -25,6 +25,7 @@ pub data Person {
 }
 
 pub data Group { people: List<Person>, travel: Travel }
+  where every person in people { person.home < travel.place_count() }
 
 pub fn Person.hours_on(self, day: Weekday) -> Hours? { @hours[Int(day)] }
 

@@ -19,15 +19,18 @@ pub type Rule =
 
 // `morning` is the tally at the start of the day.
 pub spec fn keeps_every_rule(group: Group, day: Weekday, morning: Tally, cars: [Car]) -> Bool {
-  makes_round_trips(group, day, cars) and every car in cars {
-    returns_with_its_driver(group, day, car)
-      and fits_its_seats(group, day, car)
-      and stays_within_detour(group, car)
-      and suits_working_hours(group, day, car)
-      and can_be_driven(group, car)
-      and stays_within_lead(group, day, morning, car.to_work)
-      and stays_within_lead(group, day, morning, car.home)
-  }
+  makes_round_trips(group, day, cars)
+    and every car in cars { is_lawful_car(group, day, morning, car) }
+}
+
+pub spec fn is_lawful_car(group: Group, day: Weekday, morning: Tally, car: Car) -> Bool {
+  returns_with_its_driver(group, day, car)
+    and fits_its_seats(group, day, car)
+    and stays_within_detour(group, car)
+    and suits_working_hours(group, day, car)
+    and can_be_driven(group, car)
+    and stays_within_lead(group, day, morning, car.to_work)
+    and stays_within_lead(group, day, morning, car.home)
 }
 
 // Someone who works and has a car always gets there. Only someone without one can be left out.

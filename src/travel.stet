@@ -170,7 +170,7 @@ fn trace_back(roads: ProofOnly<List<Road>>, paths: graph.ShortestPaths, start: P
   }
 }
 
-pub spec fn Travel.place_count(self) -> Int { @quickest.size }
+pub fn Travel.place_count(self) -> Size { @quickest.size }
 
 pub fn Travel.minutes(self, start: Place, end: Place) -> Int {
   claim result == @known_minutes(start, end)
@@ -181,7 +181,7 @@ pub fn Travel.minutes(self, start: Place, end: Place) -> Int {
 // The same for claims, which need a value even for a place that doesn't exist.
 pub spec fn Travel.known_minutes(self, start: Int, end: Int) -> Int { entry(@quickest, start, end) }
 
-pub proof fn stop_saves_no_time(times: Travel, start: Place, stop: Place, end: Place) {
+pub proof fn stop_saves_no_time(times: Travel, start: Int, stop: Place, end: Int) {
   require stop < times.place_count()
   claim times.known_minutes(start, end)
     <= times.known_minutes(start, stop) + times.known_minutes(stop, end)

@@ -1,0 +1,184 @@
+// A lineup is a trip's riders in the order of its stops, before it has any times. The search works
+// on lineups, so this module says which ones will keep the rules. It has only proofs, and no code.
+import ./clock { Weekday }
+import ./group { Group, PersonId }
+import ./rules
+import ./tally { Tally }
+import ./travel
+import ./trips { Car, Trip, Way, due_at, is_timetable, place_of, route_minutes, wait_of }
+
+// All that a day's plan is judged by. `morning` is the tally at the start of the day.
+pub spec data Terms { group: Group, day: Weekday, morning: Tally }
+
+pub spec fn Terms.allows(self, way: Way, riders: [PersonId]) -> Bool {
+  opaque
+  riders.first() is some(driver)
+    and @group.people.get(driver) is some(owner)
+    and owner.seats_on(@day) is some(seats)
+    and riders.size <= seats
+    and @detour(way, riders) <= owner.detour
+    and (every id in riders { @works(id) })
+    and (every id in riders[1..] { rules.may_be_asked(@group, @day, @morning, driver, id) })
+    and every id in riders {
+      every other in riders { @will_wait_for(way, id, other) }
+    }
+}
+
+pub spec fn Terms.works(self, id: Int) -> Bool {
+  @group.people.get(id) is some(person) and person.works_on(@day)
+}
+
+pub spec fn Terms.has_car(self, id: Int) -> Bool {
+  @group.people.get(id) is some(person) and person.has_car_on(@day)
+}
+
+pub spec fn Terms.detour(self, way: Way, riders: [PersonId]) -> Int {
+  if riders.size == 0 { return 0 }
+  route_minutes(@group, way, riders)
+    - way.known_leg(@group.travel, place_of(@group, riders, 0), travel.work)
+}
+
+// Whether `id` would wait no longer than they agreed to, on a trip that's timed for `other`.
+pub spec fn Terms.will_wait_for(self, way: Way, id: Int, other: Int) -> Bool {
+  @group.people.get(id) is some(person)
+    and wait_of(@group, @day, way, id, due_at(@group, @day, way, other)) <= person.wait
+}
+
+// Two lineups that are allowed, and have the same driver, make a car that keeps the rules.
+pub proof fn make_a_lawful_car(terms: Terms, there: [PersonId], back: [PersonId], car: Car) {
+  require terms.allows(:to_work, there),
+    is_timetable(terms.group, terms.day, :to_work, there, car.to_work)
+  require terms.allows(:home, back), is_timetable(terms.group, terms.day, :home, back, car.home)
+  require there[0] == back[0]
+  claim rules.is_lawful_car(terms.group, terms.day, terms.morning, car)
+
+  unfold terms.allows(:to_work, there)
+  unfold terms.allows(:home, back)
+  prove rules.returns_with_its_driver(terms.group, terms.day, car)
+  prove rules.fits_its_seats(terms.group, terms.day, car)
+  prove rules.stays_within_detour(terms.group, car)
+  prove rules.suits_working_hours(terms.group, terms.day, car)
+  prove rules.can_be_driven(terms.group, car)
+  prove rules.stays_within_lead(terms.group, terms.day, terms.morning, car.to_work)
+  prove rules.stays_within_lead(terms.group, terms.day, terms.morning, car.home)
+}
+
+pub spec fn with_stop(riders: [PersonId], at: Int, rider: PersonId) -> [PersonId] {
+  if 0 <= at <= riders.size { riders[..at] + [rider] + riders[at..] } else { riders }
+}
+
+// What it adds to a trip to make `rider` its stop number `at`.
+pub spec fn Terms.added_minutes(
+  self,
+  way: Way,
+  riders: [PersonId],
+  at: Int,
+  rider: PersonId,
+) -> Int {
+  outer = place_of(@group, riders, at - 1)
+  home = @group.people.get(rider)?.home else travel.work
+  inner = place_of(@group, riders, at)
+  way.known_leg(@group.travel, outer, home)
+    + way.known_leg(@group.travel, home, inner)
+    - way.known_leg(@group.travel, outer, inner)
+}
+
+// Whether the seats, the hours and the tally let `rider` join, wherever their stop goes.
+pub spec fn Terms.has_room(self, way: Way, riders: [PersonId], rider: PersonId) -> Bool {
+  riders.first() is some(driver)
+    and @group.people.get(driver) is some(owner)
+    and owner.seats_on(@day) is some(seats)
+    and riders.size < seats
+    and rules.may_be_asked(@group, @day, @morning, driver, rider)
+    and every other in riders {
+      @will_wait_for(way, rider, other) and @will_wait_for(way, other, rider)
+    }
+}
+
+pub spec fn Terms.is_on_the_way(
+  self,
+  way: Way,
+  riders: [PersonId],
+  at: Int,
+  rider: PersonId,
+) -> Bool {
+  1 <= at <= riders.size
+    and @group.people.get(riders[0]) is some(owner)
+    and @detour(way, riders) + @added_minutes(way, riders, at, rider) <= owner.detour
+}
+
+proof fn stop_adds_its_minutes(
+  terms: Terms,
+  way: Way,
+  riders: [PersonId],
+  at: Int,
+  rider: PersonId,
+) {
+  require 1 <= at <= riders.size
+  decreases at
+  claim route_minutes(terms.group, way, with_stop(riders, at, rider))
+    == route_minutes(terms.group, way, riders) + terms.added_minutes(way, riders, at, rider)
+
+  prove with_stop(riders, at, rider)[1..] == with_stop(riders[1..], at - 1, rider)
+
+  if at > 1 {
+    stop_adds_its_minutes(terms, way, riders[1..], at - 1, rider)
+  }
+}
+
+pub proof fn driving_alone_is_allowed(terms: Terms, way: Way, driver: PersonId) {
+  require terms.works(driver), terms.has_car(driver)
+  claim terms.allows(way, [driver]), terms.detour(way, [driver]) == 0
+}
+
+pub proof fn adding_a_stop(terms: Terms, way: Way, riders: [PersonId], at: Int, rider: PersonId) {
+  require terms.allows(way, riders), terms.works(rider)
+  require terms.has_room(way, riders, rider), terms.is_on_the_way(way, riders, at, rider)
+  claim terms.detour(way, with_stop(riders, at, rider))
+    == terms.detour(way, riders) + terms.added_minutes(way, riders, at, rider)
+  claim terms.allows(way, with_stop(riders, at, rider))
+
+  stop_adds_its_minutes(terms, way, riders, at, rider)
+  longer = with_stop(riders, at, rider)
+  prove longer[0] == riders[0]
+  prove every id in longer { id == rider or riders.has(id) }
+  prove every id in longer[1..] { id == rider or riders[1..].has(id) }
+  unfold terms.allows(way, riders)
+  unfold terms.allows(way, longer)
+}
+
+// Any passenger can be dropped, since that never makes the route longer.
+pub proof fn dropping_a_stop(terms: Terms, way: Way, riders: [PersonId], at: Int) {
+  require terms.allows(way, riders), 1 <= at < riders.size
+  claim terms.detour(way, riders.without(at))
+    == terms.detour(way, riders) - terms.added_minutes(way, riders.without(at), at, riders[at])
+  claim terms.allows(way, riders.without(at))
+
+  shorter = riders.without(at)
+  prove with_stop(shorter, at, riders[at]) == riders
+  stop_adds_its_minutes(terms, way, shorter, at, riders[at])
+  unfold terms.allows(way, riders)
+  stop_costs_time(
+    terms,
+    way,
+    place_of(terms.group, shorter, at - 1),
+    riders[at],
+    place_of(terms.group, shorter, at),
+  )
+  prove terms.added_minutes(way, shorter, at, riders[at]) >= 0
+  prove every id in shorter { riders.has(id) }
+  prove every id in shorter[1..] { riders[1..].has(id) }
+  unfold terms.allows(way, shorter)
+}
+
+proof fn stop_costs_time(terms: Terms, way: Way, outer: Int, rider: PersonId, inner: Int) {
+  require rider < terms.group.people.size
+
+  spec times = terms.group.travel
+  spec home = terms.group.people[rider].home
+  claim way.known_leg(times, outer, inner)
+    <= way.known_leg(times, outer, home) + way.known_leg(times, home, inner)
+
+  travel.stop_saves_no_time(times, outer, home, inner)
+  travel.stop_saves_no_time(times, inner, home, outer)
+}
