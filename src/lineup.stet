@@ -17,7 +17,7 @@ pub spec fn Terms.allows(self, way: Way, riders: [PersonId]) -> Bool {
     and owner.seats_on(@day) is some(seats)
     and riders.size <= seats
     and @detour(way, riders) <= owner.detour
-    and (every id in riders { @works(id) })
+    and @all_work(riders)
     and (every id in riders[1..] { rules.may_be_asked(@group, @day, @morning, driver, id) })
     and every id in riders {
       every other in riders { @will_wait_for(way, id, other) }
@@ -26,6 +26,16 @@ pub spec fn Terms.allows(self, way: Way, riders: [PersonId]) -> Bool {
 
 pub spec fn Terms.works(self, id: Int) -> Bool {
   @group.people.get(id) is some(person) and person.works_on(@day)
+}
+
+pub spec fn Terms.all_work(self, ids: [PersonId]) -> Bool {
+  every id in ids { @works(id) }
+}
+
+pub spec fn Terms.are_the_workers(self, ids: [PersonId]) -> Bool {
+  @all_work(ids) and every id in 0..@group.people.size {
+    if @works(id) { ids.count(other => other == id) == 1 }
+  }
 }
 
 pub spec fn Terms.has_car(self, id: Int) -> Bool {
@@ -67,6 +77,19 @@ pub spec fn with_stop(riders: [PersonId], at: Int, rider: PersonId) -> [PersonId
   if 0 <= at <= riders.size { riders[..at] + [rider] + riders[at..] } else { riders }
 }
 
+pub proof fn stop_adds_one_rider(riders: [PersonId], at: Int, rider: PersonId) {
+  require 0 <= at <= riders.size
+  claim with_stop(riders, at, rider).has(rider)
+  claim every id in riders { with_stop(riders, at, rider).has(id) }
+  claim every id in with_stop(riders, at, rider) { id == rider or riders.has(id) }
+}
+
+pub spec fn has_no_repeats(ids: [PersonId]) -> Bool {
+  every j in 0..ids.size {
+    every i in 0..j { ids[i] != ids[j] }
+  }
+}
+
 // What it adds to a trip to make `rider` its stop number `at`.
 pub spec fn Terms.added_minutes(
   self,
@@ -105,6 +128,12 @@ pub spec fn Terms.is_on_the_way(
   1 <= at <= riders.size
     and @group.people.get(riders[0]) is some(owner)
     and @detour(way, riders) + @added_minutes(way, riders, at, rider) <= owner.detour
+}
+
+pub spec fn Terms.can_join(self, way: Way, riders: [PersonId], rider: PersonId) -> Bool {
+  opaque
+  @has_room(way, riders, rider)
+    and any at in 1..=riders.size { @is_on_the_way(way, riders, at, rider) }
 }
 
 proof fn stop_adds_its_minutes(

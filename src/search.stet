@@ -5,6 +5,7 @@
 import random
 import ./clock { Weekday }
 import ./group { Group, PersonId }
+import ./lineup { Terms }
 import ./seating { Offer, Score, Seating }
 import ./tally { Tally }
 import ./trips { Car, Way }
@@ -42,6 +43,20 @@ type Search {
   // The seed is fixed, so that the same files always give the same plan.
   rng: random.Rng = random.new(1),
 }
+  claim @seating.is_sound()
+  claim lists_carriers(@seating.terms(), @carriers)
+  claim lists_partners(@seating.terms(), @partners)
+  claim every method { @seating.terms() == old @seating.terms() }
+
+spec fn lists_carriers(terms: Terms, carriers: [[List<PersonId>; 2]]) -> Bool {
+  every pair in carriers {
+    every drivers in pair { terms.all_work(drivers) }
+  }
+}
+
+spec fn lists_partners(terms: Terms, partners: [List<PersonId>]) -> Bool {
+  every others in partners { terms.all_work(others) }
+}
 
 pub fn choose_cars(group: Group, day: Weekday, counts: Tally) -> List<Car> {
   var search = Search(group, day, counts)
@@ -71,7 +86,11 @@ fn Search.new(group: Group, day: Weekday, counts: Tally) -> Search {
   var carriers = List<[List<PersonId>; 2]>.filled(group.people.size, [[], []])
   var partners = List<List<PersonId>>.filled(group.people.size, [])
   for id in seating.workers {
+    invariant lists_carriers(seating.terms(), carriers), lists_partners(seating.terms(), partners)
+
     for way in Way.all {
+      invariant lists_carriers(seating.terms(), carriers)
+
       carriers[id][Int(way)] = seating.workers.filter(other => seating.could_carry(other, id, way))
     }
 
@@ -97,6 +116,8 @@ fn Search.seat_everyone(edit self) {
 
 // `sharers` are those who have a partner. Nothing can be changed for anyone else.
 fn Search.improve(edit self, sharers: [PersonId], stage: Stage) {
+  proved require @seating.terms().all_work(sharers)
+
   for round in 0..rounds_per_person * sharers.size {
     before = @seating.score
     @reseat(@pick_around(sharers[round % sharers.size]))
@@ -106,6 +127,9 @@ fn Search.improve(edit self, sharers: [PersonId], stage: Stage) {
 
 // Returns `first`, and a few people who are linked to them by rides that they could share.
 fn Search.pick_around(edit self, first: PersonId) -> List<PersonId> {
+  proved require @seating.terms().works(first)
+  claim @seating.terms().all_work(result)
+
   var picked: List<PersonId> = [first]
   for _ in 0..@rng.below(max_picked) {
     from = @rng.choice(picked) else panic("the first is always picked")
@@ -116,6 +140,8 @@ fn Search.pick_around(edit self, first: PersonId) -> List<PersonId> {
 }
 
 fn Search.reseat(edit self, picked: [PersonId]) {
+  proved require @seating.terms().all_work(picked)
+
   cars_before = @seating.score.cars
   var freed = picked.filter(id => not @seating.is_seated(id))
   for id in picked {
@@ -133,6 +159,8 @@ fn Search.reseat(edit self, picked: [PersonId]) {
 
 // Finds someone a ride both ways. Failing that they drive, or are left out if they have no car.
 fn Search.seat(edit self, id: PersonId) {
+  proved require @seating.terms().works(id)
+
   if @seating.is_seated(id) { return }
   if not @seating.has_car(id) { @recruit_drivers(id) }
 
@@ -144,6 +172,9 @@ fn Search.seat(edit self, id: PersonId) {
 }
 
 fn Search.best_offer(edit self, rider: PersonId, way: Way) -> Offer? {
+  proved require @seating.terms().works(rider)
+  claim if result is some(offer) { offer.way == way and @seating.is_open(offer, rider) }
+
   var best: Offer? = none, best_rank = (0, 0)
   for driver in @carriers[rider][Int(way)] {
     offer = @seating.offer(driver, rider, way) else continue
@@ -161,6 +192,8 @@ fn Search.best_offer(edit self, rider: PersonId, way: Way) -> Offer? {
 
 // Puts more cars on the road, if that's what it takes for `rider` to have a seat both ways.
 fn Search.recruit_drivers(edit self, rider: PersonId) {
+  proved require @seating.terms().works(rider)
+
   if Way.all.any(way => not @has_offer(rider, way) and @idle_carriers(rider, way).is_empty()) {
     return
   }
@@ -170,13 +203,14 @@ fn Search.recruit_drivers(edit self, rider: PersonId) {
 
     idle = @idle_carriers(rider, way)
     driver = @rng.choice(idle) else panic("there's a seat or an idle car each way")
-    var freed = List<PersonId>()  // This only gets the new driver, who was a passenger.
-    if @seating.is_seated(driver) { @seating.unseat(driver, edit freed) }
+    if @seating.is_seated(driver) { @seating.cancel_rides(driver) }
     @seating.drive(driver)
   }
 }
 
 fn Search.has_offer(self, rider: PersonId, way: Way) -> Bool {
+  proved require @seating.terms().works(rider)
+
   @carriers_of(rider, way).any(driver => @seating.offer(driver, rider, way) is not none)
 }
 

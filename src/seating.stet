@@ -2,9 +2,12 @@
 // seats that keep the rules, and every change can be undone, so a search can try things cheaply.
 import ./clock { Time, Weekday }
 import ./group { Group, Person, PersonId }
+import ./lineup { Terms, has_no_repeats, with_stop }
 import ./tally { Tally }
 import ./travel { Place }
 import ./trips { Car, Way }
+
+part proofs/seating
 
 // Lower is better, and each field only breaks a tie in those before it.
 pub data Score {
@@ -19,6 +22,12 @@ pub Score is Ordered
 
 // A place in a driver's car, which would be stop number `at` on one of their trips.
 pub data Offer { way: Way, driver: PersonId, at: Size, added_minutes: Int }
+
+pub spec fn Offer.fits(self, terms: Terms, riders: [PersonId], rider: PersonId) -> Bool {
+  terms.has_room(@way, riders, rider)
+    and terms.is_on_the_way(@way, riders, @at, rider)
+    and @added_minutes == terms.added_minutes(@way, riders, @at, rider)
+}
 
 // One person's part in the trips that go one way.
 data Half {
@@ -57,19 +66,47 @@ pub type Seating {
   halves: List<[Half; 2]>,
   balances: List<Int>,
   changes: List<Change> = [],
+  // The halves as they were at the last `keep`.
+  kept: ProofOnly<Halves>,
+}
+  claim Terms { group: @group, day: @day, morning: @morning }.are_the_workers(@workers)
+
+pub spec fn Seating.terms(self) -> Terms { Terms { group: @group, day: @day, morning: @morning } }
+
+// The plan so far keeps the rules, and so does the one that `undo` goes back to. This can't be a
+// claim on the type, since it's false between the two changes that seat a passenger.
+pub spec fn Seating.is_sound(self) -> Bool {
+  is_lawful(@terms(), @halves)
+    and is_lawful(@terms(), @kept)
+    and rewinds_to(@halves, @changes, @kept)
+}
+
+// This is empty unless they're driving.
+pub spec fn Seating.riders_of(self, driver: Int, way: Way) -> [PersonId] {
+  pair = @halves.get(driver) else return []
+  pair[Int(way)].riders
+}
+
+pub spec fn Seating.is_open(self, offer: Offer, rider: PersonId) -> Bool {
+  offer.fits(@terms(), @riders_of(offer.driver, offer.way), rider)
 }
 
 // Starts with nobody seated.
 pub fn Seating.new(group: Group, day: Weekday, morning: Tally) -> Seating {
+  require morning.rows.size >= group.people.size
+  claim result.is_sound(), result.terms() == Terms { group, day, morning }
+
   ids = List.filled_by(group.people.size, id => PersonId(id))
   workers = ids.filter(id => group.people[id].works_on(day))
+  halves = group.people.map(person => halves_of(person, day))
   Seating {
     group,
     day,
     morning,
     workers,
     score: Score { left_out: workers.size },
-    halves: group.people.map(person => halves_of(person, day)),
+    kept: proof_only(halves),
+    halves,
     balances: ids.map(id => morning.rows[id].balance()),
   }
 }
@@ -96,16 +133,30 @@ pub fn Seating.balance(self, id: PersonId) -> Int { @balances[id] }
 
 // Whether `driver` could take `rider` this way in an otherwise empty car.
 pub fn Seating.could_carry(self, driver: PersonId, rider: PersonId, way: Way) -> Bool {
+  proved require @is_sound(), @terms().works(driver), @terms().works(rider)
+  claim result == (driver != rider and @terms().can_join(way, [driver], rider))
+
   driver != rider and @fit(rider, way, [driver], 0) is not none
 }
 
 // The quickest place for `rider` on this driver's trip, if they're driving and can take one more.
 pub fn Seating.offer(self, driver: PersonId, rider: PersonId, way: Way) -> Offer? {
+  proved require @is_sound(), @terms().works(rider)
+  claim if result is some(offer) { offer.way == way and @is_open(offer, rider) }
+
   half = @half(driver, way)
+  proof look_at(@terms(), @halves, driver, way)
   if half.riders.is_empty() { none } else { @fit(rider, way, half.riders, half.detour) }
 }
 
 fn Seating.fit(self, rider: PersonId, way: Way, riders: [PersonId], detour: Int) -> Offer? {
+  proved require is_consistent(@terms(), @halves), detour == @terms().detour(way, riders)
+  proved require @terms().works(rider), @terms().all_work(riders)
+  claim (result is not none) == @terms().can_join(way, riders, rider)
+  claim if result is some(offer) {
+    offer.way == way and offer.driver == riders[0] and offer.fits(@terms(), riders, rider)
+  }
+
   driver = riders[0]
   owner = @group.people[driver]
   if riders.size >= try owner.seats_on(@day) { return none }
@@ -113,14 +164,30 @@ fn Seating.fit(self, rider: PersonId, way: Way, riders: [PersonId], detour: Int)
 
   // Ranges of times that overlap in pairs all share some time.
   mine = @half(rider, way)
-  for other in riders {
+  proof look_at(@terms(), @halves, rider, way)
+  for done, other in riders {
+    invariant every id in riders[..done] {
+      @terms().will_wait_for(way, rider, id) and @terms().will_wait_for(way, id, rider)
+    }
+
     theirs = @half(other, way)
+    proof look_at(@terms(), @halves, other, way)
     if theirs.latest < mine.earliest or mine.latest < theirs.earliest { return none }
   }
 
+  prove @terms().has_room(way, riders, rider)
   var best: Offer? = none, allowed = owner.detour - detour
   for at in 1..=riders.size {
+    invariant allowed <= owner.detour - detour
+    invariant if best is some(offer) {
+      offer.way == way and offer.driver == driver and offer.fits(@terms(), riders, rider)
+    } else {
+      allowed == owner.detour - detour
+        and every tried in 1..at { not @terms().is_on_the_way(way, riders, tried, rider) }
+    }
+
     added_minutes = @minutes_for_stop(way, riders[at - 1], rider, riders.get(at))
+    prove added_minutes == @terms().added_minutes(way, riders, at, rider)
     if added_minutes <= allowed {
       best = Offer { way, driver, at, added_minutes }
       allowed = added_minutes
@@ -156,6 +223,13 @@ fn Seating.leg(self, way: Way, outer: Place, inner: Place) -> Int {
 
 pub fn Seating.drive(edit self, driver: PersonId) {
   require @has_car(driver), not @is_seated(driver)
+  proved require @is_sound(), @terms().works(driver)
+  claim @is_sound()
+
+  proof {
+    look_at(@terms(), @halves, driver, :to_work)
+    look_at(@terms(), @halves, driver, :home)
+  }
 
   @make(:start_car(driver))
 }
@@ -163,6 +237,13 @@ pub fn Seating.drive(edit self, driver: PersonId) {
 // A passenger gets both of their rides at once, so nobody is ever seated just one way.
 pub fn Seating.ride(edit self, rider: PersonId, there: Offer, back: Offer) {
   require not @is_seated(rider), there.way == :to_work, back.way == :home
+  proved require @is_sound(), @terms().works(rider), @is_open(there, rider), @is_open(back, rider)
+  claim @is_sound()
+
+  proof {
+    look_at(@terms(), @halves, there.driver, :to_work)
+    look_at(@terms(), @halves, back.driver, :home)
+  }
 
   @make(:board(rider, there))
   @make(:board(rider, back))
@@ -171,22 +252,63 @@ pub fn Seating.ride(edit self, rider: PersonId, there: Offer, back: Offer) {
 // Takes someone out of the plan, with their passengers if they drive, and adds them all to `freed`.
 pub fn Seating.unseat(edit self, id: PersonId, edit freed: List<PersonId>) {
   require @is_seated(id)
+  proved require @is_sound(), @terms().all_work(freed), @terms().works(id)
+  claim @is_sound(), @terms().all_work(freed)
 
   if @is_driving(id) {
-    for way in Way.all {
-      while @half(id, way).riders.get(1) is some(passenger) { @unseat(passenger, edit freed) }
+    @empty_trip(id, :to_work, edit freed)
+    @empty_trip(id, :home, edit freed)
+    proof {
+      look_at(@terms(), @halves, id, :to_work)
+      look_at(@terms(), @halves, id, :home)
     }
 
     @make(:park_car(id))
   } else {
-    for way in Way.all { @make(:alight(id, @seat_held(id, way))) }
+    @cancel_rides(id)
   }
 
   freed.push(id)
 }
 
+fn Seating.empty_trip(edit self, driver: PersonId, way: Way, edit freed: List<PersonId>) {
+  proved require @is_sound(), driver < @halves.size, @is_driving(driver), @terms().all_work(freed)
+  claim @terms().all_work(freed)
+  claim @is_sound(), @is_driving(driver), @riders_of(driver, way).size <= 1
+  claim @riders_of(driver, :to_work).size <= old @riders_of(driver, :to_work).size
+
+  while @half(driver, way).riders.get(1) is some(passenger) {
+    invariant @is_sound(), @is_driving(driver), @terms().all_work(freed)
+    invariant @riders_of(driver, :to_work).size <= old @riders_of(driver, :to_work).size
+
+    proof look_at(@terms(), @halves, driver, way)
+    @cancel_rides(passenger)
+    freed.push(passenger)
+  }
+}
+
+// Takes a passenger out of both of their trips.
+pub fn Seating.cancel_rides(edit self, rider: PersonId) {
+  require @is_seated(rider), not @is_driving(rider)
+  proved require @is_sound()
+  claim @is_sound()
+  claim every id in 0..@halves.size {
+    @is_driving(id) == old @is_driving(id)
+      and @riders_of(id, :to_work).size <= old @riders_of(id, :to_work).size
+  }
+
+  @make(:alight(rider, @seat_held(rider, :to_work)))
+  @make(:alight(rider, @seat_held(rider, :home)))
+}
+
 fn Seating.seat_held(self, rider: PersonId, way: Way) -> Offer {
+  proved require is_consistent(@terms(), @halves), rider < @halves.size
+  proved require @driver_of(rider, way) is some(other) and other != rider
+  claim result.way == way, is_allowed(@terms(), @halves, :alight(rider, result))
+
+  proof look_at(@terms(), @halves, rider, way)
   driver = @driver_of(rider, way) else panic("a passenger has a driver each way")
+  proof look_at(@terms(), @halves, driver, way)
   riders = @half(driver, way).riders
   at = riders.find(rider) else panic("a passenger is among their driver's riders")
   added_minutes = @minutes_for_stop(way, riders[at - 1], rider, riders.get(at + 1))
@@ -194,19 +316,42 @@ fn Seating.seat_held(self, rider: PersonId, way: Way) -> Offer {
 }
 
 // Makes the changes so far final.
-pub fn Seating.keep(edit self) { @changes.clear() }
+pub fn Seating.keep(edit self) {
+  proved require @is_sound()
+  claim @is_sound()
+
+  @changes.clear()
+  @kept = proof_only(@halves)
+}
 
 // Undoes all that has changed since the last `keep`.
 pub fn Seating.undo(edit self) {
-  while @changes.pop() is some(change) { @apply(change.inverse()) }
+  proved require @is_sound()
+  claim @is_sound(), @halves == @kept
+
+  while @changes.pop() is some(change) {
+    invariant rewinds_to(@halves, @changes, @kept)
+
+    @apply(change.inverse())
+  }
 }
 
 fn Seating.make(edit self, change: Change) {
+  proved require is_consistent(@terms(), @halves), rewinds_to(@halves, @changes, @kept)
+  proved require is_allowed(@terms(), @halves, change)
+  claim is_consistent(@terms(), @halves), rewinds_to(@halves, @changes, @kept)
+  claim is_step(old @halves, change, @halves)
+
   @apply(change)
+  proof step_stays_consistent(@terms(), old @halves, change, @halves)
+  proof step_can_be_undone(old @halves, @changes, @kept, change, @halves)
   @changes.push(change)
 }
 
 fn Seating.apply(edit self, change: Change) {
+  proved require can_apply(@halves, change)
+  claim is_step(old @halves, change, @halves)
+
   match change {
     :start_car(driver) => {
       for way in Way.all {

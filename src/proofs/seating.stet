@@ -1,0 +1,289 @@
+// What a Seating's halves always satisfy, and why each change keeps that true.
+part of seating
+
+type Halves = List<[Half; 2]>
+
+// Everyone drives both ways, rides both ways or isn't seated, and every trip is allowed.
+spec fn is_lawful(terms: Terms, halves: Halves) -> Bool {
+  is_consistent(terms, halves) and every id, pair in halves {
+    (pair[0].driver is none) == (pair[1].driver is none)
+      and (pair[0].driver == id) == (pair[1].driver == id)
+  }
+}
+
+// This much also holds between the two changes that seat or unseat a passenger.
+spec fn is_consistent(terms: Terms, halves: Halves) -> Bool {
+  halves.size == terms.group.people.size
+    and terms.morning.rows.size >= halves.size
+    and every way: Way { is_consistent_going(terms, halves, way) }
+}
+
+spec fn is_consistent_going(terms: Terms, halves: Halves, way: Way) -> Bool {
+  opaque
+  every id, pair in halves {
+    is_valid_half(terms, pair[Int(way)], id, way) and is_linked(halves, id, way)
+  }
+}
+
+spec fn is_valid_half(terms: Terms, half: Half, id: Int, way: Way) -> Bool {
+  has_their_window(terms, half, id, way)
+    and half.detour == terms.detour(way, half.riders)
+    and if half.driver == id {
+      half.riders.size > 0
+        and half.riders[0] == id
+        and terms.allows(way, half.riders)
+        and has_no_repeats(half.riders)
+    } else {
+      half.riders.size == 0
+    }
+}
+
+spec fn has_their_window(terms: Terms, half: Half, id: Int, way: Way) -> Bool {
+  due = trips.due_at(terms.group, terms.day, way, id)
+  if terms.works(id) and terms.group.people.get(id) is some(person) {
+    half.latest - half.earliest == person.wait
+      and due == if way is :to_work { half.latest } else { half.earliest }
+  }
+}
+
+// This person's riders name them as their driver, and their own driver lists them.
+spec fn is_linked(halves: Halves, id: Int, way: Way) -> Bool {
+  require 0 <= id < halves.size
+
+  half = halves[id][Int(way)]
+  (every rider in half.riders { rider < halves.size and halves[rider][Int(way)].driver == id })
+    and if half.driver is some(driver) {
+      driver < halves.size and any rider in halves[driver][Int(way)].riders { rider == id }
+    }
+}
+
+proof fn look_at(terms: Terms, halves: Halves, id: Int, way: Way) {
+  require is_consistent(terms, halves), 0 <= id < halves.size
+  claim is_valid_half(terms, halves[id][Int(way)], id, way), is_linked(halves, id, way)
+
+  unfold is_consistent_going(terms, halves, way)
+}
+
+// Whether `after` is `before` with just this change made.
+spec fn is_step(before: Halves, change: Change, after: Halves) -> Bool {
+  after.size == before.size and every id in 0..before.size {
+    is_half_step(before[id][0], id, :to_work, change, after[id][0])
+      and is_half_step(before[id][1], id, :home, change, after[id][1])
+  }
+}
+
+spec fn is_half_step(before: Half, id: Int, way: Way, change: Change, after: Half) -> Bool {
+  match change {
+    :start_car(driver) if id == driver => after == Half { ..before, driver, riders: [driver] }
+    :park_car(driver) if id == driver => after == Half { ..before, driver: none, riders: [] }
+    :board(rider, offer) if way == offer.way and id == rider => after
+      == Half { ..before, driver: offer.driver }
+    :alight(rider, offer) if way == offer.way and id == rider => after
+      == Half { ..before, driver: none }
+    :board(rider, offer) if way == offer.way and id == offer.driver =>
+      adds_stop(before, rider, offer, after)
+    :alight(rider, offer) if way == offer.way and id == offer.driver =>
+      adds_stop(after, rider, offer, before)
+    else => after == before
+  }
+}
+
+spec fn adds_stop(shorter: Half, rider: PersonId, offer: Offer, longer: Half) -> Bool {
+  longer.riders == with_stop(shorter.riders, offer.at, rider)
+    and 1 <= offer.at <= shorter.riders.size
+    and longer.detour == shorter.detour + offer.added_minutes
+    and longer.driver == shorter.driver
+    and longer.earliest == shorter.earliest
+    and longer.latest == shorter.latest
+}
+
+// Whether the change makes sense for these halves, whatever the rules say.
+spec fn can_apply(halves: Halves, change: Change) -> Bool {
+  match change {
+    :start_car(driver) => driver < halves.size
+      and every half in halves[driver] { half.driver is none and half.riders.size == 0 }
+    :park_car(driver) => driver < halves.size
+      and every half in halves[driver] { half.driver == driver and half.riders == [driver] }
+    :board(rider, offer) => rider < halves.size
+      and offer.driver < halves.size
+      and rider != offer.driver
+      and halves[rider][Int(offer.way)].driver is none
+      and 1 <= offer.at <= halves[offer.driver][Int(offer.way)].riders.size
+    :alight(rider, offer) => rider < halves.size
+      and offer.driver < halves.size
+      and rider != offer.driver
+      and halves[rider][Int(offer.way)].driver == offer.driver
+      and offer.at >= 1
+      and halves[offer.driver][Int(offer.way)].riders.get(offer.at) == rider
+  }
+}
+
+spec fn is_allowed(terms: Terms, halves: Halves, change: Change) -> Bool {
+  can_apply(halves, change) and match change {
+    :start_car(driver) => terms.works(driver) and terms.has_car(driver)
+    :park_car(_) => true
+    :board(rider, offer) =>
+      terms.works(rider) and offer.fits(terms, halves[offer.driver][Int(offer.way)].riders, rider)
+    :alight(rider, offer) => {
+      others = halves[offer.driver][Int(offer.way)].riders.without(offer.at)
+      offer.added_minutes == terms.added_minutes(offer.way, others, offer.at, rider)
+    }
+  }
+}
+
+proof fn step_stays_consistent(terms: Terms, before: Halves, change: Change, after: Halves) {
+  require is_consistent(terms, before),
+    is_allowed(terms, before, change),
+    is_step(before, change, after)
+  claim is_consistent(terms, after)
+
+  prove every way: Way { is_consistent_going(terms, after, way) } by {
+    way_stays_consistent(terms, before, change, after, way)
+  }
+}
+
+proof fn way_stays_consistent(
+  terms: Terms,
+  before: Halves,
+  change: Change,
+  after: Halves,
+  way: Way,
+) {
+  require is_consistent(terms, before),
+    is_allowed(terms, before, change),
+    is_step(before, change, after)
+  claim is_consistent_going(terms, after, way)
+
+  prove every id in 0..before.size {
+    is_half_step(before[id][Int(way)], id, way, change, after[id][Int(way)])
+  } by {
+    cases way
+  }
+
+  prove every id, pair in after {
+    is_valid_half(terms, pair[Int(way)], id, way) and is_linked(after, id, way)
+  } by {
+    look_at(terms, before, id, way)
+    half_stays_valid(terms, before, change, after[id][Int(way)], id, way)
+    half_stays_linked(terms, before, change, after, id, way)
+  }
+}
+
+proof fn half_stays_valid(
+  terms: Terms,
+  before: Halves,
+  change: Change,
+  after: Half,
+  id: Int,
+  way: Way,
+) {
+  require 0 <= id < before.size, is_allowed(terms, before, change)
+  require is_valid_half(terms, before[id][Int(way)], id, way), is_linked(before, id, way)
+  require is_half_step(before[id][Int(way)], id, way, change, after)
+  claim is_valid_half(terms, after, id, way)
+
+  riders = before[id][Int(way)].riders
+  if change is :start_car(driver) { lineup.driving_alone_is_allowed(terms, way, driver) }
+  if change is :board(rider, offer) and way == offer.way and id == offer.driver {
+    lineup.adding_a_stop(terms, way, riders, offer.at, rider)
+    prove not riders.has(rider)
+    prove after.riders == with_stop(riders, offer.at, rider)
+    prove has_no_repeats(after.riders)
+  }
+
+  if change is :alight(_, offer) and way == offer.way and id == offer.driver {
+    lineup.dropping_a_stop(terms, way, riders, offer.at)
+    prove after.riders == riders.without(offer.at)
+    prove has_no_repeats(after.riders)
+  }
+
+  cases change
+}
+
+proof fn half_stays_linked(
+  terms: Terms,
+  before: Halves,
+  change: Change,
+  after: Halves,
+  id: Int,
+  way: Way,
+) {
+  require 0 <= id < before.size, after.size == before.size, can_apply(before, change)
+  require is_valid_half(terms, before[id][Int(way)], id, way), is_linked(before, id, way)
+  require every other in 0..before.size {
+    is_half_step(before[other][Int(way)], other, way, change, after[other][Int(way)])
+  }
+
+  claim is_linked(after, id, way)
+
+  if change is :board(rider, offer) and way == offer.way {
+    lineup.stop_adds_one_rider(before[offer.driver][Int(way)].riders, offer.at, rider)
+  }
+
+  if change is :alight(rider, offer) and way == offer.way {
+    lineup.stop_adds_one_rider(after[offer.driver][Int(way)].riders, offer.at, rider)
+  }
+
+  cases change
+}
+
+// Whether undoing these changes, last first, leads from `halves` back to `kept`.
+spec fn rewinds_to(halves: Halves, changes: [Change], kept: Halves) -> Bool {
+  opaque
+  last = changes.last() else return halves == kept
+  can_apply(halves, last.inverse()) and every earlier: Halves {
+    if is_step(halves, last.inverse(), earlier) {
+      rewinds_to(earlier, changes[..changes.size - 1], kept)
+    }
+  }
+}
+
+proof fn inverse_undoes_half(
+  before: Halves,
+  id: Int,
+  way: Way,
+  change: Change,
+  after: Half,
+  again: Half,
+) {
+  require 0 <= id < before.size, can_apply(before, change)
+  require is_half_step(before[id][Int(way)], id, way, change, after)
+  require is_half_step(after, id, way, change.inverse(), again)
+  claim again == before[id][Int(way)]
+
+  cases change
+}
+
+proof fn inverse_undoes(before: Halves, change: Change, after: Halves, again: Halves) {
+  require can_apply(before, change),
+    is_step(before, change, after),
+    is_step(after, change.inverse(), again)
+  claim again == before
+
+  prove every id in 0..before.size { again[id] == before[id] } by {
+    inverse_undoes_half(before, id, :to_work, change, after[id][0], again[id][0])
+    inverse_undoes_half(before, id, :home, change, after[id][1], again[id][1])
+  }
+}
+
+proof fn step_can_be_undone(
+  before: Halves,
+  changes: [Change],
+  kept: Halves,
+  change: Change,
+  after: Halves,
+) {
+  require rewinds_to(before, changes, kept),
+    can_apply(before, change),
+    is_step(before, change, after)
+  claim rewinds_to(after, changes + [change], kept)
+
+  prove can_apply(after, change.inverse()) by { cases change }
+  prove every again: Halves {
+    if is_step(after, change.inverse(), again) { rewinds_to(again, changes, kept) }
+  } by {
+    inverse_undoes(before, change, after, again)
+  }
+
+  unfold rewinds_to(after, changes + [change], kept)
+}
