@@ -33,7 +33,7 @@ pub spec fn Terms.all_work(self, ids: [PersonId]) -> Bool {
 }
 
 pub spec fn Terms.are_the_workers(self, ids: [PersonId]) -> Bool {
-  @all_work(ids) and every id in 0..@group.people.size {
+  @all_work(ids) and has_no_repeats(ids) and every id in 0..@group.people.size {
     if @works(id) { ids.count(other => other == id) == 1 }
   }
 }

@@ -5,7 +5,8 @@
 import random
 import ./clock { Weekday }
 import ./group { Group, PersonId }
-import ./lineup { Terms }
+import ./lineup { Terms, has_no_repeats }
+import ./rules
 import ./seating { Offer, Score, Seating }
 import ./tally { Tally }
 import ./trips { Car, Way }
@@ -59,6 +60,9 @@ spec fn lists_partners(terms: Terms, partners: [List<PersonId>]) -> Bool {
 }
 
 pub fn choose_cars(group: Group, day: Weekday, counts: Tally) -> List<Car> {
+  require counts.rows.size >= group.people.size
+  claim rules.keeps_every_rule(group, day, counts, result)
+
   var search = Search(group, day, counts)
   search.seat_everyone()
   var best_score = search.seating.score, best = search.seating.cars()
@@ -67,6 +71,10 @@ pub fn choose_cars(group: Group, day: Weekday, counts: Tally) -> List<Car> {
   if sharers.is_empty() { return best }
 
   for attempt in 0..people_per_budget.ceil_div(sharers.size) {
+    invariant search.seating.terms() == Terms { group, day, morning: counts }
+    invariant search.seating.is_complete(), search.seating.was_complete()
+    invariant rules.keeps_every_rule(group, day, counts, best)
+
     if attempt > 0 {  // Start afresh, however poor a plan that gives.
       search.reseat(sharers)
       search.seating.keep()
@@ -82,6 +90,8 @@ pub fn choose_cars(group: Group, day: Weekday, counts: Tally) -> List<Car> {
 }
 
 fn Search.new(group: Group, day: Weekday, counts: Tally) -> Search {
+  claim result.seating.terms() == Terms { group, day, morning: counts }
+
   seating = Seating(group, day, counts)
   var carriers = List<[List<PersonId>; 2]>.filled(group.people.size, [[], []])
   var partners = List<List<PersonId>>.filled(group.people.size, [])
@@ -107,18 +117,21 @@ fn Search.carriers_of(self, rider: PersonId, way: Way) -> [PersonId] { @carriers
 // Those without a car go first. The others then drive if there's no seat left for them, which falls
 // to those who are furthest behind in the tally, since they come next.
 fn Search.seat_everyone(edit self) {
-  for id in @seating.workers.sorted_by(id => (@seating.has_car(id), @seating.balance(id))) {
-    @seat(id)
-  }
+  claim @seating.is_complete(), @seating.was_complete()
 
+  @seat_each(@seating.workers.sorted_by(id => (@seating.has_car(id), @seating.balance(id))))
   @seating.keep()
 }
 
 // `sharers` are those who have a partner. Nothing can be changed for anyone else.
 fn Search.improve(edit self, sharers: [PersonId], stage: Stage) {
   proved require @seating.terms().all_work(sharers)
+  proved require @seating.is_complete(), @seating.was_complete()
+  claim @seating.is_complete(), @seating.was_complete()
 
   for round in 0..rounds_per_person * sharers.size {
+    invariant @seating.is_complete(), @seating.was_complete()
+
     before = @seating.score
     @reseat(@pick_around(sharers[round % sharers.size]))
     if stage.accepts(before, @seating.score) { @seating.keep() } else { @seating.undo() }
@@ -128,7 +141,7 @@ fn Search.improve(edit self, sharers: [PersonId], stage: Stage) {
 // Returns `first`, and a few people who are linked to them by rides that they could share.
 fn Search.pick_around(edit self, first: PersonId) -> List<PersonId> {
   proved require @seating.terms().works(first)
-  claim @seating.terms().all_work(result)
+  claim @seating.terms().all_work(result), has_no_repeats(result)
 
   var picked: List<PersonId> = [first]
   for _ in 0..@rng.below(max_picked) {
@@ -140,11 +153,14 @@ fn Search.pick_around(edit self, first: PersonId) -> List<PersonId> {
 }
 
 fn Search.reseat(edit self, picked: [PersonId]) {
-  proved require @seating.terms().all_work(picked)
+  proved require @seating.terms().all_work(picked), has_no_repeats(picked), @seating.is_complete()
+  claim @seating.is_complete(), @seating.was_complete() == old @seating.was_complete()
 
   cars_before = @seating.score.cars
   var freed = picked.filter(id => not @seating.is_seated(id))
   for id in picked {
+    invariant @seating.is_waiting_for(freed)
+
     if @seating.is_seated(id) { @seating.unseat(id, edit freed) }
   }
 
@@ -153,13 +169,33 @@ fn Search.reseat(edit self, picked: [PersonId]) {
 
   // Someone who can always find a seat would otherwise never get a turn to drive.
   new_drivers = @rng.between(0, cars_before - @seating.score.cars)
-  for id in freed.filter(id => @seating.has_car(id)).first_items(new_drivers) { @seating.drive(id) }
-  for id in freed { @seat(id) }
+  for id in freed.filter(id => @seating.has_car(id)).first_items(new_drivers) {
+    invariant @seating.is_complete_but_for(freed)
+
+    @seating.drive(id)
+  }
+
+  @seat_each(freed)
+}
+
+fn Search.seat_each(edit self, ids: [PersonId]) {
+  proved require @seating.terms().all_work(ids), @seating.is_complete_but_for(ids)
+  claim @seating.is_complete()
+
+  for at, id in ids {
+    invariant @seating.is_complete_but_for(ids[at..])
+
+    @seat(id)
+  }
 }
 
 // Finds someone a ride both ways. Failing that they drive, or are left out if they have no car.
 fn Search.seat(edit self, id: PersonId) {
   proved require @seating.terms().works(id)
+  claim if @seating.terms().has_car(id) { @seating.has_seat(id) }
+  claim every other: PersonId {
+    if (old @seating).has_seat(other) { @seating.has_seat(other) }
+  }
 
   if @seating.is_seated(id) { return }
   if not @seating.has_car(id) { @recruit_drivers(id) }
@@ -193,6 +229,9 @@ fn Search.best_offer(edit self, rider: PersonId, way: Way) -> Offer? {
 // Puts more cars on the road, if that's what it takes for `rider` to have a seat both ways.
 fn Search.recruit_drivers(edit self, rider: PersonId) {
   proved require @seating.terms().works(rider)
+  claim every id: PersonId {
+    if (old @seating).has_seat(id) { @seating.has_seat(id) }
+  }
 
   if Way.all.any(way => not @has_offer(rider, way) and @idle_carriers(rider, way).is_empty()) {
     return

@@ -3,9 +3,10 @@
 import ./clock { Time, Weekday }
 import ./group { Group, Person, PersonId }
 import ./lineup { Terms, has_no_repeats, with_stop }
+import ./rules
 import ./tally { Tally }
 import ./travel { Place }
-import ./trips { Car, Way }
+import ./trips { Car, Stop, Way }
 
 part proofs/seating
 
@@ -89,6 +90,28 @@ pub spec fn Seating.riders_of(self, driver: Int, way: Way) -> [PersonId] {
 
 pub spec fn Seating.is_open(self, offer: Offer, rider: PersonId) -> Bool {
   offer.fits(@terms(), @riders_of(offer.driver, offer.way), rider)
+}
+
+pub spec fn Seating.has_seat(self, id: Int) -> Bool { is_seated_in(@halves, id) }
+
+// Everyone who works and has a car is seated.
+pub spec fn Seating.is_complete(self) -> Bool { seats_every_car_owner(@terms(), @halves) }
+
+// The same, of the plan that `undo` goes back to.
+pub spec fn Seating.was_complete(self) -> Bool { seats_every_car_owner(@terms(), @kept) }
+
+// These workers have no seat, and the plan will be complete once those with a car have one.
+pub spec fn Seating.is_waiting_for(self, ids: [PersonId]) -> Bool {
+  @terms().all_work(ids)
+    and has_no_repeats(ids)
+    and (every id in ids { not @has_seat(id) })
+    and @is_complete_but_for(ids)
+}
+
+pub spec fn Seating.is_complete_but_for(self, ids: [PersonId]) -> Bool {
+  every id: PersonId {
+    if @terms().works(id) and @terms().has_car(id) { @has_seat(id) or ids.has(id) }
+  }
 }
 
 // Starts with nobody seated.
@@ -225,6 +248,7 @@ pub fn Seating.drive(edit self, driver: PersonId) {
   require @has_car(driver), not @is_seated(driver)
   proved require @is_sound(), @terms().works(driver)
   claim @is_sound()
+  claim every id: PersonId { @has_seat(id) == (id == driver or (old self).has_seat(id)) }
 
   proof {
     look_at(@terms(), @halves, driver, :to_work)
@@ -239,6 +263,7 @@ pub fn Seating.ride(edit self, rider: PersonId, there: Offer, back: Offer) {
   require not @is_seated(rider), there.way == :to_work, back.way == :home
   proved require @is_sound(), @terms().works(rider), @is_open(there, rider), @is_open(back, rider)
   claim @is_sound()
+  claim every id: PersonId { @has_seat(id) == (id == rider or (old self).has_seat(id)) }
 
   proof {
     look_at(@terms(), @halves, there.driver, :to_work)
@@ -252,8 +277,8 @@ pub fn Seating.ride(edit self, rider: PersonId, there: Offer, back: Offer) {
 // Takes someone out of the plan, with their passengers if they drive, and adds them all to `freed`.
 pub fn Seating.unseat(edit self, id: PersonId, edit freed: List<PersonId>) {
   require @is_seated(id)
-  proved require @is_sound(), @terms().all_work(freed), @terms().works(id)
-  claim @is_sound(), @terms().all_work(freed)
+  proved require @is_sound(), @is_waiting_for(freed)
+  claim @is_sound(), @is_waiting_for(freed)
 
   if @is_driving(id) {
     @empty_trip(id, :to_work, edit freed)
@@ -272,13 +297,13 @@ pub fn Seating.unseat(edit self, id: PersonId, edit freed: List<PersonId>) {
 }
 
 fn Seating.empty_trip(edit self, driver: PersonId, way: Way, edit freed: List<PersonId>) {
-  proved require @is_sound(), driver < @halves.size, @is_driving(driver), @terms().all_work(freed)
-  claim @terms().all_work(freed)
+  proved require @is_sound(), driver < @halves.size, @is_driving(driver), @is_waiting_for(freed)
+  claim @is_waiting_for(freed)
   claim @is_sound(), @is_driving(driver), @riders_of(driver, way).size <= 1
   claim @riders_of(driver, :to_work).size <= old @riders_of(driver, :to_work).size
 
   while @half(driver, way).riders.get(1) is some(passenger) {
-    invariant @is_sound(), @is_driving(driver), @terms().all_work(freed)
+    invariant @is_sound(), @is_driving(driver), @is_waiting_for(freed)
     invariant @riders_of(driver, :to_work).size <= old @riders_of(driver, :to_work).size
 
     proof look_at(@terms(), @halves, driver, way)
@@ -292,6 +317,7 @@ pub fn Seating.cancel_rides(edit self, rider: PersonId) {
   require @is_seated(rider), not @is_driving(rider)
   proved require @is_sound()
   claim @is_sound()
+  claim every id: PersonId { @has_seat(id) == (id != rider and (old self).has_seat(id)) }
   claim every id in 0..@halves.size {
     @is_driving(id) == old @is_driving(id)
       and @riders_of(id, :to_work).size <= old @riders_of(id, :to_work).size
@@ -318,7 +344,7 @@ fn Seating.seat_held(self, rider: PersonId, way: Way) -> Offer {
 // Makes the changes so far final.
 pub fn Seating.keep(edit self) {
   proved require @is_sound()
-  claim @is_sound()
+  claim @is_sound(), @halves == old @halves, @kept == @halves
 
   @changes.clear()
   @kept = proof_only(@halves)
@@ -402,8 +428,33 @@ fn Seating.count_ride(edit self, rider: PersonId, offer: Offer, sign: Int) {
 }
 
 pub fn Seating.cars(self) -> List<Car> {
-  @workers.filter(id => @is_driving(id)).map(driver => Car {
-    to_work: trips.timetable(@group, @day, :to_work, @half(driver, :to_work).riders),
-    home: trips.timetable(@group, @day, :home, @half(driver, :home).riders),
-  })
+  proved require @is_sound()
+  claim if @is_complete() { rules.keeps_every_rule(@group, @day, @morning, result) }
+
+  drivers = @workers.filter(id => @is_driving(id))
+  cars = drivers.map(driver => @car_of(driver))
+  prove are_the_drivers(@halves, drivers)
+  prove are_their_cars(@halves, drivers, cars)
+  proof if @is_complete() { cars_make_round_trips(@terms(), @halves, drivers, cars) }
+  cars
+}
+
+fn Seating.car_of(self, driver: PersonId) -> Car {
+  proved require @is_sound(), driver < @halves.size, @is_driving(driver)
+  claim rules.is_lawful_car(@group, @day, @morning, result), is_car_of(@halves, driver, result)
+
+  there = @half(driver, :to_work).riders
+  back = @half(driver, :home).riders
+  car = Car {
+    to_work: trips.timetable(@group, @day, :to_work, there),
+    home: trips.timetable(@group, @day, :home, back),
+  }
+
+  proof {
+    look_at(@terms(), @halves, driver, :to_work)
+    look_at(@terms(), @halves, driver, :home)
+    lineup.make_a_lawful_car(@terms(), there, back, car)
+  }
+
+  car
 }

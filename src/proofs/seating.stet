@@ -287,3 +287,116 @@ proof fn step_can_be_undone(
 
   unfold rewinds_to(after, changes + [change], kept)
 }
+
+spec fn is_seated_in(halves: Halves, id: Int) -> Bool {
+  halves.get(id) is some(pair) and pair[0].driver is not none
+}
+
+spec fn seats_every_car_owner(terms: Terms, halves: Halves) -> Bool {
+  every id: PersonId {
+    if terms.works(id) and terms.has_car(id) { is_seated_in(halves, id) }
+  }
+}
+
+spec fn are_the_drivers(halves: Halves, drivers: [PersonId]) -> Bool {
+  every id, pair in halves {
+    if pair[0].driver == id { drivers.count(driver => driver == id) == 1 }
+  }
+}
+
+spec fn are_stops_for(stops: [Stop], riders: [PersonId]) -> Bool {
+  stops.size == riders.size and every at, stop in stops { stop.person == riders[at] }
+}
+
+spec fn is_car_of(halves: Halves, driver: Int, car: Car) -> Bool {
+  halves.get(driver) is some(pair)
+    and are_stops_for(car.to_work.stops, pair[0].riders)
+    and are_stops_for(car.home.stops, pair[1].riders)
+}
+
+spec fn are_their_cars(halves: Halves, drivers: [PersonId], cars: [Car]) -> Bool {
+  cars.size == drivers.size and every at, car in cars { is_car_of(halves, drivers[at], car) }
+}
+
+proof fn rider_has_one_stop(stops: [Stop], riders: [PersonId], id: PersonId) {
+  require are_stops_for(stops, riders), has_no_repeats(riders)
+  claim stops.count(stop => stop.person == id) == Int(riders.has(id))
+
+  if stops.size > 0 {
+    rider_has_one_stop(stops[..stops.size - 1], riders[..riders.size - 1], id)
+  }
+}
+
+proof fn only_their_driver_stops(
+  terms: Terms,
+  halves: Halves,
+  driver: PersonId,
+  way: Way,
+  stops: [Stop],
+  id: PersonId,
+) {
+  require is_consistent(terms, halves), driver < halves.size, id < halves.size
+  require are_stops_for(stops, halves[driver][Int(way)].riders)
+  claim stops.count(stop => stop.person == id) == Int(halves[id][Int(way)].driver == driver)
+
+  look_at(terms, halves, driver, way)
+  look_at(terms, halves, id, way)
+  rider_has_one_stop(stops, halves[driver][Int(way)].riders, id)
+}
+
+// Someone makes a trip as many times as their driver is listed.
+proof fn trips_follow_drivers(
+  terms: Terms,
+  halves: Halves,
+  drivers: [PersonId],
+  cars: [Car],
+  id: PersonId,
+) {
+  require is_consistent(terms, halves), are_their_cars(halves, drivers, cars), id < halves.size
+  decreases cars.size
+  claim rules.trips_to_work(cars, id)
+    == if halves[id][0].driver is some(theirs) {
+      drivers.count(driver => driver == theirs)
+    } else {
+      0
+    }
+
+  claim rules.trips_home(cars, id)
+    == if halves[id][1].driver is some(theirs) {
+      drivers.count(driver => driver == theirs)
+    } else {
+      0
+    }
+
+  if cars.size > 0 {
+    last = cars.size - 1
+    trips_follow_drivers(terms, halves, drivers[..last], cars[..last], id)
+    only_their_driver_stops(terms, halves, drivers[last], :to_work, cars[last].to_work.stops, id)
+    only_their_driver_stops(terms, halves, drivers[last], :home, cars[last].home.stops, id)
+  }
+}
+
+proof fn cars_make_round_trips(terms: Terms, halves: Halves, drivers: [PersonId], cars: [Car]) {
+  require is_lawful(terms, halves), seats_every_car_owner(terms, halves)
+  require are_the_drivers(halves, drivers), are_their_cars(halves, drivers, cars)
+  claim rules.makes_round_trips(terms.group, terms.day, cars)
+
+  prove every id in 0..halves.size {
+    rules.trips_to_work(cars, id) == Int(is_seated_in(halves, id))
+      and rules.trips_home(cars, id) == Int(is_seated_in(halves, id))
+  } by {
+    trips_follow_drivers(terms, halves, drivers, cars, id)
+    driver_drives(terms, halves, id, :to_work)
+    driver_drives(terms, halves, id, :home)
+  }
+}
+
+proof fn driver_drives(terms: Terms, halves: Halves, id: Int, way: Way) {
+  require is_lawful(terms, halves), 0 <= id < halves.size
+  claim if halves[id][Int(way)].driver is some(driver) {
+    driver < halves.size and halves[driver][0].driver == driver
+  }
+
+  look_at(terms, halves, id, way)
+  if halves[id][Int(way)].driver is some(driver) { look_at(terms, halves, driver, way) }
+}
