@@ -15,7 +15,7 @@ pub table Weekday | title: Str {
 // pickup for a shift that starts just after midnight is before 0:00.
 pub type Time = Int
 
-pub data Hours { start: Time, end: Time } where start < end
+pub data Hours { start: Time, end: Time } where 0 <= start < end <= 2 * minutes_per_day
 
 pub fn Weekday.plus(self, days: Int) -> Weekday { Weekday.all[(Int(self) + days).floor_mod(7)] }
 

@@ -71,6 +71,7 @@ pub type Seating {
   kept: ProofOnly<Halves>,
 }
   claim Terms { group: @group, day: @day, morning: @morning }.are_the_workers(@workers)
+  claim @halves.size == @group.people.size, @balances.size == @group.people.size
 
 pub spec fn Seating.terms(self) -> Terms { Terms { group: @group, day: @day, morning: @morning } }
 
@@ -86,6 +87,10 @@ pub spec fn Seating.is_sound(self) -> Bool {
 pub spec fn Seating.riders_of(self, driver: Int, way: Way) -> [PersonId] {
   pair = @halves.get(driver) else return []
   pair[Int(way)].riders
+}
+
+pub spec fn Seating.can_take(self, driver: PersonId, rider: PersonId, way: Way) -> Bool {
+  @terms().can_join(way, @riders_of(driver, way), rider)
 }
 
 pub spec fn Seating.is_open(self, offer: Offer, rider: PersonId) -> Bool {
@@ -118,6 +123,7 @@ pub spec fn Seating.is_complete_but_for(self, ids: [PersonId]) -> Bool {
 pub fn Seating.new(group: Group, day: Weekday, morning: Tally) -> Seating {
   require morning.rows.size >= group.people.size
   claim result.is_sound(), result.terms() == Terms { group, day, morning }
+  claim never panics
 
   ids = List.filled_by(group.people.size, id => PersonId(id))
   workers = ids.filter(id => group.people[id].works_on(day))
@@ -158,14 +164,17 @@ pub fn Seating.balance(self, id: PersonId) -> Int { @balances[id] }
 pub fn Seating.could_carry(self, driver: PersonId, rider: PersonId, way: Way) -> Bool {
   proved require @is_sound(), @terms().works(driver), @terms().works(rider)
   claim result == (driver != rider and @terms().can_join(way, [driver], rider))
+  claim never panics
 
   driver != rider and @fit(rider, way, [driver], 0) is not none
 }
 
 // The quickest place for `rider` on this driver's trip, if they're driving and can take one more.
 pub fn Seating.offer(self, driver: PersonId, rider: PersonId, way: Way) -> Offer? {
-  proved require @is_sound(), @terms().works(rider)
+  proved require @is_sound(), @terms().works(driver), @terms().works(rider)
+  claim (result is not none) == @can_take(driver, rider, way)
   claim if result is some(offer) { offer.way == way and @is_open(offer, rider) }
+  claim never panics
 
   half = @half(driver, way)
   proof look_at(@terms(), @halves, driver, way)
@@ -174,11 +183,13 @@ pub fn Seating.offer(self, driver: PersonId, rider: PersonId, way: Way) -> Offer
 
 fn Seating.fit(self, rider: PersonId, way: Way, riders: [PersonId], detour: Int) -> Offer? {
   proved require is_consistent(@terms(), @halves), detour == @terms().detour(way, riders)
-  proved require @terms().works(rider), @terms().all_work(riders)
+  proved require @terms().works(rider), @terms().all_work(riders), riders.size > 0
   claim (result is not none) == @terms().can_join(way, riders, rider)
   claim if result is some(offer) {
     offer.way == way and offer.driver == riders[0] and offer.fits(@terms(), riders, rider)
   }
+
+  claim never panics
 
   driver = riders[0]
   owner = @group.people[driver]
@@ -241,6 +252,10 @@ fn Seating.minutes_for_stop(
 }
 
 fn Seating.leg(self, way: Way, outer: Place, inner: Place) -> Int {
+  proved require outer < @group.travel.place_count(), inner < @group.travel.place_count()
+  claim result == way.known_leg(@group.travel, outer, inner)
+  claim never panics
+
   way.leg_minutes(@group.travel, outer, inner)
 }
 
@@ -249,6 +264,7 @@ pub fn Seating.drive(edit self, driver: PersonId) {
   proved require @is_sound(), @terms().works(driver)
   claim @is_sound()
   claim every id: PersonId { @has_seat(id) == (id == driver or (old self).has_seat(id)) }
+  claim never panics except [Seating.count_car, Seating.count_ride]
 
   proof {
     look_at(@terms(), @halves, driver, :to_work)
@@ -264,6 +280,7 @@ pub fn Seating.ride(edit self, rider: PersonId, there: Offer, back: Offer) {
   proved require @is_sound(), @terms().works(rider), @is_open(there, rider), @is_open(back, rider)
   claim @is_sound()
   claim every id: PersonId { @has_seat(id) == (id == rider or (old self).has_seat(id)) }
+  claim never panics except [Seating.count_car, Seating.count_ride]
 
   proof {
     look_at(@terms(), @halves, there.driver, :to_work)
@@ -279,6 +296,7 @@ pub fn Seating.unseat(edit self, id: PersonId, edit freed: List<PersonId>) {
   require @is_seated(id)
   proved require @is_sound(), @is_waiting_for(freed)
   claim @is_sound(), @is_waiting_for(freed)
+  claim never panics except [Seating.count_car, Seating.count_ride]
 
   if @is_driving(id) {
     @empty_trip(id, :to_work, edit freed)
@@ -305,6 +323,7 @@ fn Seating.empty_trip(edit self, driver: PersonId, way: Way, edit freed: List<Pe
   while @half(driver, way).riders.get(1) is some(passenger) {
     invariant @is_sound(), @is_driving(driver), @is_waiting_for(freed)
     invariant @riders_of(driver, :to_work).size <= old @riders_of(driver, :to_work).size
+    decreases @riders_of(driver, way).size
 
     proof look_at(@terms(), @halves, driver, way)
     @cancel_rides(passenger)
@@ -319,9 +338,13 @@ pub fn Seating.cancel_rides(edit self, rider: PersonId) {
   claim @is_sound()
   claim every id: PersonId { @has_seat(id) == (id != rider and (old self).has_seat(id)) }
   claim every id in 0..@halves.size {
-    @is_driving(id) == old @is_driving(id)
-      and @riders_of(id, :to_work).size <= old @riders_of(id, :to_work).size
+    @is_driving(id) == old @is_driving(id) and every way: Way {
+      @riders_of(id, way).size
+        == (old self).riders_of(id, way).size - Int((old self).driver_of(rider, way) == id)
+    }
   }
+
+  claim never panics except [Seating.count_car, Seating.count_ride]
 
   @make(:alight(rider, @seat_held(rider, :to_work)))
   @make(:alight(rider, @seat_held(rider, :home)))
@@ -331,6 +354,7 @@ fn Seating.seat_held(self, rider: PersonId, way: Way) -> Offer {
   proved require is_consistent(@terms(), @halves), rider < @halves.size
   proved require @driver_of(rider, way) is some(other) and other != rider
   claim result.way == way, is_allowed(@terms(), @halves, :alight(rider, result))
+  claim never panics
 
   proof look_at(@terms(), @halves, rider, way)
   driver = @driver_of(rider, way) else panic("a passenger has a driver each way")
@@ -354,6 +378,7 @@ pub fn Seating.keep(edit self) {
 pub fn Seating.undo(edit self) {
   proved require @is_sound()
   claim @is_sound(), @halves == @kept
+  claim never panics except [Seating.count_car, Seating.count_ride]
 
   while @changes.pop() is some(change) {
     invariant rewinds_to(@halves, @changes, @kept)
@@ -367,6 +392,7 @@ fn Seating.make(edit self, change: Change) {
   proved require is_allowed(@terms(), @halves, change)
   claim is_consistent(@terms(), @halves), rewinds_to(@halves, @changes, @kept)
   claim is_step(old @halves, change, @halves)
+  claim never panics except [Seating.count_car, Seating.count_ride]
 
   @apply(change)
   proof step_stays_consistent(@terms(), old @halves, change, @halves)
@@ -377,6 +403,7 @@ fn Seating.make(edit self, change: Change) {
 fn Seating.apply(edit self, change: Change) {
   proved require can_apply(@halves, change)
   claim is_step(old @halves, change, @halves)
+  claim never panics except [Seating.count_car, Seating.count_ride]
 
   match change {
     :start_car(driver) => {
@@ -410,6 +437,9 @@ fn Seating.apply(edit self, change: Change) {
 
 // In these two, `sign` is 1 for something that's added to the plan, and -1 for something taken out.
 fn Seating.count_car(edit self, driver: PersonId, sign: Int) {
+  proved require driver < @group.people.size
+  claim never panics except [Seating.count_car]
+
   home = @group.people[driver].home
   @score.left_out -= sign
   @score.cars += sign
@@ -417,6 +447,8 @@ fn Seating.count_car(edit self, driver: PersonId, sign: Int) {
 }
 
 fn Seating.count_ride(edit self, rider: PersonId, offer: Offer, sign: Int) {
+  proved require max(rider, offer.driver) < min(@halves.size, @balances.size)
+
   if offer.way is :to_work { @score.left_out -= sign }
   @half(offer.driver, offer.way).detour += sign * offer.added_minutes
   @score.minutes += sign * offer.added_minutes
@@ -442,19 +474,22 @@ pub fn Seating.cars(self) -> List<Car> {
 fn Seating.car_of(self, driver: PersonId) -> Car {
   proved require @is_sound(), driver < @halves.size, @is_driving(driver)
   claim rules.is_lawful_car(@group, @day, @morning, result), is_car_of(@halves, driver, result)
+  claim never panics
 
   there = @half(driver, :to_work).riders
   back = @half(driver, :home).riders
+  proof {
+    look_at(@terms(), @halves, driver, :to_work)
+    look_at(@terms(), @halves, driver, :home)
+    unfold @terms().allows(:to_work, there)
+    unfold @terms().allows(:home, back)
+  }
+
   car = Car {
     to_work: trips.timetable(@group, @day, :to_work, there),
     home: trips.timetable(@group, @day, :home, back),
   }
 
-  proof {
-    look_at(@terms(), @halves, driver, :to_work)
-    look_at(@terms(), @halves, driver, :home)
-    lineup.make_a_lawful_car(@terms(), there, back, car)
-  }
-
+  proof lineup.make_a_lawful_car(@terms(), there, back, car)
   car
 }

@@ -3,7 +3,7 @@ import unicode
 import ./group { Group, PersonId }
 import ./trips { Car, Trip }
 
-pub data Row { name: Text, given: Int = 0, taken: Int = 0 }
+pub data Row { name: Text, given: Size = 0, taken: Size = 0 }
 
 // This is positive for someone who has done more than their share.
 pub fn Row.balance(self) -> Int { @given - @taken }

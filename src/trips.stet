@@ -56,6 +56,8 @@ pub spec fn place_of(group: Group, riders: [PersonId], at: Int) -> Int {
 
 // The time between the first rider's home and work, by way of the others' homes.
 pub spec fn route_minutes(group: Group, way: Way, riders: [PersonId]) -> Int {
+  claim result >= 0
+
   if riders.size == 0 { return 0 }
   way.known_leg(group.travel, place_of(group, riders, 0), place_of(group, riders, 1))
     + route_minutes(group, way, riders[1..])
@@ -96,7 +98,10 @@ pub spec fn is_timetable(
 // The car arrives just as the first of them starts work, or leaves as the last one finishes.
 pub fn timetable(group: Group, day: Weekday, way: Way, riders: [PersonId]) -> Trip {
   require riders.size > 0
+  proved require every id in riders { group.people.get(id) is some(rider) and rider.works_on(day) }
+  proved require route_minutes(group, way, riders) <= u32.max_value() + travel.minutes_per_day
   claim is_timetable(group, day, way, riders, result)
+  claim never panics
 
   hours: List<Hours> = riders.map(id => group.people[id].hours_on(day) else panic("riders work"))
   meeting = match way {
@@ -116,6 +121,7 @@ pub fn timetable(group: Group, day: Weekday, way: Way, riders: [PersonId]) -> Tr
         and stop.time == if way is :to_work { at_work - minutes } else { at_work + minutes }
     }
 
+    proof rest_is_no_longer(group, way, riders, at)
     home = group.people[person].home
     from_work += way.leg_minutes(group.travel, home, inner)
     time = if way is :to_work { at_work - from_work } else { at_work + from_work }
@@ -125,4 +131,11 @@ pub fn timetable(group: Group, day: Weekday, way: Way, riders: [PersonId]) -> Tr
 
   stops.reverse()
   Trip { stops, at_work }
+}
+
+proof fn rest_is_no_longer(group: Group, way: Way, riders: [PersonId], at: Size) {
+  require at <= riders.size
+  claim route_minutes(group, way, riders[at..]) <= route_minutes(group, way, riders)
+
+  if at > 0 { rest_is_no_longer(group, way, riders, at - 1) }
 }
