@@ -136,6 +136,15 @@ pub spec fn Terms.can_join(self, way: Way, riders: [PersonId], rider: PersonId) 
     and any at in 1..=riders.size { @is_on_the_way(way, riders, at, rider) }
 }
 
+// Whether `driver` could take `rider` this way in an otherwise empty car.
+pub spec fn Terms.could_carry(self, driver: PersonId, rider: PersonId, way: Way) -> Bool {
+  driver != rider
+    and @works(driver)
+    and @works(rider)
+    and @has_car(driver)
+    and @can_join(way, [driver], rider)
+}
+
 proof fn stop_adds_its_minutes(
   terms: Terms,
   way: Way,
@@ -184,9 +193,68 @@ pub proof fn dropping_a_stop(terms: Terms, way: Way, riders: [PersonId], at: Int
   claim terms.allows(way, riders.without(at))
 
   shorter = riders.without(at)
+  unfold terms.allows(way, riders)
+  dropping_costs_no_time(terms, way, riders, at)
+  prove every id in shorter { riders.has(id) }
+  prove every id in shorter[1..] { riders[1..].has(id) }
+  unfold terms.allows(way, shorter)
+}
+
+// Nor does dropping a passenger stop anyone else from joining.
+pub proof fn dropping_leaves_room(
+  terms: Terms,
+  way: Way,
+  riders: [PersonId],
+  dropped: Int,
+  rider: PersonId,
+) {
+  require terms.all_work(riders), 1 <= dropped < riders.size, terms.can_join(way, riders, rider)
+  claim terms.can_join(way, riders.without(dropped), rider)
+
+  shorter = riders.without(dropped)
+  unfold terms.can_join(way, riders, rider)
+  prove every id in shorter { riders.has(id) }
+  prove terms.has_room(way, shorter, rider)
+  prove every at in 1..=riders.size {
+    if terms.is_on_the_way(way, riders, at, rider) { terms.can_join(way, shorter, rider) }
+  } by {
+    stays_on_the_way(terms, way, riders, dropped, at, rider)
+    unfold terms.can_join(way, shorter, rider)
+  }
+}
+
+proof fn stays_on_the_way(
+  terms: Terms,
+  way: Way,
+  riders: [PersonId],
+  dropped: Int,
+  at: Int,
+  rider: PersonId,
+) {
+  require 1 <= dropped < riders.size, terms.works(riders[dropped])
+  require terms.is_on_the_way(way, riders, at, rider)
+
+  spec new_at = if dropped < at { at - 1 } else { at }
+  claim terms.is_on_the_way(way, riders.without(dropped), new_at, rider)
+
+  longer = with_stop(riders, at, rider)
+  moved = if dropped < at { dropped } else { dropped + 1 }
+  prove longer[moved] == riders[dropped]
+  prove longer.without(moved) == with_stop(riders.without(dropped), new_at, rider)
+  stop_adds_its_minutes(terms, way, riders, at, rider)
+  stop_adds_its_minutes(terms, way, riders.without(dropped), new_at, rider)
+  dropping_costs_no_time(terms, way, longer, moved)
+}
+
+proof fn dropping_costs_no_time(terms: Terms, way: Way, riders: [PersonId], at: Int) {
+  require 1 <= at < riders.size, terms.works(riders[at])
+
+  spec shorter = riders.without(at)
+  spec saved = route_minutes(terms.group, way, riders) - route_minutes(terms.group, way, shorter)
+  claim saved == terms.added_minutes(way, shorter, at, riders[at]), saved >= 0
+
   prove with_stop(shorter, at, riders[at]) == riders
   stop_adds_its_minutes(terms, way, shorter, at, riders[at])
-  unfold terms.allows(way, riders)
   stop_costs_time(
     terms,
     way,
@@ -194,10 +262,6 @@ pub proof fn dropping_a_stop(terms: Terms, way: Way, riders: [PersonId], at: Int
     riders[at],
     place_of(terms.group, shorter, at),
   )
-  prove terms.added_minutes(way, shorter, at, riders[at]) >= 0
-  prove every id in shorter { riders.has(id) }
-  prove every id in shorter[1..] { riders[1..].has(id) }
-  unfold terms.allows(way, shorter)
 }
 
 proof fn stop_costs_time(terms: Terms, way: Way, outer: Int, rider: PersonId, inner: Int) {

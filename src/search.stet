@@ -50,30 +50,52 @@ type Search {
   claim every method { @seating.terms() == old @seating.terms() }
 
 spec fn lists_carriers(terms: Terms, carriers: [[List<PersonId>; 2]]) -> Bool {
-  every pair in carriers {
-    every drivers in pair { terms.all_work(drivers) }
+  carriers.size == terms.group.people.size and every rider, pair in carriers {
+    every way: Way {
+      every driver in pair[Int(way)] { terms.could_carry(driver, rider, way) }
+    }
   }
 }
 
 spec fn lists_partners(terms: Terms, partners: [List<PersonId>]) -> Bool {
-  every others in partners { terms.all_work(others) }
+  partners.size == terms.group.people.size
+    and every id, others in partners { are_partners_of(terms, id, others) }
+}
+
+spec fn are_partners_of(terms: Terms, id: PersonId, others: [PersonId]) -> Bool {
+  every other: PersonId { others.has(other) == could_share(terms, id, other) }
+}
+
+spec fn could_share(terms: Terms, a: PersonId, b: PersonId) -> Bool {
+  terms.could_carry(a, b, :to_work)
+    or terms.could_carry(a, b, :home)
+    or terms.could_carry(b, a, :to_work)
+    or terms.could_carry(b, a, :home)
+}
+
+spec fn Search.all_have_partners(self, ids: [PersonId]) -> Bool {
+  every id in ids { @seating.terms().works(id) and @partners[id].size > 0 }
 }
 
 pub fn choose_cars(group: Group, day: Weekday, counts: Tally) -> List<Car> {
   require counts.rows.size >= group.people.size
   claim rules.keeps_every_rule(group, day, counts, result)
 
+  // Those two keep the running sums of the score, which aren't proved to fit in 64 bits.
+  claim never panics except [Seating.count_car, Seating.count_ride]
+  claim terminates
+
   var search = Search(group, day, counts)
   search.seat_everyone()
   var best_score = search.seating.score, best = search.seating.cars()
 
-  sharers = search.seating.workers.filter(id => not search.partners[id].is_empty())
+  sharers = search.sharers()
   if sharers.is_empty() { return best }
 
   for attempt in 0..people_per_budget.ceil_div(sharers.size) {
     invariant search.seating.terms() == Terms { group, day, morning: counts }
     invariant search.seating.is_complete(), search.seating.was_complete()
-    invariant rules.keeps_every_rule(group, day, counts, best)
+    invariant rules.keeps_every_rule(group, day, counts, best), search.all_have_partners(sharers)
 
     if attempt > 0 {  // Start afresh, however poor a plan that gives.
       search.reseat(sharers)
@@ -90,13 +112,18 @@ pub fn choose_cars(group: Group, day: Weekday, counts: Tally) -> List<Car> {
 }
 
 fn Search.new(group: Group, day: Weekday, counts: Tally) -> Search {
+  proved require counts.rows.size >= group.people.size
   claim result.seating.terms() == Terms { group, day, morning: counts }
+  claim never panics
 
   seating = Seating(group, day, counts)
   var carriers = List<[List<PersonId>; 2]>.filled(group.people.size, [[], []])
   var partners = List<List<PersonId>>.filled(group.people.size, [])
-  for id in seating.workers {
-    invariant lists_carriers(seating.terms(), carriers), lists_partners(seating.terms(), partners)
+  for at, id in seating.workers {
+    invariant lists_carriers(seating.terms(), carriers), partners.size == group.people.size
+    invariant every person, others in partners {
+      seating.workers[at..].has(person) or are_partners_of(seating.terms(), person, others)
+    }
 
     for way in Way.all {
       invariant lists_carriers(seating.terms(), carriers)
@@ -104,12 +131,20 @@ fn Search.new(group: Group, day: Weekday, counts: Tally) -> Search {
       carriers[id][Int(way)] = seating.workers.filter(other => seating.could_carry(other, id, way))
     }
 
-    partners[id] = seating.workers.filter(other => {
-      Way.all.any(way => seating.could_carry(id, other, way) or seating.could_carry(other, id, way))
-    })
+    partners[id] = partners_of(seating, id)
   }
 
   Search { seating, carriers, partners }
+}
+
+fn partners_of(seating: Seating, id: PersonId) -> List<PersonId> {
+  proved require seating.is_sound(), seating.terms().works(id)
+  claim are_partners_of(seating.terms(), id, result)
+  claim never panics
+
+  seating.workers.filter(other => {
+    Way.all.any(way => seating.could_carry(id, other, way) or seating.could_carry(other, id, way))
+  })
 }
 
 fn Search.carriers_of(self, rider: PersonId, way: Way) -> [PersonId] { @carriers[rider][Int(way)] }
@@ -118,16 +153,25 @@ fn Search.carriers_of(self, rider: PersonId, way: Way) -> [PersonId] { @carriers
 // to those who are furthest behind in the tally, since they come next.
 fn Search.seat_everyone(edit self) {
   claim @seating.is_complete(), @seating.was_complete()
+  claim never panics except [Seating.count_car, Seating.count_ride]
 
   @seat_each(@seating.workers.sorted_by(id => (@seating.has_car(id), @seating.balance(id))))
   @seating.keep()
 }
 
-// `sharers` are those who have a partner. Nothing can be changed for anyone else.
+// Those who have a partner. Nothing can be changed for anyone else.
+fn Search.sharers(self) -> List<PersonId> {
+  claim @all_have_partners(result), has_no_repeats(result)
+  claim never panics
+
+  @seating.workers.filter(id => not @partners[id].is_empty())
+}
+
 fn Search.improve(edit self, sharers: [PersonId], stage: Stage) {
-  proved require @seating.terms().all_work(sharers)
+  proved require @all_have_partners(sharers)
   proved require @seating.is_complete(), @seating.was_complete()
   claim @seating.is_complete(), @seating.was_complete()
+  claim never panics except [Seating.count_car, Seating.count_ride]
 
   for round in 0..rounds_per_person * sharers.size {
     invariant @seating.is_complete(), @seating.was_complete()
@@ -140,13 +184,20 @@ fn Search.improve(edit self, sharers: [PersonId], stage: Stage) {
 
 // Returns `first`, and a few people who are linked to them by rides that they could share.
 fn Search.pick_around(edit self, first: PersonId) -> List<PersonId> {
-  proved require @seating.terms().works(first)
+  proved require @all_have_partners([first])
   claim @seating.terms().all_work(result), has_no_repeats(result)
+  claim never panics
 
   var picked: List<PersonId> = [first]
   for _ in 0..@rng.below(max_picked) {
+    invariant picked.size > 0, @all_have_partners(picked), has_no_repeats(picked)
+
     from = @rng.choice(picked) else panic("the first is always picked")
-    picked.push_unique(@rng.choice(@partners[from]) else panic("a partner has a partner"))
+    partner = @rng.choice(@partners[from]) else panic("a partner has a partner")
+    prove @partners[from].has(partner)
+    prove could_share(@seating.terms(), partner, from)
+    prove @partners[partner].has(from)
+    picked.push_unique(partner)
   }
 
   picked
@@ -155,12 +206,13 @@ fn Search.pick_around(edit self, first: PersonId) -> List<PersonId> {
 fn Search.reseat(edit self, picked: [PersonId]) {
   proved require @seating.terms().all_work(picked), has_no_repeats(picked), @seating.is_complete()
   claim @seating.is_complete(), @seating.was_complete() == old @seating.was_complete()
+  claim never panics except [Seating.count_car, Seating.count_ride]
 
-  cars_before = @seating.score.cars
-  var freed = picked.filter(id => not @seating.is_seated(id))
-  for id in picked {
-    invariant @seating.is_waiting_for(freed)
+  var freed = picked.filter(id => not @seating.is_seated(id)), cars_parked = 0
+  for at, id in picked {
+    invariant @seating.is_waiting_for(freed), 0 <= cars_parked <= at
 
+    if @seating.is_driving(id) { cars_parked += 1 }
     if @seating.is_seated(id) { @seating.unseat(id, edit freed) }
   }
 
@@ -168,19 +220,34 @@ fn Search.reseat(edit self, picked: [PersonId]) {
   @preference = @rng.choice(Preference.all) else panic("there are preferences")
 
   // Someone who can always find a seat would otherwise never get a turn to drive.
-  new_drivers = @rng.between(0, cars_before - @seating.score.cars)
-  for id in freed.filter(id => @seating.has_car(id)).first_items(new_drivers) {
-    invariant @seating.is_complete_but_for(freed)
-
-    @seating.drive(id)
-  }
-
+  new_drivers = @rng.between(0, cars_parked)
+  @start_cars(freed, new_drivers)
   @seat_each(freed)
+}
+
+// Has the first `count` of these people who own a car drive it.
+fn Search.start_cars(edit self, ids: [PersonId], count: Size) {
+  proved require @seating.is_waiting_for(ids)
+  claim @seating.is_complete_but_for(ids)
+  claim never panics except [Seating.count_car, Seating.count_ride]
+
+  var started = 0
+  for at, id in ids {
+    invariant every later in at..ids.size { not @seating.has_seat(ids[later]) }
+    invariant @seating.is_complete_but_for(ids), @seating.terms() == old @seating.terms()
+
+    if started == count { return }
+    if @seating.has_car(id) {
+      @seating.drive(id)
+      started += 1
+    }
+  }
 }
 
 fn Search.seat_each(edit self, ids: [PersonId]) {
   proved require @seating.terms().all_work(ids), @seating.is_complete_but_for(ids)
   claim @seating.is_complete()
+  claim never panics except [Seating.count_car, Seating.count_ride]
 
   for at, id in ids {
     invariant @seating.is_complete_but_for(ids[at..])
@@ -197,6 +264,8 @@ fn Search.seat(edit self, id: PersonId) {
     if (old @seating).has_seat(other) { @seating.has_seat(other) }
   }
 
+  claim never panics except [Seating.count_car, Seating.count_ride]
+
   if @seating.is_seated(id) { return }
   if not @seating.has_car(id) { @recruit_drivers(id) }
 
@@ -210,6 +279,7 @@ fn Search.seat(edit self, id: PersonId) {
 fn Search.best_offer(edit self, rider: PersonId, way: Way) -> Offer? {
   proved require @seating.terms().works(rider)
   claim if result is some(offer) { offer.way == way and @seating.is_open(offer, rider) }
+  claim never panics
 
   var best: Offer? = none, best_rank = (0, 0)
   for driver in @carriers[rider][Int(way)] {
@@ -228,31 +298,64 @@ fn Search.best_offer(edit self, rider: PersonId, way: Way) -> Offer? {
 
 // Puts more cars on the road, if that's what it takes for `rider` to have a seat both ways.
 fn Search.recruit_drivers(edit self, rider: PersonId) {
-  proved require @seating.terms().works(rider)
+  proved require @seating.terms().works(rider), not @seating.terms().has_car(rider)
+  proved require not @seating.has_seat(rider)
   claim every id: PersonId {
     if (old @seating).has_seat(id) { @seating.has_seat(id) }
   }
+
+  claim not @seating.has_seat(rider)
+  claim never panics except [Seating.count_car, Seating.count_ride]
 
   if Way.all.any(way => not @has_offer(rider, way) and @idle_carriers(rider, way).is_empty()) {
     return
   }
 
-  for way in Way.all {
-    if @has_offer(rider, way) { continue }
+  prove @has_carrier(rider, :to_work), @has_carrier(rider, :home)
+  @recruit_driver(rider, :to_work)
+  @recruit_driver(rider, :home)
+}
 
-    idle = @idle_carriers(rider, way)
-    driver = @rng.choice(idle) else panic("there's a seat or an idle car each way")
-    if @seating.is_seated(driver) { @seating.cancel_rides(driver) }
-    @seating.drive(driver)
+spec fn Search.has_carrier(self, rider: PersonId, way: Way) -> Bool {
+  @carriers.get(rider) is some(pair)
+    and any driver in pair[Int(way)] { @seating.could_take(driver, rider, way) }
+}
+
+fn Search.recruit_driver(edit self, rider: PersonId, way: Way) {
+  proved require @seating.terms().works(rider), @has_carrier(rider, way)
+  claim @seating.is_as_open_as(old @seating)
+  claim @seating.has_seat(rider) == old @seating.has_seat(rider)
+  claim every id: PersonId {
+    if (old @seating).has_seat(id) { @seating.has_seat(id) }
   }
+
+  claim never panics except [Seating.count_car, Seating.count_ride]
+
+  if @has_offer(rider, way) { return }
+
+  idle = @idle_carriers(rider, way)
+  driver = @rng.choice(idle) else panic("there's a seat or an idle car each way")
+  prove @seating.terms().could_carry(driver, rider, way)
+  if @seating.is_seated(driver) { @seating.cancel_rides(driver) }
+  @seating.drive(driver)
 }
 
 fn Search.has_offer(self, rider: PersonId, way: Way) -> Bool {
   proved require @seating.terms().works(rider)
+  claim result == any driver in @carriers[rider][Int(way)] { @seating.can_take(driver, rider, way) }
+  claim never panics
 
   @carriers_of(rider, way).any(driver => @seating.offer(driver, rider, way) is not none)
 }
 
 fn Search.idle_carriers(self, rider: PersonId, way: Way) -> List<PersonId> {
+  proved require rider < @carriers.size
+  claim every driver: PersonId {
+    result.has(driver)
+      == (@carriers[rider][Int(way)].has(driver) and not @seating.is_driving(driver))
+  }
+
+  claim never panics
+
   @carriers_of(rider, way).filter(driver => not @seating.is_driving(driver))
 }

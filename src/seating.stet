@@ -93,6 +93,16 @@ pub spec fn Seating.can_take(self, driver: PersonId, rider: PersonId, way: Way) 
   @terms().can_join(way, @riders_of(driver, way), rider)
 }
 
+// Whether `driver` has a seat for `rider`, or would have one once their car was on the road.
+pub spec fn Seating.could_take(self, driver: PersonId, rider: PersonId, way: Way) -> Bool {
+  has_seat_for(@terms(), @halves, driver, rider, way)
+}
+
+// Whoever could take someone in `before` still could.
+pub spec fn Seating.is_as_open_as(self, before: Seating) -> Bool {
+  closes_no_seat(@terms(), before.halves, @halves)
+}
+
 pub spec fn Seating.is_open(self, offer: Offer, rider: PersonId) -> Bool {
   offer.fits(@terms(), @riders_of(offer.driver, offer.way), rider)
 }
@@ -163,7 +173,7 @@ pub fn Seating.balance(self, id: PersonId) -> Int { @balances[id] }
 // Whether `driver` could take `rider` this way in an otherwise empty car.
 pub fn Seating.could_carry(self, driver: PersonId, rider: PersonId, way: Way) -> Bool {
   proved require @is_sound(), @terms().works(driver), @terms().works(rider)
-  claim result == (driver != rider and @terms().can_join(way, [driver], rider))
+  claim result == @terms().could_carry(driver, rider, way)
   claim never panics
 
   driver != rider and @fit(rider, way, [driver], 0) is not none
@@ -264,6 +274,7 @@ pub fn Seating.drive(edit self, driver: PersonId) {
   proved require @is_sound(), @terms().works(driver)
   claim @is_sound()
   claim every id: PersonId { @has_seat(id) == (id == driver or (old self).has_seat(id)) }
+  claim @is_as_open_as(old self)
   claim never panics except [Seating.count_car, Seating.count_ride]
 
   proof {
@@ -295,7 +306,7 @@ pub fn Seating.ride(edit self, rider: PersonId, there: Offer, back: Offer) {
 pub fn Seating.unseat(edit self, id: PersonId, edit freed: List<PersonId>) {
   require @is_seated(id)
   proved require @is_sound(), @is_waiting_for(freed)
-  claim @is_sound(), @is_waiting_for(freed)
+  claim @is_sound(), @is_waiting_for(freed), freed.has(id)
   claim never panics except [Seating.count_car, Seating.count_ride]
 
   if @is_driving(id) {
@@ -337,6 +348,7 @@ pub fn Seating.cancel_rides(edit self, rider: PersonId) {
   proved require @is_sound()
   claim @is_sound()
   claim every id: PersonId { @has_seat(id) == (id != rider and (old self).has_seat(id)) }
+  claim @is_as_open_as(old self)
   claim every id in 0..@halves.size {
     @is_driving(id) == old @is_driving(id) and every way: Way {
       @riders_of(id, way).size
@@ -392,9 +404,14 @@ fn Seating.make(edit self, change: Change) {
   proved require is_allowed(@terms(), @halves, change)
   claim is_consistent(@terms(), @halves), rewinds_to(@halves, @changes, @kept)
   claim is_step(old @halves, change, @halves)
+  claim if change is :start_car(_) | :alight(_, _) { @is_as_open_as(old self) }
   claim never panics except [Seating.count_car, Seating.count_ride]
 
   @apply(change)
+  proof if change is :start_car(_) | :alight(_, _) {
+    step_closes_no_seat(@terms(), old @halves, change, @halves)
+  }
+
   proof step_stays_consistent(@terms(), old @halves, change, @halves)
   proof step_can_be_undone(old @halves, @changes, @kept, change, @halves)
   @changes.push(change)

@@ -13,6 +13,8 @@ data Record { name: Text, given: Rides, taken: Rides }
 Record is csv.Csv { is_saved = true }
 
 pub fn read_tally(group: Group, text: Str) -> Tally {
+  claim if succeeds { result.rows.size >= group.people.size }
+
   options = csv.RecordOptions { trim_cells: true, unescape_formulas: true }
   records = csv.decode<Record>(text, ',', options) catch e {
     fail Mistake { line: none, message: "{e}" }

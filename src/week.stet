@@ -26,11 +26,17 @@ pub spec fn Week.keeps_every_rule(self, group: Group) -> Bool {
 }
 
 pub fn plan_week(group: Group, opening: Tally) -> Week {
+  proved require opening.rows.size >= group.people.size
   claim result.opening == opening and result.keeps_every_rule(group)
+  claim rules.broken_rule never returned some(_)
 
   var days = List<Day>(), running = opening
   for weekday in Weekday.all {
+    invariant running.rows.size >= group.people.size
+
     cars = search.choose_cars(group, weekday, running)
+
+    // The proofs rule this out. It stays for builds that skip them, as the tests do.
     if rules.broken_rule(group, weekday, running, cars) is some(rule) {
       panic("the search broke the rule {rule.name}")
     }

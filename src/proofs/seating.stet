@@ -227,6 +227,61 @@ proof fn half_stays_linked(
   cases change
 }
 
+spec fn has_seat_for(
+  terms: Terms,
+  halves: Halves,
+  driver: PersonId,
+  rider: PersonId,
+  way: Way,
+) -> Bool {
+  pair = halves.get(driver) else return false
+  if pair[0].driver == driver {
+    terms.can_join(way, pair[Int(way)].riders, rider)
+  } else {
+    terms.could_carry(driver, rider, way)
+  }
+}
+
+spec fn closes_no_seat(terms: Terms, before: Halves, after: Halves) -> Bool {
+  every driver: PersonId {
+    every rider: PersonId {
+      every way: Way {
+        if has_seat_for(terms, before, driver, rider, way) {
+          has_seat_for(terms, after, driver, rider, way)
+        }
+      }
+    }
+  }
+}
+
+proof fn step_closes_no_seat(terms: Terms, before: Halves, change: Change, after: Halves) {
+  require is_consistent(terms, before), can_apply(before, change), is_step(before, change, after)
+  require change is :start_car(_) | :alight(_, _)
+  claim closes_no_seat(terms, before, after)
+
+  prove every driver: PersonId {
+    every rider: PersonId {
+      every way: Way {
+        if has_seat_for(terms, before, driver, rider, way) {
+          has_seat_for(terms, after, driver, rider, way)
+        }
+      }
+    }
+  } by {
+    half = before[driver][Int(way)]
+    prove is_half_step(half, driver, way, change, after[driver][Int(way)]) by { cases way }
+    if change is :alight(_, offer)
+        and offer.driver == driver
+        and offer.way == way
+        and before[driver][0].driver == driver {
+      look_at(terms, before, driver, way)
+      unfold terms.allows(way, half.riders)
+      lineup.dropping_leaves_room(terms, way, half.riders, offer.at, rider)
+      prove after[driver][Int(way)].riders == half.riders.without(offer.at)
+    }
+  }
+}
+
 // Whether undoing these changes, last first, leads from `halves` back to `kept`.
 spec fn rewinds_to(halves: Halves, changes: [Change], kept: Halves) -> Bool {
   opaque
