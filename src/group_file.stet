@@ -2,6 +2,7 @@
 import unicode
 import ./clock { Weekday }
 import ./group { Group, Lead, Person, Seats }
+import ./tally
 import ./travel { Minutes, Place, Road, Travel }
 
 // Something that's wrong in an input file. `line` is none if no one line is at fault.
@@ -22,8 +23,18 @@ type Reader {
   names: Set<Text> = Set(),
   drafts: List<Draft> = [],
 }
+  claim every draft in @drafts { @names.has(unicode.name_key(draft.person.name)) }
+  claim every later in 0..@drafts.size {
+    every earlier in 0..later {
+      not tally.is_same_name(@drafts[earlier].person.name, @drafts[later].person.name)
+    }
+  }
 
 pub fn read_group(text: Str) -> Group {
+  claim if succeeds {
+    every id in 0..result.people.size { tally.has_own_name(result, id) }
+  }
+
   var reader = Reader {}
   for index, line in text.lines() {
     reader.line = index + 1

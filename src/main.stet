@@ -45,6 +45,14 @@ fn check_output(options: Options) {
 }
 
 fn run(options: Options) {
+  claim before report.report(group, plan) {
+    plan.keeps_every_rule(group)
+      and every person in 0..group.people.size { plan.leaves_time_to_get_home(group, person) }
+  }
+
+  // A week that's refused adds nothing to the saved tally.
+  claim before io.save(_, _, _) { week.Week.find_clash returned none }
+
   check_output(options)
   group = load(options.group, text => group_file.read_group(text))
   opening = match options.tally {
