@@ -27,20 +27,27 @@ fn group_of(town: Town) -> Group {
   read_group(text)
 }
 
-// Plans the town's day, and measures the result as the model does.
-fn planned_cost(town: Town) -> Cost {
-  group = group_of(town)
+fn tally_of(town: Town, group: Group) -> Tally {
   history = List.filled_by(town.workers.size, id => {
     Row { name: "P{id}", given: 50 + town.workers[id].balance, taken: 50 }
   })
 
-  var counts = Tally.resume(group, history)
-  cars = choose_cars(group, :mon, counts)
+  Tally.resume(group, history)
+}
+
+fn planned_cost(town: Town) -> Cost {
+  group = group_of(town)
+  morning = tally_of(town, group)
+  cost_of(group, morning, choose_cars(group, :mon, morning))
+}
+
+// Measures a day's plan as the model does.
+fn cost_of(group: Group, take counts: Tally, cars: [Car]) -> Cost {
   expect rules.broken_rule(group, :mon, counts, cars) is none
 
   counts.record(cars)
   (
-    town.workers.size - cars.sum(car => car.to_work.stops.size),
+    group.people.size - cars.sum(car => car.to_work.stops.size),
     cars.size,
     counts.rows.sum(row => row.balance().pow(2)),
     cars.sum(car => {
@@ -61,4 +68,26 @@ test "a small group gets the best plan there is" (seed: u32, size: FewPeople) {
 test "towns that an earlier search got wrong" {
   town = random_town(each(604, 813, 2059, 2708), 4)
   expect planned_cost(town) == lowest_cost(town)
+}
+
+type SomePeople = Int where 1 <= it <= 30
+
+// No proof covers the score, and these groups are too large for the model.
+test "the score stays true as people are reseated and rounds are undone" (
+  seed: u32,
+  size: SomePeople,
+) {
+  town = random_town(seed, size)
+  group = group_of(town)
+  morning = tally_of(town, group)
+  squares = morning.rows.sum(row => row.balance().pow(2))
+  var search = Search(group, :mon, morning), rng = random.new(seed)
+  search.seat_everyone()
+  for id in search.sharers() {
+    search.reseat(search.pick_around(id))
+    if rng.below(2) == 0 { search.seating.keep() } else { search.seating.undo() }
+    score = search.seating.score
+    expect (score.left_out, score.cars, squares + score.unevenness, score.minutes)
+      == cost_of(group, morning, search.seating.cars())
+  }
 }

@@ -117,6 +117,9 @@ def audit_cars(people, trips, given, taken):
                 if way == "to work"
                 else (start, now, f"{driver} takes you home")
             )
+            ride = end - now if way == "to work" else now - start
+            alone = minutes(place, WORK) if way == "to work" else minutes(WORK, place)
+            assert ride - alone <= end - start - minutes(origin, goal), "a passenger's detour is too long"
             if day in people[who]["seats"]:
                 lead = morning[driver] - morning[who]
                 assert lead <= owner["lead"], f"{driver} is too far ahead to carry {who} on {day}"
@@ -141,6 +144,22 @@ def audit_column(people, printed, title, given, taken):
     assert expected == {line.split()[0]: line.split()[column] for line in lines}
 
 
+def audit_balances(people, printed, given, taken):
+    expected = {who: given[who] - taken[who] for who in people} | {"Total": 0}
+    assert expected == {line.split()[0]: int(line.split()[-1]) for line in printed.splitlines()[2:]}
+
+
+def audit_summary(people, printed, trips):
+    """Checks each day's counts, and that everyone who has no ride is named."""
+    expected = ["This week"]
+    for day in DAYS:
+        arrivals = {who: trip[2] for (who, *key), trip in trips.items() if key == [day, "to work"]}
+        cars = sum(words.startswith("drive") for words in arrivals.values())
+        left_out = [who for who in people if day in people[who]["hours"] and who not in arrivals]
+        expected.append(f"{day} {len(arrivals)} people in {cars} cars NO RIDE for {', '.join(left_out)}")
+    assert expected == [" ".join(line.split()) for line in printed.splitlines()]
+
+
 def audit_saved(people, saved, given, taken):
     assert sum(given.values()) == sum(taken.values())
     expected = {who: f"{given[who]}/{taken[who]}" for who in people}
@@ -152,18 +171,22 @@ def main():
     grid = [(x, y) for x in range(-20, 21) for y in range(-20, 21) if (x, y) != WORK]
     homes = rng.sample(grid, 500)
     people = {f"P{number}": random_person(homes) for number in range(1000)}
+    for who in ["P7", "P700"]:  # Nobody drives this early, so every day has people with no ride.
+        people[who] |= {"hours": dict.fromkeys(DAYS, (300, 1020)), "seats": {}}
     write_group(homes, people)
 
     given, taken = Counter(), Counter()
     for options in (["--save-tally", "week1"], ["--tally", "week1", "--save-tally", "week2"]):
         output = subprocess.check_output([os.environ["PROGRAM"], "group", *options], text=True)
-        _summary, *weeks, tally = output.split("\n\n")
+        summary, *weeks, tally = output.split("\n\n")
         trips = read_trips(weeks)
+        audit_summary(people, summary, trips)
         audit_people(people, trips)
         audit_column(people, tally, "Before", given, taken)
         for day in DAYS:
             audit_cars(people, {key: trip for key, trip in trips.items() if key[1] == day}, given, taken)
             audit_column(people, tally, day, given, taken)
+        audit_balances(people, tally, given, taken)
         audit_saved(people, options[-1], given, taken)
 
 
