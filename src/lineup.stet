@@ -62,26 +62,12 @@ pub proof fn make_a_lawful_car(terms: Terms, there: [PersonId], back: [PersonId]
   require there[0] == back[0]
   claim rules.is_lawful_car(terms.group, terms.day, terms.morning, car)
 
-  unfold terms.allows(:to_work, there)
-  unfold terms.allows(:home, back)
-  prove rules.returns_with_its_driver(terms.group, terms.day, car)
-  prove rules.fits_its_seats(terms.group, terms.day, car)
-  prove rules.stays_within_detour(terms.group, car)
   prove rules.suits_working_hours(terms.group, terms.day, car)
   prove rules.can_be_driven(terms.group, car)
-  prove rules.stays_within_lead(terms.group, terms.day, terms.morning, car.to_work)
-  prove rules.stays_within_lead(terms.group, terms.day, terms.morning, car.home)
 }
 
 pub spec fn with_stop(riders: [PersonId], at: Int, rider: PersonId) -> [PersonId] {
   if 0 <= at <= riders.size { riders[..at] + [rider] + riders[at..] } else { riders }
-}
-
-pub proof fn stop_adds_one_rider(riders: [PersonId], at: Int, rider: PersonId) {
-  require 0 <= at <= riders.size
-  claim with_stop(riders, at, rider).has(rider)
-  claim every id in riders { with_stop(riders, at, rider).has(id) }
-  claim every id in with_stop(riders, at, rider) { id == rider or riders.has(id) }
 }
 
 pub spec fn has_no_repeats(ids: [PersonId]) -> Bool {
@@ -157,8 +143,6 @@ proof fn stop_adds_its_minutes(
   claim route_minutes(terms.group, way, with_stop(riders, at, rider))
     == route_minutes(terms.group, way, riders) + terms.added_minutes(way, riders, at, rider)
 
-  prove with_stop(riders, at, rider)[1..] == with_stop(riders[1..], at - 1, rider)
-
   if at > 1 {
     stop_adds_its_minutes(terms, way, riders[1..], at - 1, rider)
   }
@@ -177,12 +161,6 @@ pub proof fn adding_a_stop(terms: Terms, way: Way, riders: [PersonId], at: Int, 
   claim terms.allows(way, with_stop(riders, at, rider))
 
   stop_adds_its_minutes(terms, way, riders, at, rider)
-  longer = with_stop(riders, at, rider)
-  prove longer[0] == riders[0]
-  prove every id in longer { id == rider or riders.has(id) }
-  prove every id in longer[1..] { id == rider or riders[1..].has(id) }
-  unfold terms.allows(way, riders)
-  unfold terms.allows(way, longer)
 }
 
 // Any passenger can be dropped, since that never makes the route longer.
@@ -192,12 +170,7 @@ pub proof fn dropping_a_stop(terms: Terms, way: Way, riders: [PersonId], at: Int
     == terms.detour(way, riders) - terms.added_minutes(way, riders.without(at), at, riders[at])
   claim terms.allows(way, riders.without(at))
 
-  shorter = riders.without(at)
-  unfold terms.allows(way, riders)
   dropping_costs_no_time(terms, way, riders, at)
-  prove every id in shorter { riders.has(id) }
-  prove every id in shorter[1..] { riders[1..].has(id) }
-  unfold terms.allows(way, shorter)
 }
 
 // Nor does dropping a passenger stop anyone else from joining.
@@ -212,14 +185,10 @@ pub proof fn dropping_leaves_room(
   claim terms.can_join(way, riders.without(dropped), rider)
 
   shorter = riders.without(dropped)
-  unfold terms.can_join(way, riders, rider)
-  prove every id in shorter { riders.has(id) }
-  prove terms.has_room(way, shorter, rider)
   prove every at in 1..=riders.size {
     if terms.is_on_the_way(way, riders, at, rider) { terms.can_join(way, shorter, rider) }
   } by {
     stays_on_the_way(terms, way, riders, dropped, at, rider)
-    unfold terms.can_join(way, shorter, rider)
   }
 }
 
@@ -240,9 +209,7 @@ proof fn stays_on_the_way(
   longer = with_stop(riders, at, rider)
   moved = if dropped < at { dropped } else { dropped + 1 }
   prove longer[moved] == riders[dropped]
-  prove longer.without(moved) == with_stop(riders.without(dropped), new_at, rider)
   stop_adds_its_minutes(terms, way, riders, at, rider)
-  stop_adds_its_minutes(terms, way, riders.without(dropped), new_at, rider)
   dropping_costs_no_time(terms, way, longer, moved)
 }
 
@@ -253,25 +220,10 @@ proof fn dropping_costs_no_time(terms: Terms, way: Way, riders: [PersonId], at: 
   spec saved = route_minutes(terms.group, way, riders) - route_minutes(terms.group, way, shorter)
   claim saved == terms.added_minutes(way, shorter, at, riders[at]), saved >= 0
 
-  prove with_stop(shorter, at, riders[at]) == riders
-  stop_adds_its_minutes(terms, way, shorter, at, riders[at])
-  stop_costs_time(
-    terms,
-    way,
-    place_of(terms.group, shorter, at - 1),
-    riders[at],
-    place_of(terms.group, shorter, at),
-  )
-}
-
-proof fn stop_costs_time(terms: Terms, way: Way, outer: Int, rider: PersonId, inner: Int) {
-  require rider < terms.group.people.size
-
-  spec times = terms.group.travel
-  spec home = terms.group.people[rider].home
-  claim way.known_leg(times, outer, inner)
-    <= way.known_leg(times, outer, home) + way.known_leg(times, home, inner)
-
-  travel.stop_saves_no_time(times, outer, home, inner)
-  travel.stop_saves_no_time(times, inner, home, outer)
+  // This is where the search relies on the travel table holding the quickest times.
+  outer = place_of(terms.group, riders, at - 1)
+  home = terms.group.people[riders[at]].home
+  inner = place_of(terms.group, riders, at + 1)
+  travel.stop_saves_no_time(terms.group.travel, outer, home, inner)  // On the way to work.
+  travel.stop_saves_no_time(terms.group.travel, inner, home, outer)  // On the way home.
 }

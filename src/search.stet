@@ -93,9 +93,7 @@ pub fn choose_cars(group: Group, day: Weekday, counts: Tally) -> List<Car> {
   if sharers.is_empty() { return best }
 
   for attempt in 0..people_per_budget.ceil_div(sharers.size) {
-    invariant search.seating.terms() == Terms { group, day, morning: counts }
     invariant search.seating.is_complete(), search.seating.was_complete()
-    invariant rules.keeps_every_rule(group, day, counts, best), search.all_have_partners(sharers)
 
     if attempt > 0 {  // Start afresh, however poor a plan that gives.
       search.reseat(sharers)
@@ -174,8 +172,6 @@ fn Search.improve(edit self, sharers: [PersonId], stage: Stage) {
   claim never panics except [Seating.count_car, Seating.count_ride]
 
   for round in 0..rounds_per_person * sharers.size {
-    invariant @seating.is_complete(), @seating.was_complete()
-
     before = @seating.score
     @reseat(@pick_around(sharers[round % sharers.size]))
     if stage.accepts(before, @seating.score) { @seating.keep() } else { @seating.undo() }
@@ -194,7 +190,6 @@ fn Search.pick_around(edit self, first: PersonId) -> List<PersonId> {
 
     from = @rng.choice(picked) else panic("the first is always picked")
     partner = @rng.choice(@partners[from]) else panic("a partner has a partner")
-    prove @partners[from].has(partner)
     prove could_share(@seating.terms(), partner, from)
     prove @partners[partner].has(from)
     picked.push_unique(partner)
@@ -234,7 +229,6 @@ fn Search.start_cars(edit self, ids: [PersonId], count: Size) {
   var started = 0
   for at, id in ids {
     invariant every later in at..ids.size { not @seating.has_seat(ids[later]) }
-    invariant @seating.is_complete_but_for(ids), @seating.terms() == old @seating.terms()
 
     if started == count { return }
     if @seating.has_car(id) {

@@ -187,7 +187,6 @@ pub fn Seating.offer(self, driver: PersonId, rider: PersonId, way: Way) -> Offer
   claim never panics
 
   half = @half(driver, way)
-  proof look_at(@terms(), @halves, driver, way)
   if half.riders.is_empty() { none } else { @fit(rider, way, half.riders, half.detour) }
 }
 
@@ -277,11 +276,6 @@ pub fn Seating.drive(edit self, driver: PersonId) {
   claim @is_as_open_as(old self)
   claim never panics except [Seating.count_car, Seating.count_ride]
 
-  proof {
-    look_at(@terms(), @halves, driver, :to_work)
-    look_at(@terms(), @halves, driver, :home)
-  }
-
   @make(:start_car(driver))
 }
 
@@ -312,10 +306,7 @@ pub fn Seating.unseat(edit self, id: PersonId, edit freed: List<PersonId>) {
   if @is_driving(id) {
     @empty_trip(id, :to_work, edit freed)
     @empty_trip(id, :home, edit freed)
-    proof {
-      look_at(@terms(), @halves, id, :to_work)
-      look_at(@terms(), @halves, id, :home)
-    }
+    proof { look_at(@terms(), @halves, id, :to_work) }
 
     @make(:park_car(id))
   } else {
@@ -333,7 +324,6 @@ fn Seating.empty_trip(edit self, driver: PersonId, way: Way, edit freed: List<Pe
 
   while @half(driver, way).riders.get(1) is some(passenger) {
     invariant @is_sound(), @is_driving(driver), @is_waiting_for(freed)
-    invariant @riders_of(driver, :to_work).size <= old @riders_of(driver, :to_work).size
     decreases @riders_of(driver, way).size
 
     proof look_at(@terms(), @halves, driver, way)
@@ -370,7 +360,6 @@ fn Seating.seat_held(self, rider: PersonId, way: Way) -> Offer {
 
   proof look_at(@terms(), @halves, rider, way)
   driver = @driver_of(rider, way) else panic("a passenger has a driver each way")
-  proof look_at(@terms(), @halves, driver, way)
   riders = @half(driver, way).riders
   at = riders.find(rider) else panic("a passenger is among their driver's riders")
   added_minutes = @minutes_for_stop(way, riders[at - 1], rider, riders.get(at + 1))
@@ -498,8 +487,6 @@ fn Seating.car_of(self, driver: PersonId) -> Car {
   proof {
     look_at(@terms(), @halves, driver, :to_work)
     look_at(@terms(), @halves, driver, :home)
-    unfold @terms().allows(:to_work, there)
-    unfold @terms().allows(:home, back)
   }
 
   car = Car {

@@ -104,6 +104,7 @@ pub fn Travel.new(place_count: Size, roads: [Road]) -> Travel {
       if time is some(minutes) { paths.cost_spec(end) == minutes } else { not paths.has_path(end) }
     }
 
+    // No one road improves on the paths, so no chain of roads does.
     prove every at, edge in edges { is_no_help(paths, edge.0, edge.1, costs[at]) } by {
       edge_is_no_help(network, paths, costs, edge.0, edge.1, at)
     }
@@ -143,15 +144,8 @@ fn trace_back(roads: ProofOnly<List<Road>>, paths: graph.ShortestPaths, start: P
   // For each place, the first place whose path was seen to pass through it.
   var seen_from = List<Int>.filled(paths.node_count, paths.node_count)
   for end in 0..paths.node_count {
-    invariant seen_from.size == paths.node_count
-    invariant every place in 0..end { is_real(roads, paths, start, place) }
-    invariant every place, first in seen_from {
-      first == paths.node_count or (first < end and is_real(roads, paths, start, place))
-    }
-
     var at: Place = end
     while at != start and seen_from[at] >= end {
-      invariant at < paths.node_count and seen_from.size == paths.node_count
       invariant if is_real(roads, paths, start, at) { is_real(roads, paths, start, end) }
       invariant every place, first in seen_from {
         first == paths.node_count

@@ -32,8 +32,6 @@ pub fn plan_week(group: Group, opening: Tally) -> Week {
 
   var days = List<Day>(), running = opening
   for weekday in Weekday.all {
-    invariant running.rows.size >= group.people.size
-
     cars = search.choose_cars(group, weekday, running)
 
     // The proofs rule this out. It stays for builds that skip them, as the tests do.
@@ -129,19 +127,10 @@ pub fn Week.find_clash(self, group: Group) -> Clash? {
   }
 
   for person in 0..group.people.size {
-    invariant every done in 0..person { @leaves_time_to_get_home(group, done) }
-
     absences = @absences_of(group, person)
     for at, earlier in absences {
-      invariant every done in 0..at {
-        is_back_in_time(absences[done], next_absence(absences, done))
-      }
-
       later = absences[(at + 1) % absences.size]
       days_apart = (Int(later.day) - Int(earlier.day) - 1).floor_mod(7) + 1
-      prove later == next_absence(absences, at)
-      prove is_back_in_time(earlier, later)
-        == (later.leaves + days_apart * minutes_per_day >= earlier.returns)
       if later.leaves + days_apart * minutes_per_day < earlier.returns {
         proof clash_shows_in_absences(self, group, person, earlier, later)
         return Clash { person, first: earlier.day, second: later.day }
@@ -162,9 +151,7 @@ fn Week.absences_of(self, group: Group, person: PersonId) -> List<Absence> {
   claim lists_absences(self, group, person, result, 7)
 
   var absences = List<Absence>()
-  for at, day in @days {
-    invariant lists_absences(self, group, person, absences, at)
-
+  for day in @days {
     if day.absence_of(group, person) is some(absence) { absences.push(absence) }
   }
 

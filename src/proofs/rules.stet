@@ -31,17 +31,11 @@ proof fn two_cars_count_twice(cars: [Car], way: Way, id: Int, a: Size, b: Size) 
   require any stop in cars[a].trip(way).stops { stop.person == id }
   require any stop in cars[b].trip(way).stops { stop.person == id }
   claim trips_going(cars, way, id) >= 2
-
-  prove trips_going(cars[..max(a, b)], way, id) >= 1
-  prove trips_going(cars[max(a, b)..], way, id) >= 1
 }
 
 proof fn two_stops_count_twice(stops: [Stop], id: Int, i: Size, j: Size) {
   require i < j < stops.size, stops[i].person == id, stops[j].person == id
   claim stops.count(stop => stop.person == id) >= 2
-
-  prove stops[..j].count(stop => stop.person == id) >= 1
-  prove stops[j..].count(stop => stop.person == id) >= 1
 }
 
 // People set out before they reach work, and get home after they leave it.

@@ -57,11 +57,10 @@ spec fn is_linked(halves: Halves, id: Int, way: Way) -> Bool {
     }
 }
 
+// Brings out what `is_consistent` says of one person.
 proof fn look_at(terms: Terms, halves: Halves, id: Int, way: Way) {
   require is_consistent(terms, halves), 0 <= id < halves.size
   claim is_valid_half(terms, halves[id][Int(way)], id, way), is_linked(halves, id, way)
-
-  unfold is_consistent_going(terms, halves, way)
 }
 
 // Whether `after` is `before` with just this change made.
@@ -154,16 +153,9 @@ proof fn way_stays_consistent(
     is_step(before, change, after)
   claim is_consistent_going(terms, after, way)
 
-  prove every id in 0..before.size {
-    is_half_step(before[id][Int(way)], id, way, change, after[id][Int(way)])
-  } by {
-    cases way
-  }
-
   prove every id, pair in after {
     is_valid_half(terms, pair[Int(way)], id, way) and is_linked(after, id, way)
   } by {
-    look_at(terms, before, id, way)
     half_stays_valid(terms, before, change, after[id][Int(way)], id, way)
     half_stays_linked(terms, before, change, after, id, way)
   }
@@ -182,22 +174,17 @@ proof fn half_stays_valid(
   require is_half_step(before[id][Int(way)], id, way, change, after)
   claim is_valid_half(terms, after, id, way)
 
-  riders = before[id][Int(way)].riders
+  // Each change that leaves a trip on the road has a lemma that the trip is allowed.
   if change is :start_car(driver) { lineup.driving_alone_is_allowed(terms, way, driver) }
+  riders = before[id][Int(way)].riders
   if change is :board(rider, offer) and way == offer.way and id == offer.driver {
     lineup.adding_a_stop(terms, way, riders, offer.at, rider)
-    prove not riders.has(rider)
-    prove after.riders == with_stop(riders, offer.at, rider)
     prove has_no_repeats(after.riders)
   }
 
   if change is :alight(_, offer) and way == offer.way and id == offer.driver {
     lineup.dropping_a_stop(terms, way, riders, offer.at)
-    prove after.riders == riders.without(offer.at)
-    prove has_no_repeats(after.riders)
   }
-
-  cases change
 }
 
 proof fn half_stays_linked(
@@ -215,14 +202,6 @@ proof fn half_stays_linked(
   }
 
   claim is_linked(after, id, way)
-
-  if change is :board(rider, offer) and way == offer.way {
-    lineup.stop_adds_one_rider(before[offer.driver][Int(way)].riders, offer.at, rider)
-  }
-
-  if change is :alight(rider, offer) and way == offer.way {
-    lineup.stop_adds_one_rider(after[offer.driver][Int(way)].riders, offer.at, rider)
-  }
 
   cases change
 }
@@ -269,15 +248,13 @@ proof fn step_closes_no_seat(terms: Terms, before: Halves, change: Change, after
     }
   } by {
     half = before[driver][Int(way)]
-    prove is_half_step(half, driver, way, change, after[driver][Int(way)]) by { cases way }
+    prove is_half_step(half, driver, way, change, after[driver][Int(way)])
     if change is :alight(_, offer)
         and offer.driver == driver
         and offer.way == way
         and before[driver][0].driver == driver {
       look_at(terms, before, driver, way)
-      unfold terms.allows(way, half.riders)
       lineup.dropping_leaves_room(terms, way, half.riders, offer.at, rider)
-      prove after[driver][Int(way)].riders == half.riders.without(offer.at)
     }
   }
 }
@@ -293,32 +270,11 @@ spec fn rewinds_to(halves: Halves, changes: [Change], kept: Halves) -> Bool {
   }
 }
 
-proof fn inverse_undoes_half(
-  before: Halves,
-  id: Int,
-  way: Way,
-  change: Change,
-  after: Half,
-  again: Half,
-) {
-  require 0 <= id < before.size, can_apply(before, change)
-  require is_half_step(before[id][Int(way)], id, way, change, after)
-  require is_half_step(after, id, way, change.inverse(), again)
-  claim again == before[id][Int(way)]
-
-  cases change
-}
-
 proof fn inverse_undoes(before: Halves, change: Change, after: Halves, again: Halves) {
   require can_apply(before, change),
     is_step(before, change, after),
     is_step(after, change.inverse(), again)
   claim again == before
-
-  prove every id in 0..before.size { again[id] == before[id] } by {
-    inverse_undoes_half(before, id, :to_work, change, after[id][0], again[id][0])
-    inverse_undoes_half(before, id, :home, change, after[id][1], again[id][1])
-  }
 }
 
 proof fn step_can_be_undone(
@@ -333,14 +289,11 @@ proof fn step_can_be_undone(
     is_step(before, change, after)
   claim rewinds_to(after, changes + [change], kept)
 
-  prove can_apply(after, change.inverse()) by { cases change }
   prove every again: Halves {
     if is_step(after, change.inverse(), again) { rewinds_to(again, changes, kept) }
   } by {
     inverse_undoes(before, change, after, again)
   }
-
-  unfold rewinds_to(after, changes + [change], kept)
 }
 
 spec fn is_seated_in(halves: Halves, id: Int) -> Bool {
@@ -394,8 +347,6 @@ proof fn only_their_driver_stops(
   require are_stops_for(stops, halves[driver][Int(way)].riders)
   claim stops.count(stop => stop.person == id) == Int(halves[id][Int(way)].driver == driver)
 
-  look_at(terms, halves, driver, way)
-  look_at(terms, halves, id, way)
   rider_has_one_stop(stops, halves[driver][Int(way)].riders, id)
 }
 
@@ -441,17 +392,5 @@ proof fn cars_make_round_trips(terms: Terms, halves: Halves, drivers: [PersonId]
       and rules.trips_home(cars, id) == Int(is_seated_in(halves, id))
   } by {
     trips_follow_drivers(terms, halves, drivers, cars, id)
-    driver_drives(terms, halves, id, :to_work)
-    driver_drives(terms, halves, id, :home)
   }
-}
-
-proof fn driver_drives(terms: Terms, halves: Halves, id: Int, way: Way) {
-  require is_lawful(terms, halves), 0 <= id < halves.size
-  claim if halves[id][Int(way)].driver is some(driver) {
-    driver < halves.size and halves[driver][0].driver == driver
-  }
-
-  look_at(terms, halves, id, way)
-  if halves[id][Int(way)].driver is some(driver) { look_at(terms, halves, driver, way) }
 }

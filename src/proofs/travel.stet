@@ -32,10 +32,7 @@ spec fn lists_both_ways(roads: [Road], edges: [(Int, Int)], costs: [u32]) -> Boo
 
 proof fn edges_are_roads(roads: [Road], edges: [(Int, Int)], costs: [u32]) {
   require lists_both_ways(roads, edges, costs)
-  claim every at, edge in edges { is_on_a_road(roads, edge.0, edge.1, costs[at]) } by {
-    prove roads.has(roads[at / 2])
-    cases at % 2 == 0
-  }
+  claim every at, edge in edges { is_on_a_road(roads, edge.0, edge.1, costs[at]) }
 }
 
 // A drive from `from` to `to` in this many minutes wouldn't improve on the paths.
@@ -59,8 +56,6 @@ proof fn edge_is_no_help(
   }
 
   claim is_no_help(paths, from, to, costs[edge])
-
-  prove if paths.has_path(from) { paths.cost_spec(to) <= paths.cost_spec(from) + costs[edge] }
 }
 
 spec fn is_settled(roads: [Road], paths: graph.ShortestPaths) -> Bool {
@@ -187,9 +182,6 @@ proof fn no_stop_helps(
     }
   } by {
     routes_join(roads, first.legs, second.legs, start, stop, end)
-    whole = Route { legs: first.legs + second.legs }
-    prove joins(roads, whole.legs, start, end)
-    prove direct <= whole.minutes()
   }
 }
 

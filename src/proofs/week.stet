@@ -36,7 +36,6 @@ proof fn door_times_make_absence(day: Day, group: Group, person: PersonId, absen
   claim day.is_absence(group, person, absence)
 
   door_time_is_unique(day, group, person, :to_work, absence.leaves)
-  door_time_is_unique(day, group, person, :home, absence.returns)
   if group.people[person].hours_on(day.weekday) is some(hours) {
     prove every car in day.cars {
       every at, stop in car.to_work.stops {
@@ -115,9 +114,6 @@ proof fn clash_shows_in_absences(
   require week.days[Int(later.day)].is_absence(group, person, later)
   claim week.clashes(group, person, Int(earlier.day), Int(later.day))
     == not is_back_in_time(earlier, later)
-
-  unfold week.days[Int(earlier.day)].is_only_door_time(group, person, :home, earlier.returns)
-  unfold week.days[Int(later.day)].is_only_door_time(group, person, :to_work, later.leaves)
 }
 
 spec fn form_a_chain(absences: [Absence]) -> Bool {
@@ -131,23 +127,14 @@ proof fn chain_runs_forward(absences: [Absence], i: Int, j: Int) {
   decreases j
   claim i == j or absences[i].end() <= absences[j].start()
 
-  if i < j {
-    chain_runs_forward(absences, i, j - 1)
-    prove is_back_in_time(absences[j - 1], absences[j])
-  }
+  if i < j { chain_runs_forward(absences, i, j - 1) }
 }
 
 proof fn chain_has_no_overlap(absences: [Absence], i: Int, j: Int) {
   require form_a_chain(absences), 0 <= i < absences.size, 0 <= j < absences.size
   claim is_back_in_time(absences[i], absences[j])
 
-  if i < j {
-    chain_runs_forward(absences, i, j)
-  } else {
-    chain_runs_forward(absences, i, absences.size - 1)
-    prove is_back_in_time(absences[absences.size - 1], absences[0])
-    chain_runs_forward(absences, 0, j)
-  }
+  if i < j {} else { chain_runs_forward(absences, i, absences.size - 1) }
 }
 
 proof fn neighbors_are_enough(week: Week, group: Group, person: Int, absences: [Absence]) {
@@ -162,6 +149,5 @@ proof fn neighbors_are_enough(week: Week, group: Group, person: Int, absences: [
     }
   } by {
     chain_has_no_overlap(absences, i, j)
-    clash_shows_in_absences(week, group, person, earlier, later)
   }
 }
