@@ -8,6 +8,9 @@
   says so at its top, and everyone else's week is still planned.
 - **What counts as "driven lately"?** The rides given and taken in a tally file. Old rides never
   expire, so a group that wants a fresh start leaves the file out.
+- **Should one person's clash refuse everyone's week?** It does, even when the clash comes from the
+  plan's own detours or waits, and driving alone would have left them time to get home. The search
+  plans each day by itself, and doesn't look for a plan that avoids the clash.
 
 ## Rules that must always hold
 1. If I'm driven to work, I have a ride home that day.
@@ -18,6 +21,9 @@
 6. The pickup times can be kept: each stop is one travel time after the last, and I'm in one car.
 7. Rides given and rides taken add up to the same number, and each ride is counted once.
 8. If I start the day more than my `lead` limit ahead of someone who has a car, I don't carry them.
+9. The rides under my name in an earlier tally are credited to me, and to nobody else.
+10. My trips are timed by the quickest chain of the travel times that we gave.
+11. I'm never told to set out for work before I'm home from my last shift.
 
 ## Other rules
 - A car reaches work just as its first rider starts, and leaves just as its last one finishes. A stop

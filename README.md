@@ -76,11 +76,9 @@ seconds for 1,000.
 
 ## What's proved, checked and tested
 
-**Proved:** rides given and rides taken add up to the same number in every tally, and an earlier
-tally is refused if they don't. Each day adds just that day's rides to the right people.
-
-**Checked on every run,** by a check that's proved to pass exactly the plans that keep these rules.
-If a plan failed it, the program would stop and print no plan.
+**Proved of the plan.** The search always ends with a plan that keeps these rules, which
+src/rules.stet states. Each day is still checked against them as the program runs, and it's proved
+that the check never rejects one.
 
 - Anyone who's driven to work has a ride home, and nobody is in two cars.
 - Everyone who works and has a car gets to work.
@@ -88,9 +86,33 @@ If a plan failed it, the program would stop and print no plan.
 - No car exceeds its seats or its driver's detour limit.
 - Nobody is late, leaves early or waits longer than they agreed to.
 - Each stop is exactly one travel time after the last.
-- No driver who's past their `lead` limit over someone with a car carries them.
+- No driver who starts the day more than their `lead` ahead of someone with a car carries them.
 
-**Only tested:** reading and writing the files, matching the tally's names, finding the quickest
-travel times, refusing hours that clash, and the printed text, which a script
-audits for 1,000 people. So is the quality of the plans: for random groups of up to six, they match
-the best that's found by trying every plan.
+**Proved of the rest.**
+
+- Rides given and rides taken add up to the same number in every tally, and an earlier tally is
+  refused if they don't. Each day adds just that day's rides to the right people.
+- Each person starts with just the rides in the rows that were read under their name, and the rows
+  of people who have left are kept as they were.
+- Each travel time is that of a real chain of the roads that were read, and no chain is quicker. So
+  dropping a stop never makes a trip longer. A place is only called cut off if some place has no
+  chain to it.
+- A week is refused for a clash exactly when, in its plan, someone would set out before they're home
+  from any earlier shift. For someone with no ride, only their working hours count. Such a week is
+  never printed, and saves no tally. Another plan might have avoided the clash.
+
+**Where the proofs stop.**
+
+- The search can't crash, unless a running sum in its score overflows 64 bits. The rest of the
+  program isn't proved free of crashes. Its indexes and arithmetic are checked as it runs.
+- That each quickest path leads back to its start, with no loop, is checked on every run. The proof
+  of the travel times rests on that, and on what Stet's graph library claims.
+- Which spellings count as one name is left to Stet's `unicode.name_key`.
+- The claims and the code share a few short lookups, such as a person's hours on a day and a trip's
+  driver. Those are only tested.
+
+**Only tested:** reading and writing the files, and the printed text, which a script audits against
+the rules for 1,000 people. So is the quality of the plans, including that anyone shares a car or
+that someone without one gets a ride. For random groups of up to six, plans match the best that's
+found by trying every plan. For groups of up to 30, the score that guides the search matches a
+recount.
