@@ -103,8 +103,8 @@ that the check never rejects one.
 
 **Where the proofs stop.**
 
-- The search can't crash, unless a running sum in its score overflows 64 bits. The rest of the
-  program isn't proved free of crashes. Its indexes and arithmetic are checked as it runs.
+- The search can't crash, unless memory runs out or a running sum in its score overflows 64 bits.
+  The rest of the program isn't proved free of crashes. Its indexes and sums are checked as it runs.
 - That each quickest path leads back to its start, with no loop, is checked on every run. The proof
   of the travel times rests on that, and on what Stet's graph library claims.
 - Which spellings count as one name is left to Stet's `unicode.name_key`.
