@@ -47,6 +47,27 @@ test "three neighbors with the same hours each drive twice in six days" {
   expect plan.closing().rows.all(row => row.given == 8 and row.taken == 8)
 }
 
+test "three neighbors with two-seat cars take turns to be the one who drives alone" {
+  people = ["Ann", "Bob", "Cy"].map(name => neighbor(name, "mon-sat 9:00-17:00", "mon-sat 2"))
+  expect days_driven(elm + people.join(""), weeks: 1) == [4, 4, 4]
+}
+
+// How many days each person drives, when the tally is carried from week to week.
+fn days_driven(text: Str, weeks: Int) -> List<Int> {
+  group = read_group(text)
+  var counts = Tally(group), driven = List.filled(group.people.size, 0)
+  for _ in 0..weeks {
+    plan = plan_week(group, counts)
+    for day in plan.days {
+      for car in day.cars { driven[car.to_work.driver()] += 1 }
+    }
+
+    counts = plan.closing()
+  }
+
+  driven
+}
+
 test "a driver who's past their lead limit only carries those without a car" {
   // Ann passes the others' home, and is too far out for Bob to fetch.
   text = elm
