@@ -52,6 +52,14 @@ test "three neighbors with two-seat cars take turns to be the one who drives alo
   expect days_driven(elm + people.join(""), weeks: 1) == [4, 4, 4]
 }
 
+test "neighbors who are alike drive about as often as each other" {
+  set_time_limit(120s)
+  (size, seats) = (each(2..=9), each(2..=5))
+  people = List.filled_by(size, id => neighbor("P{id}", "mon-sun 9:00-17:00", "mon-sun {seats}"))
+  driven = days_driven(elm + people.join(""), weeks: 4)
+  expect driven.all(days => driven.all(other => days - other <= 2))
+}
+
 // How many days each person drives, when the tally is carried from week to week.
 fn days_driven(text: Str, weeks: Int) -> List<Int> {
   group = read_group(text)
