@@ -68,7 +68,9 @@ The days are planned in order, each from the tally so far. Among plans that keep
 1. the fewest people left without a ride,
 2. then the fewest cars,
 3. then the most even tally, by the sum of the squared balances,
-4. then the fewest minutes of driving.
+4. then rides for those who have shared the fewest, given and taken together, so that people take
+   turns to be the one who drives alone,
+5. then the fewest minutes of driving.
 
 The search isn't exhaustive, so it can miss the best plan, and even a ride that was possible. The
 same files always give the same plan. A week takes about a second for 200 people, and 15 to 40

@@ -12,13 +12,17 @@ pub data Worker {
   wait: Int,
   lead: Int,
   balance: Int,
+  taken: Int = 0,
 }
 
 // `given` has the time that the group gave from each place to each other.
 pub data Town { given: List<List<Int>>, workers: List<Worker> }
 
-// People left out, cars, the sum of the squared balances afterward, and minutes driven.
-pub type Cost = (Int, Int, Int, Int)
+// People left out, cars, the sum of the squared balances afterward, the same for rides given plus
+// rides taken, and minutes driven.
+pub type Cost = (Int, Int, Int, Int, Int)
+
+pub fn Worker.given(self) -> Int { @taken + @balance }
 
 // Homes are close together and hours are alike, so that most people have several choices.
 pub fn random_town(seed: Int, size: Size) -> Town {
@@ -47,6 +51,7 @@ pub fn random_town(seed: Int, size: Size) -> Town {
     workers[rng.below(size)].balance -= 1
   }
 
+  for edit worker in workers { worker.taken = 50 + rng.below(3) }
   Town { given, workers }
 }
 
@@ -136,15 +141,19 @@ pub fn lowest_cost(town: Town) -> Cost {
 
       others_squares = left_out.sum(worker => worker.balance.pow(2))
         + passengers.sum(worker => (worker.balance - 2).pow(2))
+      others_shared = left_out.sum(worker => (worker.given() + worker.taken).pow(2))
+        + passengers.sum(worker => (worker.given() + worker.taken + 2).pow(2))
       evenings = model.shares(drivers, passengers, false)
       for (loads_there, there) in model.shares(drivers, passengers, true) {
         for (loads_back, back) in evenings {
-          var squares = others_squares
+          var squares = others_squares, shared_squares = others_shared
           for at, driver in drivers {
-            squares += (driver.balance + loads_there[at] + loads_back[at]).pow(2)
+            load = loads_there[at] + loads_back[at]
+            squares += (driver.balance + load).pow(2)
+            shared_squares += (driver.given() + driver.taken + load).pow(2)
           }
 
-          cost = (left_out.size, drivers.size, squares, there + back)
+          cost = (left_out.size, drivers.size, squares, shared_squares, there + back)
           best = if best is some(known) and known < cost { known } else { cost }
         }
       }

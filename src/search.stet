@@ -275,13 +275,14 @@ fn Search.best_offer(edit self, rider: PersonId, way: Way) -> Offer? {
   claim if result is some(offer) { offer.way == way and @seating.is_open(offer, rider) }
   claim never panics
 
-  var best: Offer? = none, best_rank = (0, 0)
+  var best: Offer? = none, best_rank = (0, 0, 0)
   for driver in @carriers[rider][Int(way)] {
     offer = @seating.offer(driver, rider, way) else continue
+    (balance, rides) = (@seating.balance(driver), @seating.rides_shared_by(driver))
     rank = match @preference {
-      :furthest_behind => (@seating.balance(driver), offer.added_minutes)
-      :shortest_detour => (offer.added_minutes, @seating.balance(driver))
-      :any_seat => (@rng.below(1 << 30), 0)
+      :furthest_behind => (balance, rides, offer.added_minutes)
+      :shortest_detour => (offer.added_minutes, balance, rides)
+      :any_seat => (@rng.below(1 << 30), 0, 0)
     }
 
     if best is none or rank < best_rank { (best, best_rank) = (offer, rank) }

@@ -29,7 +29,7 @@ fn group_of(town: Town) -> Group {
 
 fn tally_of(town: Town, group: Group) -> Tally {
   history = List.filled_by(town.workers.size, id => {
-    Row { name: "P{id}", given: 50 + town.workers[id].balance, taken: 50 }
+    Row { name: "P{id}", given: town.workers[id].given(), taken: town.workers[id].taken }
   })
 
   Tally.resume(group, history)
@@ -50,6 +50,7 @@ fn cost_of(group: Group, take counts: Tally, cars: [Car]) -> Cost {
     group.people.size - cars.sum(car => car.to_work.stops.size),
     cars.size,
     counts.rows.sum(row => row.balance().pow(2)),
+    counts.rows.sum(row => (row.given + row.taken).pow(2)),
     cars.sum(car => {
       car.to_work.at_work - car.to_work.stops[0].time + car.home.stops[0].time - car.home.at_work
     }),
@@ -70,6 +71,11 @@ test "towns that an earlier search got wrong" {
   expect planned_cost(town) == lowest_cost(town)
 }
 
+test "a longer drive is chosen if it gives a turn to someone who has shared less" {
+  town = random_town(20, 6)
+  expect planned_cost(town) == lowest_cost(town)
+}
+
 type SomePeople = Int where 1 <= it <= 30
 
 // No proof covers the score, and these groups are too large for the model.
@@ -81,13 +87,15 @@ test "the score stays true as people are reseated and rounds are undone" (
   group = group_of(town)
   morning = tally_of(town, group)
   squares = morning.rows.sum(row => row.balance().pow(2))
+  shared_squares = morning.rows.sum(row => (row.given + row.taken).pow(2))
   var search = Search(group, :mon, morning), rng = random.new(seed)
   search.seat_everyone()
   for id in search.sharers() {
     search.reseat(search.pick_around(id))
     if rng.below(2) == 0 { search.seating.keep() } else { search.seating.undo() }
     score = search.seating.score
-    expect (score.left_out, score.cars, squares + score.unevenness, score.minutes)
+    (balances, sharing) = (squares + score.unevenness, shared_squares + score.uneven_sharing)
+    expect (score.left_out, score.cars, balances, sharing, score.minutes)
       == cost_of(group, morning, search.seating.cars())
   }
 }

@@ -16,6 +16,9 @@ pub data Score {
   cars: Int = 0,
   // How much the day adds to the sum of everyone's squared balance.
   unevenness: Int = 0,
+  // The same for the rides that each has shared. Driving alone changes no balance, so without this
+  // it could fall to the same person every day.
+  uneven_sharing: Int = 0,
   minutes: Int = 0,
 }
 
@@ -63,15 +66,17 @@ pub type Seating {
   morning: read Tally,
   pub readonly workers: List<PersonId>,
   pub readonly score: Score,
-  // These two have an item for each person. The balances include the rides that are planned so far.
+  // These three have an item for each person. The counts include the rides that are planned so far.
   halves: List<[Half; 2]>,
   balances: List<Int>,
+  rides_shared: List<Int>,
   changes: List<Change> = [],
   // The halves as they were at the last `keep`.
   kept: ProofOnly<Halves>,
 }
   claim Terms { group: @group, day: @day, morning: @morning }.are_the_workers(@workers)
   claim @halves.size == @group.people.size, @balances.size == @group.people.size
+  claim @rides_shared.size == @group.people.size
 
 pub spec fn Seating.terms(self) -> Terms { Terms { group: @group, day: @day, morning: @morning } }
 
@@ -147,6 +152,7 @@ pub fn Seating.new(group: Group, day: Weekday, morning: Tally) -> Seating {
     kept: proof_only(halves),
     halves,
     balances: ids.map(id => morning.rows[id].balance()),
+    rides_shared: ids.map(id => morning.rows[id].rides_shared()),
   }
 }
 
@@ -169,6 +175,8 @@ pub fn Seating.is_driving(self, id: PersonId) -> Bool { @driver_of(id, :to_work)
 pub fn Seating.has_car(self, id: PersonId) -> Bool { @group.people[id].has_car_on(@day) }
 
 pub fn Seating.balance(self, id: PersonId) -> Int { @balances[id] }
+
+pub fn Seating.rides_shared_by(self, id: PersonId) -> Int { @rides_shared[id] }
 
 // Whether `driver` could take `rider` this way in an otherwise empty car.
 pub fn Seating.could_carry(self, driver: PersonId, rider: PersonId, way: Way) -> Bool {
@@ -463,6 +471,10 @@ fn Seating.count_ride(edit self, rider: PersonId, offer: Offer, sign: Int) {
   @score.unevenness += 2 * sign * (@balances[offer.driver] - @balances[rider]) + 2
   @balances[offer.driver] += sign
   @balances[rider] -= sign
+
+  @score.uneven_sharing += 2 * sign * (@rides_shared[offer.driver] + @rides_shared[rider]) + 2
+  @rides_shared[offer.driver] += sign
+  @rides_shared[rider] += sign
 }
 
 pub fn Seating.cars(self) -> List<Car> {

@@ -58,7 +58,8 @@ test "stops go where they add least, until the car is full" {
   seating.ride_with(di, ann)
   seating.ride_with(bob, ann)
   expect seating.cars()[0].home.stops.map(stop => stop.person) == [ann, bob, di]
-  expect seating.score == Score { left_out: 2, cars: 1, unevenness: 24, minutes: 52 }
+  expect seating.score
+    == Score { left_out: 2, cars: 1, unevenness: 24, uneven_sharing: 24, minutes: 52 }
   expect seating.offer(ann, cy, :to_work) is none
 }
 

@@ -8,6 +8,8 @@ pub data Row { name: Text, given: Size = 0, taken: Size = 0 }
 // This is positive for someone who has done more than their share.
 pub fn Row.balance(self) -> Int { @given - @taken }
 
+pub fn Row.rides_shared(self) -> Int { @given + @taken }
+
 // A person's row is at their PersonId. Any later rows are of people who have left the group, whose
 // rides still count toward the totals.
 pub type Tally { pub readonly rows: List<Row> }
