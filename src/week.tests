@@ -101,11 +101,12 @@ test clash_of {
   "mon 22:00-6:00", "wed 5:00-12:00" => none
 }
 
-// Cy's night shift ends at 6:00 on Tuesday, with no ride. Ann would call 20 minutes before `start`.
+// Cy's night shift ends at 6:00 on Tuesday, with no ride, so he can't be home before 6:20. Ann
+// would call 20 minutes before `start`.
 fn passenger_clash(start: Str) -> Clash? {
   group = read_group(
     elm
-      + neighbor("Ann", "tue 6:20-12:00", "tue 4")
+      + neighbor("Ann", "tue {start}-12:00", "tue 4")
       + neighbor("Cy", "mon 22:00-6:00")
       + "hours tue {start}-12:00"
   )
@@ -113,7 +114,9 @@ fn passenger_clash(start: Str) -> Clash? {
 }
 
 test passenger_clash {
-  "6:20" => none
+  "6:40" => none
+  "6:39" => Clash { person: 1, first: :mon, second: :tue }
+  "6:20" => Clash { person: 1, first: :mon, second: :tue }
   "6:19" => Clash { person: 1, first: :mon, second: :tue }
   "5:59" => Clash { person: 1, first: :mon, second: :tue }
 }
