@@ -85,13 +85,14 @@ pub fn Day.seat_of(self, person: PersonId, way: Way) -> Seat? {
 // Someone who would have to set out for one day's work before they're home from the last.
 pub data Clash { person: PersonId, first: Weekday, second: Weekday }
 
-// Whether this is when someone sets out for work, or gets home from it. For someone with no ride,
-// only their working hours are known.
+// Whether this is when someone sets out for work, or gets home from it. Someone with no ride is
+// given just the time to drive straight there or back.
 pub spec fn Day.is_at_door(self, group: Group, person: Int, way: Way, time: Int) -> Bool {
   group.people.get(person) is some(worker)
     and worker.hours_on(@weekday) is some(hours)
     and if @has_no_trip(person, way) {
-      time == if way is :to_work { hours.start } else { hours.end }
+      minutes = way.known_leg(group.travel, worker.home, travel.work)
+      time == if way is :to_work { hours.start - minutes } else { hours.end + minutes }
     } else {
       @has_stop(person, way, time)
     }
