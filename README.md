@@ -100,8 +100,8 @@ that the check never rejects one.
   dropping a stop never makes a trip longer. A place is only called cut off if some place has no
   chain to it.
 - A week is refused for a clash exactly when, in its plan, someone would set out before they're home
-  from any earlier shift. For someone with no ride, only their working hours count. Such a week is
-  never printed, and saves no tally. Another plan might have avoided the clash.
+  from any earlier shift. Someone with no ride is given the time to drive straight there and back.
+  Such a week is never printed, and saves no tally. Another plan might have avoided the clash.
 
 **Where the proofs stop.**
 

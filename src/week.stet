@@ -165,10 +165,13 @@ fn Day.absence_of(self, group: Group, person: PersonId) -> Absence? {
   claim if result is some(absence) { @is_absence(group, person, absence) }
 
   hours = try group.people[person].hours_on(@weekday)
+  home = group.people[person].home
+  there = group.travel.minutes(home, travel.work)
+  back = group.travel.minutes(travel.work, home)
   absence = Absence {
     day: @weekday,
-    leaves: @seat_of(person, :to_work)?.door_time() else hours.start,
-    returns: @seat_of(person, :home)?.door_time() else hours.end,
+    leaves: @seat_of(person, :to_work)?.door_time() else (hours.start - there),
+    returns: @seat_of(person, :home)?.door_time() else (hours.end + back),
   }
 
   proof door_times_make_absence(self, group, person, absence)
