@@ -75,6 +75,28 @@ test "bad input is refused with its file and line" with scenarios {
   })
 }
 
+// Ann has five minutes at home if she drives alone, and none if she waits for Bob.
+const short_break = """
+  travel Elm work 20
+  person Ann
+    home Elm
+    hours mon 22:00-6:00
+    hours tue 6:45-12:00
+    car mon-tue 4
+  person Bob
+    home Elm
+    hours mon 22:00-6:15
+    car mon 4
+  """
+
+test "someone who has no time to share drives alone" with scenarios {
+  with_group(short_break, () => {
+    outcome = run_command("group")
+    expect (outcome.exit_code, outcome.stderr) == (0, "")
+    expect outcome.stdout.contains("Tue 06:00 - Tue 06:20  drive alone")
+  })
+}
+
 const pair = """
   travel Elm work 20
   person Ann
