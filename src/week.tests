@@ -1,3 +1,4 @@
+import random
 import ./group_file { read_group }
 
 // Returns each day's cars, as their riders to work and their riders home, driver first.
@@ -119,4 +120,30 @@ test passenger_clash {
   "6:20" => Clash { person: 1, first: :mon, second: :tue }
   "6:19" => Clash { person: 1, first: :mon, second: :tue }
   "5:59" => Clash { person: 1, first: :mon, second: :tue }
+}
+
+// Everyone works a night shift on `night`, and is due back soon after. `spare` has the minutes that
+// each would have at home if they drove alone.
+fn night_workers(night: Weekday, spare: [Int], edit rng: random.Rng) -> Group {
+  var text = "travel Elm work 20 25\ntravel Oak work 22 23\ntravel Elm Oak 4\n"
+  for id, minutes in spare {
+    end = 360 + rng.below(15)
+    text.add("person P{id}\nhome {["Elm", "Oak"][rng.below(2)]}\n")
+    text.add("hours {night.title} 22:00-{clock.time_text(night, end)}\n")
+    text.add("hours {night.plus(1).title} {clock.time_text(night, end + 45 + minutes)}-12:00\n")
+    if rng.below(3) > 0 { text.add("car mon-sun {2 + rng.below(3)}\n") }
+  }
+
+  read_group(text)
+}
+
+test "a week is refused only if the hours themselves leave no time to get home" (
+  seed: u32,
+  night: Weekday,
+) {
+  var rng = random.new(seed)
+  spare = List.filled_by(4, _ => rng.between(-2, 30))
+  group = night_workers(night, spare, edit rng)
+  clash = plan_week(group, Tally(group)).find_clash(group)
+  expect clash?.person == spare.find_where(minutes => minutes < 0)
 }
