@@ -8,9 +8,9 @@
   says so at its top, and everyone else's week is still planned.
 - **What counts as "driven lately"?** The rides given and taken in a tally file. Old rides never
   expire, so a group that wants a fresh start leaves the file out.
-- **Should one person's clash refuse everyone's week?** It does, even when the clash comes from the
-  plan's own detours or waits, and driving alone would have left them time to get home. The search
-  plans each day by itself, and doesn't look for a plan that avoids the clash.
+- **Should one person's impossible hours refuse everyone's week?** If a break is too short to drive
+  home and back, it's taken for a mistake in the file, even for someone with no car. The others'
+  week could be planned instead.
 
 ## Rules that must always hold
 1. If I'm driven to work, I have a ride home that day.
@@ -38,8 +38,10 @@
   with no chain of travel times to work.
 - A length of time is at most 1,440 minutes, and a count in a tally file at most a billion.
 - A time that falls on another day is printed with that day, as in "Tue 06:00".
-- If someone would have to set out before they're home from their last shift, the input is refused.
-  The week is taken to repeat for this, so Sunday night can clash with Monday.
+- Between two shifts, the trip home and the next trip to work may each use half of the time that
+  someone would have at home. Their wait and the car's whole detour count toward that. If it's too
+  little, they drive alone or get no ride, even if the other trip leaves its half unused.
+- Hours are taken to repeat each week, so Sunday night can clash with Monday.
 - Someone who's missing from the tally file starts at zero. A name that's only in the tally is kept,
   so that the totals still match, and is marked "(not in the group)".
 - `--save-tally` refuses to replace an input, so planning a week again never counts it twice. It does

@@ -89,6 +89,8 @@ that the check never rejects one.
 - Nobody is late, leaves early or waits longer than they agreed to.
 - Each stop is exactly one travel time after the last.
 - No driver who starts the day more than their `lead` ahead of someone with a car carries them.
+- Waiting and detours on one trip never take more than half of the time that someone would have had
+  at home between two shifts.
 
 **Proved of the rest.**
 
@@ -99,9 +101,11 @@ that the check never rejects one.
 - Each travel time is that of a real chain of the roads that were read, and no chain is quicker. So
   dropping a stop never makes a trip longer. A place is only called cut off if some place has no
   chain to it.
-- A week is refused for a clash exactly when, in its plan, someone would set out before they're home
-  from any earlier shift. Someone with no ride is given the time to drive straight there and back.
-  Such a week is never printed, and saves no tally. Another plan might have avoided the clash.
+- Nobody sets out before they're home from an earlier shift. Someone with no ride is given the time
+  to drive straight there and back. This holds from one week's plan to the next too, as long as the
+  group file is the same.
+- A week is refused for a clash exactly when someone's hours leave no time to drive straight home
+  and back, so that no plan could work. Such a week is never printed, and saves no tally.
 
 **Where the proofs stop.**
 

@@ -1,5 +1,6 @@
 // A lineup is a trip's riders in the order of its stops, before it has any times. The search works
 // on lineups, so this module says which ones will keep the rules. It has only proofs, and no code.
+import ./breaks
 import ./clock { Weekday }
 import ./group { Group, PersonId }
 import ./rules
@@ -18,6 +19,7 @@ pub spec fn Terms.allows(self, way: Way, riders: [PersonId]) -> Bool {
     and riders.size <= seats
     and @detour(way, riders) <= owner.detour
     and @all_work(riders)
+    and @have_time_for(way, riders, @detour(way, riders))
     and (every id in riders[1..] { rules.may_be_asked(@group, @day, @morning, driver, id) })
     and every id in riders {
       every other in riders { @will_wait_for(way, id, other) }
@@ -54,6 +56,16 @@ pub spec fn Terms.will_wait_for(self, way: Way, id: Int, other: Int) -> Bool {
     and wait_of(@group, @day, way, id, due_at(@group, @day, way, other)) <= person.wait
 }
 
+// Whether each rider's leeway covers their wait at work, and a detour this long.
+pub spec fn Terms.have_time_for(self, way: Way, riders: [PersonId], detour: Int) -> Bool {
+  every id in riders {
+    every other in riders {
+      wait_of(@group, @day, way, id, due_at(@group, @day, way, other)) + detour
+        <= breaks.leeway(@group, @day, way, id)
+    }
+  }
+}
+
 // Two lineups that are allowed, and have the same driver, make a car that keeps the rules.
 pub proof fn make_a_lawful_car(terms: Terms, there: [PersonId], back: [PersonId], car: Car) {
   require terms.allows(:to_work, there),
@@ -64,6 +76,35 @@ pub proof fn make_a_lawful_car(terms: Terms, there: [PersonId], back: [PersonId]
 
   prove rules.suits_working_hours(terms.group, terms.day, car)
   prove rules.can_be_driven(terms.group, car)
+
+  trip_is_within_leeway(terms, :to_work, there, car.to_work)
+  trip_is_within_leeway(terms, :home, back, car.home)
+}
+
+proof fn trip_is_within_leeway(terms: Terms, way: Way, riders: [PersonId], trip: Trip) {
+  require terms.allows(way, riders), is_timetable(terms.group, terms.day, way, riders, trip)
+  claim rules.stays_within_leeway(terms.group, terms.day, way, trip)
+
+  prove every at, stop in trip.stops {
+    rules.delay_of(terms.group, terms.day, way, stop.person, stop.time)
+      <= breaks.leeway(terms.group, terms.day, way, stop.person)
+  } by {
+    drivers_detour_is_longest(terms, way, riders, at)
+  }
+}
+
+proof fn drivers_detour_is_longest(terms: Terms, way: Way, riders: [PersonId], at: Int) {
+  require 0 <= at < riders.size, terms.all_work(riders)
+  decreases at
+  claim terms.detour(way, riders[at..]) <= terms.detour(way, riders)
+
+  if at > 0 {
+    drivers_detour_is_longest(terms, way, riders, at - 1)
+    outer = place_of(terms.group, riders, at - 1)
+    home = terms.group.people[riders[at]].home
+    travel.stop_saves_no_time(terms.group.travel, outer, home, travel.work)
+    travel.stop_saves_no_time(terms.group.travel, travel.work, home, outer)
+  }
 }
 
 pub spec fn with_stop(riders: [PersonId], at: Int, rider: PersonId) -> [PersonId] {
@@ -111,9 +152,11 @@ pub spec fn Terms.is_on_the_way(
   at: Int,
   rider: PersonId,
 ) -> Bool {
+  detour = @detour(way, riders) + @added_minutes(way, riders, at, rider)
   1 <= at <= riders.size
     and @group.people.get(riders[0]) is some(owner)
-    and @detour(way, riders) + @added_minutes(way, riders, at, rider) <= owner.detour
+    and detour <= owner.detour
+    and @have_time_for(way, riders + [rider], detour)
 }
 
 pub spec fn Terms.can_join(self, way: Way, riders: [PersonId], rider: PersonId) -> Bool {

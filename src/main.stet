@@ -2,6 +2,7 @@
 import cli
 import io
 import system
+import ./breaks
 import ./group_file { Mistake }
 import ./report
 import ./tally { Tally }
@@ -51,7 +52,7 @@ fn run(options: Options) {
   }
 
   // A week that's refused adds nothing to the saved tally.
-  claim before io.save(_, _, _) { week.Week.find_clash returned none }
+  claim before io.save(_, _, _) { breaks.find_clash returned none }
 
   check_output(options)
   group = load(options.group, text => group_file.read_group(text))
@@ -60,12 +61,13 @@ fn run(options: Options) {
     none => Tally(group)
   }
 
-  plan = week.plan_week(group, opening)
-  if plan.find_clash(group) is some(clash) {
+  if breaks.find_clash(group) is some(clash) {
     days = "{clash.first.title} and {clash.second.title}"
     name = group.people[clash.person].name
     fail Failure.bad_input("{options.group}: {name} has no time to get home between {days}")
   }
+
+  plan = week.plan_week(group, opening)
 
   // This comes first, so that a reader who stops early, as `head` does, can't prevent it.
   if options.save_tally is some(file) {

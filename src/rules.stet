@@ -1,5 +1,6 @@
 // The rules that a day's plan has to keep. Each is stated once for proofs, in a rider's terms, and
 // once as the test that every plan passes before it's used. The two are proved to agree.
+import ./breaks
 import ./clock { Weekday }
 import ./group { Group, PersonId }
 import ./tally { Tally }
@@ -16,6 +17,7 @@ pub type Rule =
   | working_hours
   | travel_times
   | lead
+  | leeway
 
 // `morning` is the tally at the start of the day.
 pub spec fn keeps_every_rule(group: Group, day: Weekday, morning: Tally, cars: [Car]) -> Bool {
@@ -31,6 +33,8 @@ pub spec fn is_lawful_car(group: Group, day: Weekday, morning: Tally, car: Car) 
     and can_be_driven(group, car)
     and stays_within_lead(group, day, morning, car.to_work)
     and stays_within_lead(group, day, morning, car.home)
+    and stays_within_leeway(group, day, :to_work, car.to_work)
+    and stays_within_leeway(group, day, :home, car.home)
 }
 
 // Someone who works and has a car always gets there. Only someone without one can be left out.
@@ -139,6 +143,19 @@ pub spec fn may_be_asked(
     }
 }
 
+// Sharing leaves everyone time to get home between their shifts.
+pub spec fn stays_within_leeway(group: Group, day: Weekday, way: Way, trip: Trip) -> Bool {
+  every stop in trip.stops {
+    delay_of(group, day, way, stop.person, stop.time) <= breaks.leeway(group, day, way, stop.person)
+  }
+}
+
+// How much longer someone is away than if they drove alone, if they're at their door at this time.
+pub spec fn delay_of(group: Group, day: Weekday, way: Way, id: Int, at_door: Int) -> Int {
+  home = group.people.get(id)?.home else travel.work
+  trips.wait_of(group, day, way, id, at_door) - way.known_leg(group.travel, home, travel.work)
+}
+
 // The harm that the rules are there to prevent: being left at work.
 pub proof fn nobody_is_stranded(
   group: Group,
@@ -165,6 +182,11 @@ pub fn broken_rule(group: Group, day: Weekday, morning: Tally, cars: [Car]) -> R
     if exceeds_lead(group, day, morning, car.to_work)
         or exceeds_lead(group, day, morning, car.home) {
       return :lead
+    }
+
+    if exceeds_leeway(group, day, :to_work, car.to_work)
+        or exceeds_leeway(group, day, :home, car.home) {
+      return :leeway
     }
   }
 
@@ -223,6 +245,20 @@ fn exceeds_lead(group: Group, day: Weekday, morning: Tally, trip: Trip) -> Bool 
     rider = trip.stops[at].person
     lead = morning.rows[driver].balance() - morning.rows[rider].balance()
     if group.people[rider].has_car_on(day) and lead > limit { return true }
+  }
+
+  false
+}
+
+fn exceeds_leeway(group: Group, day: Weekday, way: Way, trip: Trip) -> Bool {
+  claim result == not stays_within_leeway(group, day, way, trip)
+
+  for stop in trip.stops {
+    rider = group.people[stop.person]
+    hours = rider.hours_on(day) else panic("working hours are checked first")
+    away = if way is :to_work { hours.start - stop.time } else { stop.time - hours.end }
+    delay = away - way.leg_minutes(group.travel, rider.home, travel.work)
+    if delay > breaks.leeway(group, day, way, stop.person) { return true }
   }
 
   false

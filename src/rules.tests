@@ -81,6 +81,15 @@ test "nobody rides on a day off" {
   expect broken_rule(group, :mon, Tally(group), cars_of([([1, 0, 3], [1, 0, 3])])) == :working_hours
 }
 
+test "a passenger's wait may take just half of their time at home" {
+  // Cy would wait 20 minutes for Ann, and lives 20 minutes from work.
+  var group = read_group(neighbors)
+  (at_home, expected) = each((40, none), (39, some(Rule.leeway)))
+  group.people[2].hours[6] = clock.Hours { start: 1320, end: 1440 + 560 - 40 - at_home }
+  cars = cars_of([([0, 2], [0, 2]), ([1], [1])])
+  expect broken_rule(group, :mon, Tally(group), cars) == expected
+}
+
 // Ann has given these rides, 10 of them to Bob. So she's 10 more than that ahead of him.
 fn after_ann_gave(rides: Int) -> List<Row> {
   [

@@ -1,7 +1,8 @@
 // A day's plan while it's being worked out: who sits where, and how good that is. It only offers
 // seats that keep the rules, and every change can be undone, so a search can try things cheaply.
+import ./breaks { Leeway }
 import ./clock { Time, Weekday }
-import ./group { Group, Person, PersonId }
+import ./group { Group, PersonId }
 import ./lineup { Terms, has_no_repeats, with_stop }
 import ./rules
 import ./tally { Tally }
@@ -38,6 +39,7 @@ data Half {
   // The times at which they can arrive at work, or leave it.
   earliest: Time = 0,
   latest: Time = 0,
+  leeway: Leeway = 0,
   // Who drives them, which may be themselves.
   driver: PersonId? = none,
   // If they drive: the riders in the order of a Trip's stops, and the detour that those make.
@@ -142,7 +144,7 @@ pub fn Seating.new(group: Group, day: Weekday, morning: Tally) -> Seating {
 
   ids = List.filled_by(group.people.size, id => PersonId(id))
   workers = ids.filter(id => group.people[id].works_on(day))
-  halves = group.people.map(person => halves_of(person, day))
+  halves = ids.map(id => halves_of(group, day, id))
   Seating {
     group,
     day,
@@ -156,11 +158,13 @@ pub fn Seating.new(group: Group, day: Weekday, morning: Tally) -> Seating {
   }
 }
 
-fn halves_of(person: Person, day: Weekday) -> [Half; 2] {
+fn halves_of(group: Group, day: Weekday, id: PersonId) -> [Half; 2] {
+  person = group.people[id]
   hours = person.hours_on(day) else return [Half {}, Half {}]
+  (there, back) = (breaks.leeway(group, day, :to_work, id), breaks.leeway(group, day, :home, id))
   [
-    Half { earliest: hours.start - person.wait, latest: hours.start },
-    Half { earliest: hours.end, latest: hours.end + person.wait },
+    Half { earliest: hours.start - person.wait, latest: hours.start, leeway: there },
+    Half { earliest: hours.end, latest: hours.end + person.wait, leeway: back },
   ]
 }
 
@@ -201,6 +205,7 @@ pub fn Seating.offer(self, driver: PersonId, rider: PersonId, way: Way) -> Offer
 fn Seating.fit(self, rider: PersonId, way: Way, riders: [PersonId], detour: Int) -> Offer? {
   proved require is_consistent(@terms(), @halves), detour == @terms().detour(way, riders)
   proved require @terms().works(rider), @terms().all_work(riders), riders.size > 0
+  proved require detour <= travel.minutes_per_day
   claim (result is not none) == @terms().can_join(way, riders, rider)
   claim if result is some(offer) {
     offer.way == way and offer.driver == riders[0] and offer.fits(@terms(), riders, rider)
@@ -227,13 +232,14 @@ fn Seating.fit(self, rider: PersonId, way: Way, riders: [PersonId], detour: Int)
   }
 
   prove @terms().has_room(way, riders, rider)
-  var best: Offer? = none, allowed = owner.detour - detour
+  limit = min(owner.detour, @time_for_detours(rider, way, riders))
+  var best: Offer? = none, allowed = limit - detour
   for at in 1..=riders.size {
-    invariant allowed <= owner.detour - detour
+    invariant allowed <= limit - detour
     invariant if best is some(offer) {
       offer.way == way and offer.driver == driver and offer.fits(@terms(), riders, rider)
     } else {
-      allowed == owner.detour - detour
+      allowed == limit - detour
         and every tried in 1..at { not @terms().is_on_the_way(way, riders, tried, rider) }
     }
 
@@ -246,6 +252,49 @@ fn Seating.fit(self, rider: PersonId, way: Way, riders: [PersonId], detour: Int)
   }
 
   best
+}
+
+// The least leeway that anyone has left after waiting at work, if `rider` joins these riders.
+fn Seating.time_for_detours(self, rider: PersonId, way: Way, riders: [PersonId]) -> Int {
+  proved require is_consistent(@terms(), @halves), @terms().works(rider), @terms().all_work(riders)
+  claim @terms().have_time_for(way, riders + [rider], result)
+  claim not @terms().have_time_for(way, riders + [rider], result + 1)
+  claim result >= -2 * travel.minutes_per_day
+  claim never panics
+
+  var meeting = @due(rider, way), deadline = @deadline(rider, way)
+  for done, other in riders {
+    invariant every id in riders[..done] + [rider] {
+      @due(id, way) <= meeting and deadline <= @deadline(id, way)
+    }
+
+    invariant any id in riders[..done] + [rider] { meeting == @due(id, way) }
+    invariant any id in riders[..done] + [rider] { deadline == @deadline(id, way) }
+
+    meeting = max(meeting, @due(other, way))
+    deadline = min(deadline, @deadline(other, way))
+  }
+
+  deadline - meeting
+}
+
+// When a worker's hours end, or minus when they start, so that a delay adds to it either way.
+fn Seating.due(self, id: PersonId, way: Way) -> Int {
+  proved require is_consistent(@terms(), @halves), @terms().works(id)
+  claim result == -trips.wait_of(@group, @day, way, id, 0)
+  claim never panics
+
+  proof look_at(@terms(), @halves, id, way)
+  if way is :home { @half(id, way).earliest } else { -@half(id, way).latest }
+}
+
+fn Seating.deadline(self, id: PersonId, way: Way) -> Int {
+  proved require is_consistent(@terms(), @halves), @terms().works(id)
+  claim result == @due(id, way) + breaks.leeway(@group, @day, way, id)
+  claim never panics
+
+  proof look_at(@terms(), @halves, id, way)
+  @due(id, way) + @half(id, way).leeway
 }
 
 // Whether `rider` could drive today, and is so far behind that `driver` has done enough for them.

@@ -1,4 +1,5 @@
 // Plans the days in order, each from the tally that the day before left.
+import ./breaks
 import ./clock { Time, Weekday }
 import ./group { Group, PersonId }
 import ./rules
@@ -26,8 +27,9 @@ pub spec fn Week.keeps_every_rule(self, group: Group) -> Bool {
 }
 
 pub fn plan_week(group: Group, opening: Tally) -> Week {
-  proved require opening.rows.size >= group.people.size
+  proved require opening.rows.size >= group.people.size, breaks.has_no_clash(group)
   claim result.opening == opening and result.keeps_every_rule(group)
+  claim every person in 0..group.people.size { result.leaves_time_to_get_home(group, person) }
   claim rules.broken_rule never returned some(_)
 
   var days = List<Day>(), running = opening
@@ -43,7 +45,9 @@ pub fn plan_week(group: Group, opening: Tally) -> Week {
     days.push(Day { weekday, cars, tally: running })
   }
 
-  Week { opening, days }
+  week = Week { opening, days }
+  proof everyone_gets_home(week, group)
+  week
 }
 
 pub fn Week.closing(self) -> read Tally { @days[@days.size - 1].tally }
@@ -82,9 +86,6 @@ pub fn Day.seat_of(self, person: PersonId, way: Way) -> Seat? {
   none
 }
 
-// Someone who would have to set out for one day's work before they're home from the last.
-pub data Clash { person: PersonId, first: Weekday, second: Weekday }
-
 // Whether this is when someone sets out for work, or gets home from it. Someone with no ride is
 // given just the time to drive straight there or back.
 pub spec fn Day.is_at_door(self, group: Group, person: Int, way: Way, time: Int) -> Bool {
@@ -98,11 +99,12 @@ pub spec fn Day.is_at_door(self, group: Group, person: Int, way: Way, time: Int)
     }
 }
 
-// Whether they get home from day number `first` after they set out for the next `second`.
-pub spec fn Week.clashes(self, group: Group, person: Int, first: Int, second: Int) -> Bool {
+// Whether they get home from this day after they next set out for `later`.
+pub spec fn Day.clashes_with(self, later: Day, group: Group, person: Int) -> Bool {
+  (first, second) = (Int(@weekday), Int(later.weekday))
   days_apart = if second > first { second - first } else { second + 7 - first }
-  @days.get(first) is some(earlier) and @days.get(second) is some(later) and any back: Time {
-    earlier.is_at_door(group, person, :home, back) and any leaves: Time {
+  any back: Time {
+    @is_at_door(group, person, :home, back) and any leaves: Time {
       later.is_at_door(group, person, :to_work, leaves)
         and leaves + days_apart * minutes_per_day < back
     }
@@ -110,70 +112,7 @@ pub spec fn Week.clashes(self, group: Group, person: Int, first: Int, second: In
 }
 
 pub spec fn Week.leaves_time_to_get_home(self, group: Group, person: Int) -> Bool {
-  every first in 0..7 {
-    every second in 0..7 { not @clashes(group, person, first, second) }
+  every earlier in @days {
+    every later in @days { not earlier.clashes_with(later, group, person) }
   }
-}
-
-// Each day is planned by itself, so hours with almost no break between them can clash. The week is
-// taken to repeat, which matters for a night shift on Sunday.
-pub fn Week.find_clash(self, group: Group) -> Clash? {
-  proved require @keeps_every_rule(group)
-  claim if result is none {
-    every person in 0..group.people.size { @leaves_time_to_get_home(group, person) }
-  }
-
-  claim if result is some(clash) {
-    @clashes(group, clash.person, Int(clash.first), Int(clash.second))
-  }
-
-  for person in 0..group.people.size {
-    absences = @absences_of(group, person)
-    for at, earlier in absences {
-      later = absences[(at + 1) % absences.size]
-      days_apart = (Int(later.day) - Int(earlier.day) - 1).floor_mod(7) + 1
-      if later.leaves + days_apart * minutes_per_day < earlier.returns {
-        proof clash_shows_in_absences(self, group, person, earlier, later)
-        return Clash { person, first: earlier.day, second: later.day }
-      }
-    }
-
-    proof neighbors_are_enough(self, group, person, absences)
-  }
-
-  none
-}
-
-// When someone is away from home.
-data Absence { day: Weekday, leaves: Time, returns: Time }
-
-fn Week.absences_of(self, group: Group, person: PersonId) -> List<Absence> {
-  proved require @keeps_every_rule(group), person < group.people.size
-  claim lists_absences(self, group, person, result, 7)
-
-  var absences = List<Absence>()
-  for day in @days {
-    if day.absence_of(group, person) is some(absence) { absences.push(absence) }
-  }
-
-  absences
-}
-
-fn Day.absence_of(self, group: Group, person: PersonId) -> Absence? {
-  proved require @has_sound_times(group), person < group.people.size
-  claim (result is not none) == group.people[person].works_on(@weekday)
-  claim if result is some(absence) { @is_absence(group, person, absence) }
-
-  hours = try group.people[person].hours_on(@weekday)
-  home = group.people[person].home
-  there = group.travel.minutes(home, travel.work)
-  back = group.travel.minutes(travel.work, home)
-  absence = Absence {
-    day: @weekday,
-    leaves: @seat_of(person, :to_work)?.door_time() else (hours.start - there),
-    returns: @seat_of(person, :home)?.door_time() else (hours.end + back),
-  }
-
-  proof door_times_make_absence(self, group, person, absence)
-  absence
 }

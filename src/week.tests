@@ -1,4 +1,5 @@
 import random
+import ./breaks { Clash }
 import ./group_file { read_group }
 
 // Returns each day's cars, as their riders to work and their riders home, driver first.
@@ -90,7 +91,7 @@ test "a driver who's past their lead limit only carries those without a car" {
 // Ann's drive takes 20 minutes each way.
 fn clash_of(first: Str, second: Str) -> (Weekday, Weekday)? {
   group = read_group(elm + neighbor("Ann", first, "mon-sun 4") + "hours {second}")
-  clash = try plan_week(group, Tally(group)).find_clash(group)
+  clash = try breaks.find_clash(group)
   (clash.first, clash.second)
 }
 
@@ -111,7 +112,7 @@ fn passenger_clash(start: Str) -> Clash? {
       + neighbor("Cy", "mon 22:00-6:00")
       + "hours tue {start}-12:00"
   )
-  plan_week(group, Tally(group)).find_clash(group)
+  breaks.find_clash(group)
 }
 
 test passenger_clash {
@@ -120,6 +121,18 @@ test passenger_clash {
   "6:20" => Clash { person: 1, first: :mon, second: :tue }
   "6:19" => Clash { person: 1, first: :mon, second: :tue }
   "5:59" => Clash { person: 1, first: :mon, second: :tue }
+}
+
+// Ann would wait 15 minutes for Bob after Monday's night shift, and is due back at `start`.
+fn night_before(start: Str) -> Text {
+  bob = neighbor("Bob", "mon 22:00-6:15")
+  ann = neighbor("Ann", "mon 22:00-6:00", "mon-tue 4") + "hours tue {start}-12:00"
+  cars_by_day(elm + bob + ann)[0]
+}
+
+test night_before {
+  "7:10" => "Ann Bob / Ann Bob"
+  "7:09" => "Ann / Ann"
 }
 
 // Everyone works a night shift on `night`, and is due back soon after. `spare` has the minutes that
@@ -144,6 +157,16 @@ test "a week is refused only if the hours themselves leave no time to get home" 
   var rng = random.new(seed)
   spare = List.filled_by(4, _ => rng.between(-2, 30))
   group = night_workers(night, spare, edit rng)
-  clash = plan_week(group, Tally(group)).find_clash(group)
+  clash = breaks.find_clash(group)
   expect clash?.person == spare.find_where(minutes => minutes < 0)
+  if clash is not none { return }
+
+  // After a Sunday night, it's the next week's plan that says when to set out.
+  first = plan_week(group, Tally(group))
+  days = first.days + plan_week(group, first.closing()).days
+  for id in 0..spare.size {
+    back = days[Int(night)].seat_of(id, :home) else continue
+    again = days[Int(night) + 1].seat_of(id, :to_work) else continue
+    expect back.door_time() <= again.door_time() + minutes_per_day
+  }
 }

@@ -1,4 +1,4 @@
-// What follows from the rules, for other modules' proofs.
+// What follows from the rules.
 part of rules
 
 // Nobody is told to be at their door at two different times.
@@ -38,12 +38,21 @@ proof fn two_stops_count_twice(stops: [Stop], id: Int, i: Size, j: Size) {
   claim stops.count(stop => stop.person == id) >= 2
 }
 
-// People set out before they reach work, and get home after they leave it.
-pub proof fn times_run_forward(group: Group, car: Car, at: Size) {
-  require can_be_driven(group, car)
-  decreases max(car.to_work.stops.size + car.home.stops.size - at, 0)
-  claim if at < car.to_work.stops.size { car.to_work.stops[at].time <= car.to_work.at_work }
-  claim if at < car.home.stops.size { car.home.stops[at].time >= car.home.at_work }
+// Nobody's ride is quicker than driving straight between their home and work.
+pub proof fn sharing_saves_no_time(group: Group, day: Weekday, car: Car, way: Way, at: Size) {
+  require can_be_driven(group, car), suits_working_hours(group, day, car)
+  require at < car.trip(way).stops.size
+  decreases car.trip(way).stops.size - at
 
-  if at < max(car.to_work.stops.size, car.home.stops.size) { times_run_forward(group, car, at + 1) }
+  spec trip = car.trip(way)
+  spec time = trip.stops[at].time
+  claim way.known_leg(group.travel, place_at(group, trip, at), travel.work)
+    <= if way is :to_work { trip.at_work - time } else { time - trip.at_work }
+
+  if at + 1 < trip.stops.size {
+    sharing_saves_no_time(group, day, car, way, at + 1)
+    (home, next) = (place_at(group, trip, at), place_at(group, trip, at + 1))
+    travel.stop_saves_no_time(group.travel, home, next, travel.work)
+    travel.stop_saves_no_time(group.travel, travel.work, next, home)
+  }
 }

@@ -42,6 +42,7 @@ spec fn has_their_window(terms: Terms, half: Half, id: Int, way: Way) -> Bool {
   due = trips.due_at(terms.group, terms.day, way, id)
   if terms.works(id) and terms.group.people.get(id) is some(person) {
     half.latest - half.earliest == person.wait
+      and half.leeway == breaks.leeway(terms.group, terms.day, way, id)
       and due == if way is :to_work { half.latest } else { half.earliest }
   }
 }
@@ -94,6 +95,7 @@ spec fn adds_stop(shorter: Half, rider: PersonId, offer: Offer, longer: Half) ->
     and longer.driver == shorter.driver
     and longer.earliest == shorter.earliest
     and longer.latest == shorter.latest
+    and longer.leeway == shorter.leeway
 }
 
 // Whether the change makes sense for these halves, whatever the rules say.
