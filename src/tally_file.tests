@@ -11,6 +11,14 @@ test "rows are matched by name, newcomers start at zero, and leavers are kept" {
   ]
 }
 
+test "a name matches whatever kind of space is in it" {
+  pasted = "Ann{each("\t", "\u{a0}", " \u{202f}", "\u{3000}")}Lee"
+  (in_group, in_tally) = each((pasted[..], "Ann Lee"), ("Ann Lee", pasted[..]))
+  group = read_group("person {in_group}\nhome work")
+  expect read_tally(group, "name,given,taken\n{in_tally},7,7").rows
+    == [Row { name: "Ann Lee", given: 7, taken: 7 }]
+}
+
 test "a saved tally reads back, whatever the names" {
   name = each("Lee, Ann", `Ann "Al" Lee`, "=1+1", "'=1", "'tis", "007", "-", "Zoë")
   group = read_group("person {name}\nhome work\nperson Bob\nhome work")
