@@ -33,7 +33,8 @@
   taken the most rides tend to be the ones left out.
 - The `lead` limit goes by the balances at the start of the day. So where only one of two car owners
   can fetch the other, they stop sharing once it's reached, unless the driver raises it.
-- Names, places and keywords match whatever their case. A range of days may run past Sunday.
+- Names, places and keywords match whatever their case, and any run of spaces in a name, of any kind,
+  is one space. A range of days may run past Sunday.
 - Giving a setting, a day's hours or car, or a pair's travel time twice is a mistake. So is a place
   with no chain of travel times to work.
 - A length of time is at most 1,440 minutes, and a count in a tally file at most a billion.

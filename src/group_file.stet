@@ -94,7 +94,8 @@ fn Reader.read_road(edit self, values: [Str]) {
   @roads[pair] = Road { start, end, there, back }
 }
 
-fn Reader.start_person(edit self, name: Str) {
+fn Reader.start_person(edit self, typed: Str) {
+  name = unicode.words(typed).join(" ")
   if not is_printable(name) { fail @expected("person NAME") }
   key = unicode.name_key(name)
   if @names.has(key) { fail @mistake("there's already a person called {name}") }

@@ -22,7 +22,7 @@ pub fn read_tally(group: Group, text: Str) -> Tally {
 
   var history = List<Row>(), seen = Set<Text>()
   for record in records {
-    name = record.name.words().list().join(" ")
+    name = unicode.words(record.name).join(" ")
     if not is_printable(name) {
       fail Mistake { line: none, message: "a name is blank, or has a control character" }
     }
