@@ -23,7 +23,8 @@ Part of what that prints (all of it is in examples/plan.txt):
       Bob       6/6    9/6   11/6   11/6   15/6   15/8       +7
 
 It exits with 0 if it printed a plan, even one with NO RIDE for someone, with 2 for a mistake in the
-input, and with 3 if it couldn't write its output.
+input, and with 3 if it couldn't write its output. A closed pipe, as after `| head`, ends it quietly
+with 141.
 
 ## The group file
 
