@@ -3,11 +3,18 @@
 ## Open questions
 - **Which wins, fewer cars or an even tally?** The spec wants both. Fewer cars win, until a driver is
   more than their `lead` limit (30 rides, unless they say otherwise) ahead of a passenger who has a
-  car that day. Without that limit, the owner of the only van would drive every day.
+  car that day. Without that limit, the owner of the only van would drive every day. With it,
+  two people of whom only one can fetch the other share for eight days, and then never again.
 - **What if someone without a car can't be fitted in both ways?** They get no ride that day, the plan
   says so at its top, and everyone else's week is still planned.
 - **What counts as "driven lately"?** The rides given and taken in a tally file. Old rides never
-  expire, so a group that wants a fresh start leaves the file out.
+  expire, so a group that wants a fresh start leaves the file out. That favors newcomers until they
+  catch up. Someone with no car who has taken 500 rides loses the last seat to a newcomer every day.
+  Of three neighbors with two-seat cars, one with a long history drives alone every day while two
+  newcomers share. Old rides could fade instead, or the tally could record days driven.
+- **Should shifts that start on either side of midnight share a car?** They don't, since each day is
+  planned by itself. Someone who works Tue 0:00-8:00 gets no ride from a neighbor who works
+  Mon 23:55-8:00. The day could be split at another hour instead.
 - **Should one person's impossible hours refuse everyone's week?** If a break is too short to drive
   home and back, it's taken for a mistake in the file, even for someone with no car. The others'
   week could be planned instead.

@@ -74,8 +74,9 @@ The days are planned in order, each from the tally so far. Among plans that keep
 5. then the fewest minutes of driving.
 
 The search isn't exhaustive, so it can miss the best plan, and even a ride that was possible. The
-same files always give the same plan. A week takes about a second for 200 people, and 15 to 40
-seconds for 1,000.
+same files always give the same plan. A week takes a second or two for 200 people, and up to a
+minute for 1,000. Buses are slower, at about 30 seconds for 200 people in four. Memory grows with the
+square of the number of places, to 700 MB for 10,000.
 
 ## What's proved, checked and tested
 
@@ -117,9 +118,12 @@ that the check never rejects one.
 - Which spellings count as one name is left to Stet's `unicode.name_key`.
 - The claims and the code share a few short lookups, such as a person's hours on a day and a trip's
   driver. Those are only tested.
+- That a trip may use as much as half of someone's time at home is only tested.
+- That the saved tally is the one from the end of the week is only tested.
 
 **Only tested:** reading and writing the files, and the printed text, which a script audits against
 the rules for 1,000 people. So is the quality of the plans, including that anyone shares a car or
 that someone without one gets a ride. For random groups of up to six, plans match the best that's
 found by trying every plan. For groups of up to 30, the score that guides the search matches a
-recount.
+recount. Up to nine neighbors with the same home, hours and cars, who start from an empty tally,
+drive within two days of each other over four weeks.
