@@ -116,8 +116,8 @@ that the check never rejects one.
 - That each quickest path leads back to its start, with no loop, is checked on every run. The proof
   of the travel times rests on that, and on what Stet's graph library claims.
 - Which spellings count as one name is left to Stet's `unicode.name_key`.
-- The claims and the code share a few short lookups, such as a person's hours on a day and a trip's
-  driver. Those are only tested.
+- The claims and the code share a few short lookups, such as a person's hours on a day, their time
+  at home between two shifts and a trip's driver. Those are only tested.
 - That a trip may use as much as half of someone's time at home is only tested.
 - That the saved tally is the one from the end of the week is only tested.
 

@@ -77,6 +77,7 @@ pub proof fn make_a_lawful_car(terms: Terms, there: [PersonId], back: [PersonId]
   prove rules.suits_working_hours(terms.group, terms.day, car)
   prove rules.can_be_driven(terms.group, car)
 
+  // A lineup leaves each rider time for the whole detour, and their own part of it is no longer.
   trip_is_within_leeway(terms, :to_work, there, car.to_work)
   trip_is_within_leeway(terms, :home, back, car.home)
 }
@@ -98,13 +99,7 @@ proof fn drivers_detour_is_longest(terms: Terms, way: Way, riders: [PersonId], a
   decreases at
   claim terms.detour(way, riders[at..]) <= terms.detour(way, riders)
 
-  if at > 0 {
-    drivers_detour_is_longest(terms, way, riders, at - 1)
-    outer = place_of(terms.group, riders, at - 1)
-    home = terms.group.people[riders[at]].home
-    travel.stop_saves_no_time(terms.group.travel, outer, home, travel.work)
-    travel.stop_saves_no_time(terms.group.travel, travel.work, home, outer)
-  }
+  if at > 0 { drivers_detour_is_longest(terms, way, riders, at - 1) }
 }
 
 pub spec fn with_stop(riders: [PersonId], at: Int, rider: PersonId) -> [PersonId] {

@@ -284,7 +284,6 @@ fn Seating.due(self, id: PersonId, way: Way) -> Int {
   claim result == -trips.wait_of(@group, @day, way, id, 0)
   claim never panics
 
-  proof look_at(@terms(), @halves, id, way)
   if way is :home { @half(id, way).earliest } else { -@half(id, way).latest }
 }
 
@@ -293,7 +292,6 @@ fn Seating.deadline(self, id: PersonId, way: Way) -> Int {
   claim result == @due(id, way) + breaks.leeway(@group, @day, way, id)
   claim never panics
 
-  proof look_at(@terms(), @halves, id, way)
   @due(id, way) + @half(id, way).leeway
 }
 

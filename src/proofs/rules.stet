@@ -49,10 +49,5 @@ pub proof fn sharing_saves_no_time(group: Group, day: Weekday, car: Car, way: Wa
   claim way.known_leg(group.travel, place_at(group, trip, at), travel.work)
     <= if way is :to_work { trip.at_work - time } else { time - trip.at_work }
 
-  if at + 1 < trip.stops.size {
-    sharing_saves_no_time(group, day, car, way, at + 1)
-    (home, next) = (place_at(group, trip, at), place_at(group, trip, at + 1))
-    travel.stop_saves_no_time(group.travel, home, next, travel.work)
-    travel.stop_saves_no_time(group.travel, travel.work, next, home)
-  }
+  if at + 1 < trip.stops.size { sharing_saves_no_time(group, day, car, way, at + 1) }
 }

@@ -181,7 +181,6 @@ proof fn half_stays_valid(
   riders = before[id][Int(way)].riders
   if change is :board(rider, offer) and way == offer.way and id == offer.driver {
     lineup.adding_a_stop(terms, way, riders, offer.at, rider)
-    prove has_no_repeats(after.riders)
   }
 
   if change is :alight(_, offer) and way == offer.way and id == offer.driver {
@@ -204,8 +203,6 @@ proof fn half_stays_linked(
   }
 
   claim is_linked(after, id, way)
-
-  cases change
 }
 
 spec fn has_seat_for(
@@ -255,7 +252,6 @@ proof fn step_closes_no_seat(terms: Terms, before: Halves, change: Change, after
         and offer.driver == driver
         and offer.way == way
         and before[driver][0].driver == driver {
-      look_at(terms, before, driver, way)
       lineup.dropping_leaves_room(terms, way, half.riders, offer.at, rider)
     }
   }

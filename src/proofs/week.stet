@@ -37,8 +37,6 @@ proof fn sharing_makes_no_clash(earlier: Day, later: Day, group: Group, person: 
       rules.delay_of(group, earlier.weekday, :home, person, back)
         <= breaks.leeway(group, earlier.weekday, :home, person)
     }
-  } by {
-    delay_is_bounded(earlier, group, person, :home, back)
   }
 
   prove every leaves: Time {
@@ -46,8 +44,6 @@ proof fn sharing_makes_no_clash(earlier: Day, later: Day, group: Group, person: 
       rules.delay_of(group, later.weekday, :to_work, person, leaves)
         <= breaks.leeway(group, later.weekday, :to_work, person)
     }
-  } by {
-    delay_is_bounded(later, group, person, :to_work, leaves)
   }
 }
 
@@ -65,6 +61,7 @@ pub proof fn no_plan_avoids_a_clash(
   require breaks.is_clash(group, person, earlier.weekday, later.weekday)
   claim earlier.clashes_with(later, group, person)
 
+  // Neither trip can be quicker than driving alone.
   delay_is_bounded(earlier, group, person, :home, back)
   delay_is_bounded(later, group, person, :to_work, leaves)
 }
@@ -73,7 +70,6 @@ proof fn everyone_gets_home(week: Week, group: Group) {
   require week.keeps_every_rule(group), breaks.has_no_clash(group)
   claim every person in 0..group.people.size { week.leaves_time_to_get_home(group, person) }
 
-  prove every day in week.days { day.has_sound_times(group) }
   prove every person in 0..group.people.size {
     every earlier in week.days {
       every later in week.days { not earlier.clashes_with(later, group, person) }
