@@ -1,23 +1,9 @@
 # Notes
 
 ## Open questions
-- **Which wins, fewer cars or an even tally?** The spec wants both. Fewer cars win, until a driver is
-  more than their `lead` limit (30 rides, unless they say otherwise) ahead of a passenger who has a
-  car that day. Without that limit, the owner of the only van would drive every day. With it,
-  two people of whom only one can fetch the other share for eight days, and then never again.
-- **What if someone without a car can't be fitted in both ways?** They get no ride that day, the plan
-  says so at its top, and everyone else's week is still planned.
-- **What counts as "driven lately"?** The rides given and taken in a tally file. Old rides never
-  expire, so a group that wants a fresh start leaves the file out. That favors newcomers until they
-  catch up. Someone with no car who has taken 500 rides loses the last seat to a newcomer every day.
-  Of three neighbors with two-seat cars, one with a long history drives alone every day while two
-  newcomers share. Old rides could fade instead, or the tally could record days driven.
-- **Should shifts that start on either side of midnight share a car?** They don't, since each day is
-  planned by itself. Someone who works Tue 0:00-8:00 gets no ride from a neighbor who works
-  Mon 23:55-8:00. The day could be split at another hour instead.
-- **Should one person's impossible hours refuse everyone's week?** If a break is too short to drive
-  home and back, it's taken for a mistake in the file, even for someone with no car. The others'
-  week could be planned instead.
+- **What if a count passes a billion during the week?** It's saved as it is, and that file is then
+  refused as the next `--tally`. Settling can get there in one week, but only from counts that are
+  already in the hundreds of millions. The week could be refused instead, or the limit raised.
 
 ## Rules that must always hold
 1. If I'm driven to work, I have a ride home that day.
@@ -27,19 +13,35 @@
 5. I'm never late for work or taken home early, and I never wait at work longer than I agreed to.
 6. The pickup times can be kept: each stop is one travel time after the last, and I'm in one car.
 7. Rides given and rides taken add up to the same number, and each ride is counted once.
-8. If I start the day more than my `lead` limit ahead of someone who has a car, I don't carry them.
-9. The rides under my name in an earlier tally are credited to me, and to nobody else.
+8. If I start the day, after settling, more than my `lead` limit ahead of someone who has a car, I
+   don't carry them.
+9. The rides under my name in an earlier tally, bought and sold ones too, are credited to me, and to
+   nobody else.
 10. My trips are timed by the quickest chain of the travel times that we gave.
 11. I'm never told to set out for work before I'm home from my last shift.
+12. Rides bought and sold always add up to the same number, and what the payments take from or give
+    to me is exactly the fare times my net for the week.
+13. I never buy more than my `owe` calls for or my budget allows, and selling never takes my balance
+    below zero.
 
 ## Other rules
+- Fewer cars win over an even tally, until a driver is more than their `lead` limit ahead of a
+  passenger who has a car that day.
+- Someone without a car who can't be fitted in both ways gets no ride that day. The plan says so at
+  its top, everyone else's week is still planned, and the exit code is 0.
+- Old rides never expire, so a group that wants a fresh start leaves the tally file out. That favors
+  newcomers until they catch up.
+- Each day is planned by itself, so shifts that start on either side of midnight never share a car.
+- If one person's break is too short to drive home and back, the whole week is refused, even if they
+  have no car.
 - A car reaches work just as its first rider starts, and leaves just as its last one finishes. A stop
   takes no time, so any margin belongs in the travel times.
 - Passengers have no detour limit of their own. Theirs is never longer than their driver's.
-- When there are too few seats for those without a car, the tally decides too, so those who have
-  taken the most rides tend to be the ones left out.
+- When there are too few seats for those without a car, the tally decides too, so those with the
+  lowest balances tend to be the ones left out.
 - The `lead` limit goes by the balances at the start of the day. So where only one of two car owners
-  can fetch the other, they stop sharing once it's reached, unless the driver raises it.
+  can fetch the other, they stop sharing once it's reached, unless the driver raises it or the
+  passenger buys rides.
 - Names, places and keywords match whatever their case, and any run of spaces in a name, of any kind,
   is one space. A range of days may run past Sunday.
 - Giving a setting, a day's hours or car, or a pair's travel time twice is a mistake. So is a place
@@ -54,3 +56,17 @@
   so that the totals still match, and is marked "(not in the group)".
 - `--save-tally` refuses to replace an input, so planning a week again never counts it twice. It does
   replace any other file, and it saves before the plan is printed.
+- A balance is given - taken + bought - sold, even with no `fare`. Money never changes given or
+  taken, and the count of rides shared is their sum.
+- Rides are settled before each day is planned, and once more after Sunday, even if nobody works.
+  Whoever is below minus their `owe` buys whole rides until they aren't, or until one more would
+  pass their `budget` for the week. Selling doesn't refill a budget.
+- Each ride is sold by whoever has the highest balance at that moment, the first in the tally table
+  on a tie. Nobody can decline to sell. People who have left the group sell too, but never buy.
+- A debt of a billion rides settles as quickly as a small one.
+- Payments net each person's buying and selling in this week alone. In the tally table's order, the
+  first payer pays the first payee as much as both have left, and so on down.
+- The bought and sold counts are only printed and saved once someone has bought or sold. A missing
+  column means zeros, and a tally whose two totals differ is refused.
+- `owe` without a `fare`, or `budget` without that person's `owe`, is a mistake on its own line. The
+  three may come in any order, and a `fare` among a person's lines doesn't end them.
