@@ -145,6 +145,53 @@ test "whatever fails, the saved tally is the old one or the new one" with scenar
   })
 }
 
+test "rides that were bought count toward who gets the last seat, even with no fare"
+    with scenarios {
+  text = """
+    travel Elm work 20
+    person Ann
+      home Elm
+      hours mon 9:00-17:00
+      car mon 2
+    person Bob
+      home Elm
+      hours mon 9:00-17:00
+    person Cy
+      home Elm
+      hours mon 9:00-17:00
+    """
+  expected = """
+    This week
+      Mon  2 people in 1 car  NO RIDE for Cy
+
+    Ann
+      Mon  to work  08:40 - 09:00  drive, and pick up Bob at 08:40
+           home     17:00 - 17:20  drive, and drop off Bob at 17:20
+
+    Bob
+      Mon  to work  08:40 - 09:00  Ann picks you up at 08:40
+           home     17:00 - 17:20  Ann takes you home
+
+    Cy
+      Mon  NO RIDE    make your own way there and back
+
+    Running tally of rides, as given/taken
+              Before      Mon  Bought/sold  Balance
+      Ann      502/0    504/0        0/500       +4
+      Bob      0/500    0/502        500/0       -2
+      Cy         0/2      0/2          0/0       -2
+      Total  502/502  504/504      500/500        0
+
+    """
+  with_group(text, () => {
+    write_file(
+      "tally",
+      "name,given,taken,bought,sold\nAnn,502,0,0,500\nBob,0,500,500,0\nCy,0,2,0,0\n",
+    )
+    expect run_command("group --tally tally") == CommandResult { stdout: expected }
+  })
+}
+
 const example_group: Str = embed "../examples/group.txt"
 const example_tally: Str = embed "../examples/tally.csv"
 const example_plan: Str = embed "../examples/plan.txt"

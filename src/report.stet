@@ -92,6 +92,8 @@ fn running_tally(group: Group, plan: Week) -> Text {
     if is_workday(group, day.weekday) { columns.push(tally_column(day.weekday.title, day.tally)) }
   }
 
+  if plan.closing().has_trades() { columns.push(trades_column(plan.closing())) }
+
   balances = closing.map(row => row.balance())
   columns.push(["Balance"] + balances.map(signed) + [signed(balances.sum())])
 
@@ -104,6 +106,13 @@ fn tally_column(title: Str, counts: Tally) -> List<Text> {
   var cells: List<Text> = [title]
   for row in counts.rows { cells.push("{row.given}/{row.taken}") }
   cells.push("{counts.rows.sum(row => row.given)}/{counts.rows.sum(row => row.taken)}")
+  cells
+}
+
+fn trades_column(counts: Tally) -> List<Text> {
+  var cells: List<Text> = ["Bought/sold"]
+  for row in counts.rows { cells.push("{row.bought}/{row.sold}") }
+  cells.push("{counts.rows.sum(row => row.bought)}/{counts.rows.sum(row => row.sold)}")
   cells
 }
 

@@ -139,7 +139,8 @@ pub spec fn may_be_asked(
     and morning.rows.get(driver) is some(ahead)
     and morning.rows.get(rider) is some(behind)
     and if passenger.has_car_on(day) {
-      ahead.given - ahead.taken <= behind.given - behind.taken + owner.lead
+      ahead.given - ahead.taken + ahead.bought - ahead.sold
+        <= behind.given - behind.taken + behind.bought - behind.sold + owner.lead
     }
 }
 

@@ -105,6 +105,15 @@ test "a driver can be just 30 rides ahead of a passenger who has a car" {
   expect broken_on_monday(cars, after_ann_gave(21)) == :lead
 }
 
+test "rides bought and sold count toward the lead limit" {
+  cars = cars_of([([0, 1], [0, 1])])
+  (seller, buyer) = each((0, 2), (2, 1))
+  var history = after_ann_gave(21)
+  history[seller].sold = 1
+  history[buyer].bought = 1
+  expect broken_on_monday(cars, history) is none
+}
+
 test "the lead limit holds each way" {
   expect broken_on_monday(cars_of([([0, 1], [0])]), after_ann_gave(21)) == :lead
   expect broken_on_monday(cars_of([([0], [0, 1])]), after_ann_gave(21)) == :lead

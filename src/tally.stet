@@ -3,10 +3,10 @@ import unicode
 import ./group { Group, PersonId }
 import ./trips { Car, Trip }
 
-pub data Row { name: Text, given: Size = 0, taken: Size = 0 }
+pub data Row { name: Text, given: Size = 0, taken: Size = 0, bought: Size = 0, sold: Size = 0 }
 
 // This is positive for someone who has done more than their share.
-pub fn Row.balance(self) -> Int { @given - @taken }
+pub fn Row.balance(self) -> Int { @given - @taken + @bought - @sold }
 
 pub fn Row.rides_shared(self) -> Int { @given + @taken }
 
@@ -14,17 +14,21 @@ pub fn Row.rides_shared(self) -> Int { @given + @taken }
 // rides still count toward the totals.
 pub type Tally { pub readonly rows: List<Row> }
   claim @rows.sum(row => row.given) == @rows.sum(row => row.taken)
+  claim @rows.sum(row => row.bought) == @rows.sum(row => row.sold)
 
 pub fn Tally.new(group: Group) -> Tally {
   claim result.rows.size == group.people.size
   claim every id, person in group.people {
-    result.rows[id] == Row { name: person.name, given: 0, taken: 0 }
+    result.rows[id] == Row { name: person.name, given: 0, taken: 0, bought: 0, sold: 0 }
   }
 
   Tally { rows: group.people.map(person => Row { name: person.name }) }
 }
 
-pub data Unbalanced { given: Int, taken: Int }
+// Whether anyone has ever bought or sold a ride.
+pub fn Tally.has_trades(self) -> Bool { @rows.any(row => row.bought > 0 or row.sold > 0) }
+
+pub type Unbalanced = rides(given: Int, taken: Int) | trades(bought: Int, sold: Int)
 
 pub spec fn is_same_name(a: Str, b: Str) -> Bool { unicode.name_key(a) == unicode.name_key(b) }
 
@@ -46,6 +50,8 @@ pub spec fn credits_by_name(group: Group, history: [Row], rows: [Row]) -> Bool {
       and if has_own_name(group, id) {
         rows[id].given == given_under(history, person.name)
           and rows[id].taken == taken_under(history, person.name)
+          and rows[id].bought == bought_under(history, person.name)
+          and rows[id].sold == sold_under(history, person.name)
       }
   }
 }
@@ -58,11 +64,23 @@ spec fn taken_under(history: [Row], name: Str) -> Int {
   history.sum(row => if is_same_name(name, row.name) { row.taken } else { 0 })
 }
 
+spec fn bought_under(history: [Row], name: Str) -> Int {
+  history.sum(row => if is_same_name(name, row.name) { row.bought } else { 0 })
+}
+
+spec fn sold_under(history: [Row], name: Str) -> Int {
+  history.sum(row => if is_same_name(name, row.name) { row.sold } else { 0 })
+}
+
 // Carries on from an earlier tally's rows, which are matched to the group by name.
 pub fn Tally.resume(group: Group, history: [Row]) -> Tally {
-  claim fails == (history.sum(row => row.given) != history.sum(row => row.taken))
+  claim fails
+    == (history.sum(row => row.given) != history.sum(row => row.taken)
+      or history.sum(row => row.bought) != history.sum(row => row.sold))
+
   claim if succeeds {
     result.rows.sum(row => row.given) == history.sum(row => row.given)
+      and result.rows.sum(row => row.bought) == history.sum(row => row.bought)
   }
 
   claim if succeeds { credits_by_name(group, history, result.rows) }
@@ -74,7 +92,11 @@ pub fn Tally.resume(group: Group, history: [Row]) -> Tally {
 
   given = history.sum(row => row.given)
   taken = history.sum(row => row.taken)
-  if given != taken { fail Unbalanced { given, taken } }
+  if given != taken { fail Unbalanced.rides(given, taken) }
+
+  bought = history.sum(row => row.bought)
+  sold = history.sum(row => row.sold)
+  if bought != sold { fail Unbalanced.trades(bought, sold) }
 
   ids = ids_by_name_key(group)
   var rows = Tally(group).rows
@@ -86,6 +108,8 @@ pub fn Tally.resume(group: Group, history: [Row]) -> Tally {
     if ids.get(unicode.name_key(earlier.name)) is some(id) {
       rows[id].given += earlier.given
       rows[id].taken += earlier.taken
+      rows[id].bought += earlier.bought
+      rows[id].sold += earlier.sold
     } else {
       rows.push(earlier)
     }
@@ -125,6 +149,8 @@ pub spec fn counts_rides(before: Tally, cars: [Car], after: Tally) -> Bool {
     after.rows[id].name == row.name
       and after.rows[id].given == row.given + rides_given(cars, id)
       and after.rows[id].taken == row.taken + rides_taken(cars, id)
+      and after.rows[id].bought == row.bought
+      and after.rows[id].sold == row.sold
   }
 }
 
@@ -143,6 +169,8 @@ fn Tally.record_trip(edit self, trip: Trip) {
     @rows[id].name == row.name
       and @rows[id].given == row.given + given_in(trip, id)
       and @rows[id].taken == row.taken + taken_in(trip, id)
+      and @rows[id].bought == row.bought
+      and @rows[id].sold == row.sold
   }
 
   for stop in trip.passengers() {

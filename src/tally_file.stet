@@ -8,7 +8,7 @@ import ./tally { Row, Tally }
 // Far more than anyone can give, and small enough that no total overflows.
 type Rides = Int where 0 <= it <= 1_000_000_000
 
-data Record { name: Text, given: Rides, taken: Rides }
+data Record { name: Text, given: Rides, taken: Rides, bought: Rides = 0, sold: Rides = 0 }
 
 Record is csv.Csv { is_saved = true }
 
@@ -31,20 +31,29 @@ pub fn read_tally(group: Group, text: Str) -> Tally {
       fail Mistake { line: none, message: "{name} has more than one row" }
     }
 
-    history.push(Row { name, given: record.given, taken: record.taken })
+    Record { given, taken, bought, sold, .. } = record
+    history.push(Row { name, given, taken, bought, sold })
   }
 
   Tally.resume(group, history) catch totals {
-    fail Mistake {
-      line: none,
-      message: "rides given add up to {totals.given}, but rides taken to {totals.taken}",
+    message = match totals {
+      :rides(given, taken) => "rides given add up to {given}, but rides taken to {taken}"
+      :trades(bought, sold) => "rides bought add up to {bought}, but rides sold to {sold}"
     }
+
+    fail Mistake { line: none, message }
   }
 }
 
+// Leaves out the last two columns until someone has bought or sold.
 pub fn tally_text(counts: Tally) -> Text {
   var writer = csv.Writer.for_people(',', [:words], line_ending: :lf)
-  writer.write_header<Record>()
-  for row in counts.rows { writer.write_row([row.name, "{row.given}", "{row.taken}"]) }
+  width = if counts.has_trades() { 5 } else { 3 }
+  writer.write_row(csv.column_names<Record>()[..width])
+  for row in counts.rows {
+    cells: [Text; 5] = [row.name, "{row.given}", "{row.taken}", "{row.bought}", "{row.sold}"]
+    writer.write_row(cells[..width])
+  }
+
   writer.take_text()
 }

@@ -27,6 +27,19 @@ test "a saved tally reads back, whatever the names" {
   expect read_tally(group, tally_text(counts)).rows == counts.rows
 }
 
+test "rides bought and sold are matched by name too, and saved in two more columns" {
+  counts = read_tally(read_group(two), "sold,name,given,taken,bought\n4,Zed,5,0,1\n0,bob,0,5,3\n")
+  expect counts.rows.map(row => row.balance()) == [0, -2, 2]
+  expect tally_text(counts)
+    == "name,given,taken,bought,sold\nAnn Lee,0,0,0,0\nBob,0,5,3,0\nZed,5,0,1,4\n"
+}
+
+test "the two columns aren't saved if nobody has bought or sold" {
+  header = each("bought,sold", "bought,note", "note,sold")
+  counts = read_tally(read_group(two), "name,given,taken,{header}\nBob,2,2,0,0\n")
+  expect tally_text(counts) == "name,given,taken\nAnn Lee,0,0\nBob,2,2\n"
+}
+
 fn mistake_in(text: Str) -> Text {
   _ = read_tally(read_group(two), text) catch mistake { return mistake.message }
   "nothing"
@@ -43,4 +56,17 @@ test mistake_in {
   "name,given\nBob,0"                  => "taken: there's no column with this name, on line 1"
   "travel Elm work 20"                 => "name: there's no column with this name (no field matches 'travel Elm work 20'), on line 1"
   ""                                   => "name: there's no column with this name, on line 1"
+}
+
+fn mistake_in_trades(columns: Str, cells: Str) -> Text {
+  mistake_in("name,given,taken,{columns}\nBob,0,0,{cells}")
+}
+
+test mistake_in_trades {
+  "bought,sold", "1000000000,1000000000" => "nothing"
+  "bought,sold", "1000000001,1000000001" => "bought: must be 0 to 1000000000, on line 2"
+  "sold,bought", "-1,0"                  => "sold: must be 0 to 1000000000, on line 2"
+  "bought,sold", "4,3"                   => "rides bought add up to 4, but rides sold to 3"
+  "bought", "4"                          => "rides bought add up to 4, but rides sold to 0"
+  "sold", "3"                            => "rides bought add up to 0, but rides sold to 3"
 }
