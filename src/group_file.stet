@@ -1,7 +1,7 @@
 // Reads the file in which a group describes itself. README.md has the format.
 import unicode
 import ./clock { Weekday }
-import ./group { Group, Lead, Person, Seats }
+import ./group { Budget, Fare, Group, Money, Person, RideLimit, Seats }
 import ./tally
 import ./travel { Minutes, Place, Road, Travel }
 
@@ -11,8 +11,8 @@ pub data Mistake { line: Int?, message: Text }
 // A place as it was first spelled, and the line where that was.
 data Mention { name: Text, line: Int }
 
-// A person whose lines are still being read. `given` has the settings that have had their line.
-data Draft { person: Person, line: Int, given: Set<Text> = Set() }
+// A person whose lines are still being read. `given` has the line of each setting so far.
+data Draft { person: Person, line: Int, given: Map<Text, Int> = Map() }
 
 type Reader {
   line: Int = 0,
@@ -22,6 +22,7 @@ type Reader {
   roads: Map<(Place, Place), Road> = Map(),
   names: Set<Text> = Set(),
   drafts: List<Draft> = [],
+  fare: Fare? = none,
 }
   claim every draft in @drafts { @names.has(unicode.name_key(draft.person.name)) }
   claim every later in 0..@drafts.size {
@@ -72,9 +73,20 @@ fn Reader.read_line(edit self, words: [Str]) {
       minutes = @read_limit("wait", values)
       @draft().person.wait = minutes
     }
-    "lead" => @read_lead(values)
-    else =>
-      fail @mistake("`{keyword}` isn't travel, person, home, hours, car, detour, wait or lead")
+    "lead" => {
+      rides = @read_ride_limit("lead", values)
+      @draft().person.lead = rides
+    }
+    "owe" => {
+      rides = @read_ride_limit("owe", values)
+      @draft().person.owe = rides
+    }
+    "budget" => @read_budget(values)
+    "fare" => @read_fare(values)
+    else => {
+      keywords = "travel, fare, person, home, hours, car, detour, wait, lead, owe or budget"
+      fail @mistake("`{keyword}` isn't {keywords}")
+    }
   }
 }
 
@@ -130,11 +142,27 @@ fn Reader.read_limit(edit self, setting: Str, values: [Str]) -> Minutes {
   @minutes(word)
 }
 
-fn Reader.read_lead(edit self, values: [Str]) {
-  [word] = values else fail @expected("lead RIDES")
-  lead = read_rides(word) else fail @mistake("`{word}` isn't a number of rides")
-  @set_once("lead")
-  @draft().person.lead = lead
+fn Reader.read_ride_limit(edit self, setting: Str, values: [Str]) -> RideLimit {
+  [word] = values else fail @expected("{setting} RIDES")
+  rides = read_rides(word) else fail @mistake("`{word}` isn't a number of rides")
+  @set_once(setting)
+  rides
+}
+
+fn Reader.read_budget(edit self, values: [Str]) {
+  [word] = values else fail @expected("budget AMOUNT")
+  budget = read_budget(word)
+    else fail @mistake("`{word}` isn't an amount from 0 to 1000000, such as 12.50")
+  @set_once("budget")
+  @draft().person.budget = budget
+}
+
+fn Reader.read_fare(edit self, values: [Str]) {
+  [word] = values else fail @expected("fare AMOUNT")
+  fare =
+    read_fare(word) else fail @mistake("`{word}` isn't an amount from 0.01 to 1000, such as 2.50")
+  if @fare is not none { fail @mistake("there's already a fare") }
+  @fare = fare
 }
 
 fn Reader.finish(self) -> Group {
@@ -143,8 +171,17 @@ fn Reader.finish(self) -> Group {
   }
 
   for draft in @drafts {
+    name = draft.person.name
     if not draft.given.has("home") {
-      fail Mistake { line: draft.line, message: "{draft.person.name} has no `home` line" }
+      fail Mistake { line: draft.line, message: "{name} has no `home` line" }
+    }
+
+    if draft.given.get("owe") is some(line) and @fare is none {
+      fail Mistake { line, message: "{name} has an `owe` line, but there's no `fare` line" }
+    }
+
+    if draft.given.get("budget") is some(line) and draft.person.owe is none {
+      fail Mistake { line, message: "{name} has a `budget` line, but no `owe` line" }
     }
   }
 
@@ -153,7 +190,7 @@ fn Reader.finish(self) -> Group {
     fail Mistake { line: mention.line, message: "no travel times lead from {mention.name} to work" }
   }
 
-  Group { people: @drafts.map(draft => draft.person), travel: times }
+  Group { people: @drafts.map(draft => draft.person), travel: times, fare: @fare }
 }
 
 // The person whom the current line is about.
@@ -162,9 +199,12 @@ fn Reader.draft(self) -> edit Draft fails Mistake {
 }
 
 fn Reader.set_once(edit self, setting: Str) {
-  if not @draft().given.add(setting) {
+  if @draft().given.has(setting) {
     fail @mistake("{@draft().person.name} has already given their {setting}")
   }
+
+  line = @line
+  @draft().given[setting] = line
 }
 
 // Returns the place's number, and gives it one if it's new.
@@ -188,9 +228,28 @@ fn Reader.minutes(self, word: Str) -> Minutes {
 
 fn read_minutes(word: Str) -> Minutes? { Minutes.of(try word.to_int()) }
 
-fn read_rides(word: Str) -> Lead? { Lead.of(try word.to_int()) }
+fn read_rides(word: Str) -> RideLimit? { RideLimit.of(try word.to_int()) }
 
 fn read_seats(word: Str) -> Seats? { Seats.of(try word.to_int()) }
+
+fn read_fare(word: Str) -> Fare? { Fare.of(try read_amount(word)) }
+
+fn read_budget(word: Str) -> Budget? { Budget.of(try read_amount(word)) }
+
+// Money.read alone would also take +5, .5, 5., 5.000 and 5e2.
+fn read_amount(word: Str) -> Money? {
+  (whole, after_point) = word.cut('.')
+  decimals = after_point else "00"
+  if is_digits(whole) and is_digits(decimals) and decimals.size <= 2 {
+    Money.read(word)
+  } else {
+    none
+  }
+}
+
+fn is_digits(text: Str) -> Bool {
+  not text.is_empty() and text.bytes.all(byte => byte.is_digit())
+}
 
 fn Reader.mistake(self, message: Str) -> Mistake { Mistake { line: @line, message } }
 

@@ -14,6 +14,9 @@ const every_part = """
     detour 12
     wait 0
     lead 8
+    budget 12.5
+    fare 2
+    owe 3
 
   Person Bob
     home Oak
@@ -29,11 +32,14 @@ test "every part of the format is read" {
     detour: 12,
     wait: 0,
     lead: 8,
+    owe: 3,
+    budget: 12.50,
     hours: [day, day, none, none, Hours { start: 1320, end: 1800 }, none, none],
     seats: [5, none, none, none, 2, none, none],
   }
 
   expect bob == Person { name: "Bob", home: 2, detour: 10, wait: 20, lead: 30 }
+  expect group.fare == 2.00
   expect group.travel.minutes(bob.home, travel.work) == 30
   expect group.travel.minutes(travel.work, bob.home) == 35
 }
@@ -54,7 +60,7 @@ fn mistake_in(lines: Str) -> Text {
 
 test mistake_in {
   ""                         => "nothing"
-  "drives 3"                 => "4: `drives` isn't travel, person, home, hours, car, detour, wait or lead"
+  "drives 3"                 => "4: `drives` isn't travel, fare, person, home, hours, car, detour, wait, lead, owe or budget"
   "travel Oak work"          => "4: expected `travel PLACE PLACE MINUTES [MINUTES_BACK]`"
   "travel Oak oak 3"         => "4: a travel time needs two different places"
   "travel work elm 9"        => "4: work and elm already have a travel time"
@@ -81,9 +87,43 @@ test mistake_in {
   "wait 5\nwait 6"           => "5: Ann has already given their wait"
 }
 
+test mistake_in {
+  "owe 0\nbudget 0\nfare 0.01"          => "nothing"
+  "FARE 1000\nBudget 1000000.00\nOwe 9" => "nothing"
+  "fare"                                => "4: expected `fare AMOUNT`"
+  "fare 2 50"                           => "4: expected `fare AMOUNT`"
+  "fare 0.00"                           => "4: `0.00` isn't an amount from 0.01 to 1000, such as 2.50"
+  "fare 1000.01"                        => "4: `1000.01` isn't an amount from 0.01 to 1000, such as 2.50"
+  "fare 2\nfare 2"                      => "5: there's already a fare"
+  "owe"                                 => "4: expected `owe RIDES`"
+  "owe -1"                              => "4: `-1` isn't a number of rides"
+  "owe 1.5"                             => "4: `1.5` isn't a number of rides"
+  "fare 2\nowe 1\nowe 1"                => "6: Ann has already given their owe"
+  "owe 0\nwait 5"                       => "4: Ann has an `owe` line, but there's no `fare` line"
+  "budget"                              => "4: expected `budget AMOUNT`"
+  "budget 1000000.01"                   => "4: `1000000.01` isn't an amount from 0 to 1000000, such as 12.50"
+  "budget 5\nbudget 5"                  => "5: Ann has already given their budget"
+  "fare 2\nbudget 5\nperson Bob\nhome Elm\nowe 1" => "5: Ann has a `budget` line, but no `owe` line"
+}
+
+test read_amount {
+  "7"                           => 7.00
+  "2.5"                         => 2.50
+  "0.05"                        => 0.05
+  "000000000000000000000012.30" => 12.30
+}
+
+test "an amount is just digits, with up to two decimals" {
+  word =
+    each("+5", "-0", ".5", "5.", "5.000", "5e2", "5.e1", "5.+1", "1.2.3", "2,50", "1_0", "$5", "٥")
+  expect read_amount(word) is none
+  expect read_amount("9".repeat(30)) is none
+}
+
 test "a file needs a person, and a setting needs one above it" {
   expect read_group("") fails Mistake { line: none, message: "there's no `person` line" }
-  expect read_group("wait 5") fails Mistake {
+  expect read_group("fare 2\nperson Ann\nhome work").fare == 2.00
+  expect read_group(each("wait 5", "owe 5", "budget 5")) fails Mistake {
     line: 1,
     message: "this line belongs under a `person` line",
   }

@@ -75,6 +75,18 @@ test "bad input is refused with its file and line" with scenarios {
   })
 }
 
+test "a tally whose trades don't match is refused, and so is `owe` with no fare" with scenarios {
+  people = "travel Elm work 20\nperson Ann\n  home Elm\nperson Bob\n  home Elm\n  owe 0\n"
+  with_group("fare 2\n{people}", () => {
+    write_file("tally.csv", "name,given,taken,bought,sold\nAnn,4,0,0,3\nBob,0,4,4,0\n")
+    expect run_command("group --tally tally.csv")
+      == refusal("tally.csv: rides bought add up to 4, but rides sold to 3")
+    write_file("free", people)
+    expect run_command("free")
+      == refusal("free:6: Bob has an `owe` line, but there's no `fare` line")
+  })
+}
+
 // Ann has five minutes at home if she drives alone, and none if she waits for Bob.
 const short_break = """
   travel Elm work 20
