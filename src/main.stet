@@ -71,7 +71,7 @@ fn run(options: Options) {
 
   // This comes first, so that a reader who stops early, as `head` does, can't prevent it.
   if options.save_tally is some(file) {
-    io.save(file.path(), tally_file.tally_text(plan.closing())) catch e {
+    io.save(file.path(), tally_file.tally_text(plan.closing)) catch e {
       fail Failure.lost_output("the tally wasn't saved: {e.unquoted()}")
     }
   }

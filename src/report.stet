@@ -82,7 +82,7 @@ fn stops_text(group: Group, day: Weekday, stops: [Stop]) -> Text {
 }
 
 fn running_tally(group: Group, plan: Week) -> Text {
-  closing = plan.closing().rows
+  closing = plan.closing.rows
   var names = closing.map(row => row.name)
   for edit name in names[group.people.size..] { name.add(" (not in the group)") }
 
@@ -92,7 +92,7 @@ fn running_tally(group: Group, plan: Week) -> Text {
     if is_workday(group, day.weekday) { columns.push(tally_column(day.weekday.title, day.tally)) }
   }
 
-  if plan.closing().has_trades() { columns.push(trades_column(plan.closing())) }
+  if plan.closing.has_trades() { columns.push(trades_column(plan.closing)) }
 
   balances = closing.map(row => row.balance())
   columns.push(["Balance"] + balances.map(signed) + [signed(balances.sum())])

@@ -178,3 +178,32 @@ fn Tally.record_trip(edit self, trip: Trip) {
     @rows[stop.person].taken += 1
   }
 }
+
+// Whether all that has changed is that people have bought or sold more rides.
+pub spec fn only_trades(before: Tally, after: Tally) -> Bool {
+  after.rows.size == before.rows.size and every id, row in before.rows {
+    after.rows[id].name == row.name
+      and after.rows[id].given == row.given
+      and after.rows[id].taken == row.taken
+      and after.rows[id].bought >= row.bought
+      and after.rows[id].sold >= row.sold
+  }
+}
+
+// Adds the rides that each row has bought and sold.
+pub fn Tally.trade(edit self, bought: [Int], sold: [Int]) {
+  proved require bought.size == @rows.size, sold.size == @rows.size, bought.sum() == sold.sum()
+  claim @rows.size == (old @rows).size
+  claim every id, row in old @rows {
+    @rows[id].name == row.name
+      and @rows[id].given == row.given
+      and @rows[id].taken == row.taken
+      and @rows[id].bought == row.bought + bought[id]
+      and @rows[id].sold == row.sold + sold[id]
+  }
+
+  for id in 0..@rows.size {
+    @rows[id].bought += bought[id]
+    @rows[id].sold += sold[id]
+  }
+}

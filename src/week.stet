@@ -1,29 +1,33 @@
-// Plans the days in order, each from the tally that the day before left.
+// Plans the days in order, each from the tally that the day before left, once it's settled.
 import ./breaks
 import ./clock { Time, Weekday }
 import ./group { Group, PersonId }
 import ./rules
 import ./search
+import ./settling
 import ./tally { Tally }
 import ./travel { minutes_per_day }
 import ./trips { Car, Trip, Way }
 
 part proofs/week
 
-// `tally` is as it stands at the end of the day.
-pub data Day { weekday: Weekday, cars: List<Car>, tally: Tally }
+// `morning` is the tally after settling, and `tally` is as it stands at the end of the day.
+pub data Day { weekday: Weekday, morning: ProofOnly<Tally>, cars: List<Car>, tally: Tally }
 
-// `days` runs from Monday to Sunday.
-pub data Week { opening: Tally, days: List<Day> }
+// `days` runs from Monday to Sunday, and `closing` is Sunday's tally after settling once more.
+pub data Week { opening: Tally, days: List<Day>, closing: Tally }
 
-// Each day keeps the rules, and adds just its own rides to the tally.
+// Each day starts settled, keeps the rules, and adds just its own rides to the tally.
 pub spec fn Week.keeps_every_rule(self, group: Group) -> Bool {
-  @days.size == 7 and every at, day in @days {
-    morning = if at == 0 { @opening } else { @days[at - 1].tally }
-    Int(day.weekday) == at
-      and rules.keeps_every_rule(group, day.weekday, morning, day.cars)
-      and tally.counts_rides(morning, day.cars, day.tally)
-  }
+  @days.size == 7
+    and settling.is_settled(group, @opening, @days[6].tally, @closing)
+    and every at, day in @days {
+      night_before = if at == 0 { @opening } else { @days[at - 1].tally }
+      Int(day.weekday) == at
+        and settling.is_settled(group, @opening, night_before, day.morning)
+        and rules.keeps_every_rule(group, day.weekday, day.morning, day.cars)
+        and tally.counts_rides(day.morning, day.cars, day.tally)
+    }
 }
 
 pub fn plan_week(group: Group, opening: Tally) -> Week {
@@ -34,6 +38,8 @@ pub fn plan_week(group: Group, opening: Tally) -> Week {
 
   var days = List<Day>(), running = opening
   for weekday in Weekday.all {
+    settling.settle(group, opening, edit running)
+    spec morning = running
     cars = search.choose_cars(group, weekday, running)
 
     // The proofs rule this out. It stays for builds that skip them, as the tests do.
@@ -42,15 +48,14 @@ pub fn plan_week(group: Group, opening: Tally) -> Week {
     }
 
     running.record(cars)
-    days.push(Day { weekday, cars, tally: running })
+    days.push(Day { weekday, morning: proof_only(morning), cars, tally: running })
   }
 
-  week = Week { opening, days }
+  settling.settle(group, opening, edit running)
+  week = Week { opening, days, closing: running }
   proof everyone_gets_home(week, group)
   week
 }
-
-pub fn Week.closing(self) -> read Tally { @days[@days.size - 1].tally }
 
 // One person's part in a trip. Their stop is `trip.stops[at]`.
 pub data Seat { trip: read Trip, at: Size }

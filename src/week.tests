@@ -1,6 +1,7 @@
 import random
 import ./breaks { Clash }
 import ./group_file { read_group }
+import ./tally { Row }
 
 // Returns each day's cars, as their riders to work and their riders home, driver first.
 fn cars_by_day(text: Str) -> List<Text> {
@@ -46,7 +47,7 @@ test "three neighbors with the same hours each drive twice in six days" {
   group = read_group(elm + people.join(""))
   plan = plan_week(group, Tally(group))
   expect plan.days[..6].all(day => day.cars.size == 1)
-  expect plan.closing().rows.all(row => row.given == 8 and row.taken == 8)
+  expect plan.closing.rows.all(row => row.given == 8 and row.taken == 8)
 }
 
 test "three neighbors with two-seat cars take turns to be the one who drives alone" {
@@ -72,7 +73,7 @@ fn days_driven(text: Str, weeks: Int) -> List<Int> {
       for car in day.cars { driven[car.to_work.driver()] += 1 }
     }
 
-    counts = plan.closing()
+    counts = plan.closing
   }
 
   driven
@@ -86,6 +87,39 @@ test "a driver who's past their lead limit only carries those without a car" {
     + neighbor("Cy", "mon-wed 9:00-17:00")
   expect cars_by_day(text)
     == ["Ann Cy Bob / Ann Cy Bob", "Ann Cy Bob / Ann Cy Bob", "Ann Cy / Ann Cy, Bob / Bob"]
+}
+
+// Only Ann can fetch Bob, and she stops once she's more than 6 rides ahead. `terms` are his.
+fn days_shared(terms: Str) -> Int {
+  text = elm
+    + "fare 2.50\ntravel Farm Elm 30\n"
+    + "person Ann\nhome Farm\nhours mon-sun 9:00-17:00\ncar mon-sun 4\nlead 6\n"
+    + neighbor("Bob", "mon-sun 9:00-17:00", "mon-sun 4")
+  cars_by_day(text + terms).count(cars => cars == "Ann Bob / Ann Bob")
+}
+
+test days_shared {
+  ""                   => 2
+  "owe 4"              => 2
+  "owe 3"              => 7
+  "owe 3\nbudget 7.49" => 3
+  "owe 3\nbudget 7.50" => 4
+}
+
+test "the week is settled before Monday and after Sunday, and selling doesn't refill a budget" {
+  // Bob rides on Monday and Sunday, and drives on Tuesday.
+  group = read_group(
+    elm
+      + "fare 1\n"
+      + neighbor("Ann", "sun-tue 9:00-17:00", "sun-mon 2")
+      + "owe 0\n"
+      + neighbor("Bob", "sun-tue 9:00-17:00", "tue 2")
+      + "owe 0\nbudget 4"
+  )
+  opening = Tally.resume(group, [Row { name: "Ann", given: 1 }, Row { name: "Bob", taken: 1 }])
+  plan = plan_week(group, opening)
+  expect plan.days.map(day => day.tally.rows[1].bought) == [1, 3, 3, 3, 3, 3, 3]
+  expect plan.closing.rows[1] == Row { name: "Bob", given: 2, taken: 5, bought: 4, sold: 2 }
 }
 
 // Ann's drive takes 20 minutes each way.
@@ -163,7 +197,7 @@ test "a week is refused only if the hours themselves leave no time to get home" 
 
   // After a Sunday night, it's the next week's plan that says when to set out.
   first = plan_week(group, Tally(group))
-  days = first.days + plan_week(group, first.closing()).days
+  days = first.days + plan_week(group, first.closing).days
   for id in 0..spare.size {
     back = days[Int(night)].seat_of(id, :home) else continue
     again = days[Int(night) + 1].seat_of(id, :to_work) else continue

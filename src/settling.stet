@@ -1,0 +1,109 @@
+// Those who owe more rides than they want to buy them from those who are furthest ahead.
+import ./group { Fare, Group, Person }
+import ./tally { Row, Tally }
+
+// Whether `after` is what settling makes of `before`, in a week that began with `opening`.
+pub spec fn is_settled(group: Group, opening: Tally, before: Tally, after: Tally) -> Bool {
+  tally.only_trades(before, after)
+    and is_within_budgets(group, opening, after)
+    and every id in 0..before.rows.size {
+      buys_no_more_than_owed(group, id, before.rows[id], after.rows[id])
+        and has_bought_enough(group, id, opening.rows[id], after.rows[id])
+        and if after.rows[id].sold > before.rows[id].sold {
+          after.rows[id].balance() >= 0 and was_highest(after, id)
+        }
+    }
+}
+
+pub spec fn is_within_budgets(group: Group, opening: Tally, now: Tally) -> Bool {
+  now.rows.size == opening.rows.size
+    and every id, row in now.rows { can_afford(group, id, row.bought - opening.rows[id].bought) }
+}
+
+spec fn can_afford(group: Group, id: Int, rides: Int) -> Bool {
+  if group.fare is some(fare) and group.people.get(id)?.budget is some(budget) {
+    rides * fare.units <= budget.units
+  }
+}
+
+// Nobody buys without a fare and an `owe`, or while they're selling.
+spec fn buys_no_more_than_owed(group: Group, id: Int, before: Row, after: Row) -> Bool {
+  if after.bought > before.bought {
+    group.fare is not none
+      and group.people.get(id)?.owe is some(owe)
+      and after.balance() <= -owe
+      and after.sold == before.sold
+  }
+}
+
+spec fn has_bought_enough(group: Group, id: Int, opening: Row, after: Row) -> Bool {
+  if group.fare is not none and group.people.get(id)?.owe is some(owe) {
+    after.balance() >= -owe or not can_afford(group, id, after.bought - opening.bought + 1)
+  }
+}
+
+// Whether, with their last ride back, the seller would be the first of those who are highest.
+spec fn was_highest(after: Tally, seller: Int) -> Bool {
+  after.rows.get(seller) is some(row) and every id, other in after.rows {
+    if id < seller {
+      other.balance() < row.balance() + 1
+    } else {
+      other.balance() <= row.balance() + 1
+    }
+  }
+}
+
+// `opening` is the tally that the week began with, which shows what each budget has left.
+pub fn settle(group: Group, opening: Tally, edit counts: Tally) {
+  proved require counts.rows.size >= group.people.size, is_within_budgets(group, opening, counts)
+  claim is_settled(group, opening, old counts, counts)
+
+  fare = group.fare else return
+  balances = counts.rows.map(row => row.balance())
+  bought = List.filled_by(balances.size, id => {
+    person = group.people.get(id) else return 0
+    rides_to_buy(person, fare, balances[id], counts.rows[id].bought - opening.rows[id].bought)
+  })
+
+  // Buyers never get above zero and sellers never get below it, so it doesn't matter who buys
+  // first.
+  counts.trade(bought, rides_to_sell(balances, bought.sum()))
+}
+
+fn rides_to_buy(person: Person, fare: Fare, balance: Int, bought_this_week: Int) -> Int {
+  owe = person.owe else return 0
+  if balance >= -owe { return 0 }
+
+  wanted = -owe - balance
+  budget = person.budget else return wanted
+  min(wanted, budget.units / fare.units - bought_this_week)
+}
+
+// How many of `rides` each person sells. Taking them one at a time from the highest balance would
+// cut the top balances down to one level, and then take one more from the first few who are on it.
+fn rides_to_sell(balances: [Int], rides: Int) -> List<Int> {
+  level = find_level(balances, rides)
+  var sold = List<Int>(), left = rides - rides_above(balances, level)
+  for balance in balances {
+    extra = if left > 0 and balance >= level { 1 } else { 0 }
+    sold.push(max(balance - level, 0) + extra)
+    left -= extra
+  }
+
+  sold
+}
+
+// Finds a level that `rides` are enough to cut the balances down to, but not to pass the next.
+fn find_level(balances: [Int], rides: Int) -> Int {
+  var low = 0, high = rides_above(balances, 0) + 1
+  while high - low > 1 {
+    middle = low + (high - low) / 2
+    if rides_above(balances, middle) <= rides { high = middle } else { low = middle }
+  }
+
+  high
+}
+
+fn rides_above(balances: [Int], level: Int) -> Int {
+  balances.sum(balance => max(balance - level, 0))
+}
