@@ -1,15 +1,19 @@
 // Lays out a planned week for people to read.
 import unicode
 import ./clock { Weekday, time_text }
-import ./group { Group, PersonId }
+import ./group { Fare, Group, PersonId }
+import ./payments
 import ./tally { Tally }
 import ./trips { Stop, Way }
 import ./week { Day, Seat, Week }
 
 pub fn report(group: Group, plan: Week) -> Text {
+  proved require plan.closing.rows.size == plan.opening.rows.size
+
   var sections: List<Text> = [summary(group, plan)]
   for id in 0..group.people.size { sections.push(personal_week(group, plan, id)) }
   sections.push(running_tally(group, plan))
+  if group.fare is some(fare) { sections.push(payment_list(group, plan, fare)) }
   sections.join("\n")
 }
 
@@ -81,12 +85,14 @@ fn stops_text(group: Group, day: Weekday, stops: [Stop]) -> Text {
   stops.map(stop => "{group.people[stop.person].name} at {time_text(day, stop.time)}").join(", ")
 }
 
-fn running_tally(group: Group, plan: Week) -> Text {
-  closing = plan.closing.rows
-  var names = closing.map(row => row.name)
+fn row_names(group: Group, counts: Tally) -> List<Text> {
+  var names = counts.rows.map(row => row.name)
   for edit name in names[group.people.size..] { name.add(" (not in the group)") }
+  names
+}
 
-  var columns: List<List<Text>> = [[""] + names + ["Total"]]
+fn running_tally(group: Group, plan: Week) -> Text {
+  var columns: List<List<Text>> = [[""] + row_names(group, plan.closing) + ["Total"]]
   columns.push(tally_column("Before", plan.opening))
   for day in plan.days {
     if is_workday(group, day.weekday) { columns.push(tally_column(day.weekday.title, day.tally)) }
@@ -94,7 +100,7 @@ fn running_tally(group: Group, plan: Week) -> Text {
 
   if plan.closing.has_trades() { columns.push(trades_column(plan.closing)) }
 
-  balances = closing.map(row => row.balance())
+  balances = plan.closing.rows.map(row => row.balance())
   columns.push(["Balance"] + balances.map(signed) + [signed(balances.sum())])
 
   rows = List.filled_by(columns[0].size, at => columns.map(column => column[at]))
@@ -118,6 +124,21 @@ fn trades_column(counts: Tally) -> List<Text> {
 
 fn signed(number: Int) -> Text {
   if number > 0 { "+{number}" } else { "{number}" }
+}
+
+fn payment_list(group: Group, plan: Week, fare: Fare) -> Text {
+  proved require plan.closing.rows.size == plan.opening.rows.size
+
+  names = row_names(group, plan.closing)
+  var rows = List<List<Text>>()
+  for payment in payments.payments_due(fare, plan.opening, plan.closing) {
+    // with_noun would put commas in a large count, which the tally and the amounts don't have.
+    rides = if payment.rides == 1 { "1 ride" } else { "{payment.rides} rides" }
+    rows.push(["{names[payment.payer]} pays {names[payment.payee]} {payment.amount} for {rides}"])
+  }
+
+  if rows.is_empty() { rows.push(["nobody pays"]) }
+  section("Payments, at {fare} a ride", rows, [])
 }
 
 fn section(title: Str, rows: [List<Text>], alignments: [unicode.Align]) -> Text {

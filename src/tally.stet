@@ -8,6 +8,8 @@ pub data Row { name: Text, given: Size = 0, taken: Size = 0, bought: Size = 0, s
 // This is positive for someone who has done more than their share.
 pub fn Row.balance(self) -> Int { @given - @taken + @bought - @sold }
 
+pub fn Row.net_bought(self) -> Int { @bought - @sold }
+
 pub fn Row.rides_shared(self) -> Int { @given + @taken }
 
 // A person's row is at their PersonId. Any later rows are of people who have left the group, whose
