@@ -1,6 +1,8 @@
 // Who pays whom for the rides that were bought in one week.
 import ./group { Fare, Money }
-import ./tally { Tally }
+import ./tally { Row, Tally }
+
+part proofs/payments
 
 // `payer` and `payee` are rows of the tally.
 pub data Payment { payer: Size, payee: Size, rides: Int, amount: Money }
@@ -32,14 +34,28 @@ pub fn payments_due(fare: Fare, opening: Tally, closing: Tally) -> List<Payment>
       and max(payment.payer, payment.payee) < closing.rows.size
   }
 
+  claim every at in 1..result.size {
+    result[at - 1].payer <= result[at].payer and result[at - 1].payee <= result[at].payee
+  }
+
   // The rides that each has yet to pay for. It's negative for those who have yet to be paid.
   var unpaid = List.filled_by(closing.rows.size, id => {
     closing.rows[id].net_bought() - opening.rows[id].net_bought()
   })
 
+  spec nets = unpaid
+  proof nets_add_up(opening.rows, closing.rows, nets)
   var payments = List<Payment>(), payee = 0
   for payer in 0..unpaid.size {
+    invariant is_part_paid(fare, nets, unpaid, payments) and unpaid.sum() == 0
+    invariant every id in 0..payer { unpaid[id] <= 0 }
+    invariant every payment in payments { payment.payer <= payer and payment.payee <= payee }
+
     while unpaid[payer] > 0 {
+      invariant is_part_paid(fare, nets, unpaid, payments) and unpaid.sum() == 0
+      invariant every id in 0..payer { unpaid[id] <= 0 }
+      invariant every payment in payments { payment.payer <= payer and payment.payee <= payee }
+
       // There's always one left, since rides bought and sold add up to the same number.
       while unpaid[payee] >= 0 { payee += 1 }
 
@@ -48,6 +64,14 @@ pub fn payments_due(fare: Fare, opening: Tally, closing: Tally) -> List<Payment>
       unpaid[payer] -= rides
       unpaid[payee] += rides
     }
+  }
+
+  proof nothing_is_left(unpaid)
+  prove every id in 0..nets.size {
+    cents_from(payments, id) == fare.units * max(nets[id], 0)
+      and cents_to(payments, id) == fare.units * max(-nets[id], 0)
+  } by {
+    amounts_follow_rides(fare, payments, id)
   }
 
   payments

@@ -2,6 +2,8 @@
 import ./group { Fare, Group, Person }
 import ./tally { Row, Tally }
 
+part proofs/settling
+
 // Whether `after` is what settling makes of `before`, in a week that began with `opening`.
 pub spec fn is_settled(group: Group, opening: Tally, before: Tally, after: Tally) -> Bool {
   tally.only_trades(before, after)
@@ -65,6 +67,8 @@ pub fn settle(group: Group, opening: Tally, edit counts: Tally) {
     rides_to_buy(person, fare, balances[id], counts.rows[id].bought - opening.rows[id].bought)
   })
 
+  proof buyers_can_be_served(counts, balances, bought)
+
   // Buyers never get above zero and sellers never get below it, so it doesn't matter who buys
   // first.
   counts.trade(bought, rides_to_sell(balances, bought.sum()))
@@ -82,9 +86,29 @@ fn rides_to_buy(person: Person, fare: Fare, balance: Int, bought_this_week: Int)
 // How many of `rides` each person sells. Taking them one at a time from the highest balance would
 // cut the top balances down to one level, and then take one more from the first few who are on it.
 fn rides_to_sell(balances: [Int], rides: Int) -> List<Int> {
+  proved require 0 <= rides <= surplus(balances, 0)
+  claim result.size == balances.size and result.sum() == rides
+  claim every id, count in result {
+    count >= 0 and if count > 0 { count <= balances[id] and sold_in_turn(balances, result, id) }
+  }
+
   level = find_level(balances, rides)
+  proof one_level_down(balances, level)
   var sold = List<Int>(), left = rides - rides_above(balances, level)
-  for balance in balances {
+  for at, balance in balances {
+    invariant sold.size == at and sold.sum() + left + surplus(balances[at..], level) == rides
+    invariant 0 <= left <= balances[at..].count(later => later >= level)
+    invariant every id, count in sold {
+      count == max(balances[id] - level + 1, 0)
+        or (count == max(balances[id] - level, 0) and left == 0)
+    }
+
+    invariant every id, count in sold {
+      if count > max(balances[id] - level, 0) {
+        every earlier in 0..id { balances[earlier] - sold[earlier] < level }
+      }
+    }
+
     extra = if left > 0 and balance >= level { 1 } else { 0 }
     sold.push(max(balance - level, 0) + extra)
     left -= extra
@@ -95,8 +119,14 @@ fn rides_to_sell(balances: [Int], rides: Int) -> List<Int> {
 
 // Finds a level that `rides` are enough to cut the balances down to, but not to pass the next.
 fn find_level(balances: [Int], rides: Int) -> Int {
+  proved require 0 <= rides <= surplus(balances, 0)
+  claim result >= 1 and surplus(balances, result) <= rides <= surplus(balances, result - 1)
+
   var low = 0, high = rides_above(balances, 0) + 1
+  proof nothing_above_the_total(balances, high)
   while high - low > 1 {
+    invariant 0 <= low < high and surplus(balances, high) <= rides <= surplus(balances, low)
+
     middle = low + (high - low) / 2
     if rides_above(balances, middle) <= rides { high = middle } else { low = middle }
   }
@@ -105,5 +135,7 @@ fn find_level(balances: [Int], rides: Int) -> Int {
 }
 
 fn rides_above(balances: [Int], level: Int) -> Int {
+  claim result == surplus(balances, level)
+
   balances.sum(balance => max(balance - level, 0))
 }
