@@ -93,7 +93,6 @@ fn rides_to_sell(balances: [Int], rides: Int) -> List<Int> {
   }
 
   level = find_level(balances, rides)
-  proof one_level_down(balances, level)
   var sold = List<Int>(), left = rides - rides_above(balances, level)
   for at, balance in balances {
     invariant sold.size == at and sold.sum() + left + surplus(balances[at..], level) == rides
@@ -123,7 +122,6 @@ fn find_level(balances: [Int], rides: Int) -> Int {
   claim result >= 1 and surplus(balances, result) <= rides <= surplus(balances, result - 1)
 
   var low = 0, high = rides_above(balances, 0) + 1
-  proof nothing_above_the_total(balances, high)
   while high - low > 1 {
     invariant 0 <= low < high and surplus(balances, high) <= rides <= surplus(balances, low)
 

@@ -31,17 +31,3 @@ proof fn debts_are_covered(rows: [Row], balances: [Int], bought: [Int]) {
 
   if rows.size > 0 { debts_are_covered(rows[1..], balances[1..], bought[1..]) }
 }
-
-proof fn one_level_down(balances: [Int], level: Int) {
-  claim surplus(balances, level - 1)
-    == surplus(balances, level) + balances.count(balance => balance >= level)
-
-  if balances.size > 0 { one_level_down(balances[1..], level) }
-}
-
-proof fn nothing_above_the_total(balances: [Int], level: Int) {
-  require level >= surplus(balances, 0)
-  claim surplus(balances, level) == 0
-
-  if balances.size > 0 { nothing_above_the_total(balances[1..], level) }
-}
