@@ -1,6 +1,7 @@
 #!/usr/bin/env python3
 """Plans two weeks for 1,000 people, and audits what's printed and saved against the rules.
 
+A third week adds a fare, and is audited against buying one ride at a time.
 The homes are on a street grid, so each time that's given is already the shortest.
 """
 import csv
@@ -12,6 +13,7 @@ from collections import Counter
 
 DAYS = ["Mon", "Tue", "Wed"]
 WORK = (0, 0)
+FARE = 235  # in cents
 rng = random.Random(1)
 
 
@@ -23,6 +25,10 @@ def minutes(start, end):
 
 def clock(time):
     return f"{time // 60}:{time % 60:02}"
+
+
+def money(cents):
+    return f"{cents // 100}.{cents % 100:02}"
 
 
 def read_clock(text):
@@ -57,6 +63,10 @@ def write_group(homes, people):
             print(f"person {who}\nhome {name(person['home'])}", file=out)
             print(f"detour {person['detour']}\nwait {person['wait']}", file=out)
             print(f"lead {person['lead']}", file=out)
+            if "owe" in person:
+                print(f"owe {person['owe']}", file=out)
+            if "budget" in person:
+                print(f"budget {money(person['budget'])}", file=out)
             for day, (start, end) in person["hours"].items():
                 print(f"hours {day} {clock(start)}-{clock(end)}", file=out)
             for day, seats in person["seats"].items():
@@ -95,9 +105,8 @@ def audit_people(people, trips):
             assert there[2].startswith("drive") == back[2].startswith("drive")
 
 
-def audit_cars(people, trips, given, taken):
+def audit_cars(people, trips, morning, given, taken):
     """Follows each driver's directions for one day, and adds their rides to the counts."""
-    morning = {who: given[who] - taken[who] for who in people}
     rides = rides_at_limit = 0
     for (driver, day, way), (start, end, words) in trips.items():
         if not words.startswith("drive"):
@@ -144,8 +153,8 @@ def audit_column(people, printed, title, given, taken):
     assert expected == {line.split()[0]: line.split()[column] for line in lines}
 
 
-def audit_balances(people, printed, given, taken):
-    expected = {who: given[who] - taken[who] for who in people} | {"Total": 0}
+def audit_balances(printed, balances):
+    expected = balances | {"Total": 0}
     assert expected == {line.split()[0]: int(line.split()[-1]) for line in printed.splitlines()[2:]}
 
 
@@ -160,11 +169,63 @@ def audit_summary(people, printed, trips):
     assert expected == [" ".join(line.split()) for line in printed.splitlines()]
 
 
-def audit_saved(people, saved, given, taken):
-    assert sum(given.values()) == sum(taken.values())
-    expected = {who: f"{given[who]}/{taken[who]}" for who in people}
+def audit_saved(people, saved, columns):
+    assert sum(columns["given"].values()) == sum(columns["taken"].values())
+    expected = [{"name": who} | {title: str(counts[who]) for title, counts in columns.items()} for who in people]
     with open(saved) as rows:
-        assert expected == {row["name"]: f"{row['given']}/{row['taken']}" for row in csv.DictReader(rows)}
+        assert expected == list(csv.DictReader(rows))
+
+
+def settle(people, given, taken, bought, sold):
+    """Buys one ride at a time, and returns the balances. `bought` and `sold` start this week."""
+    balances = {who: given[who] - taken[who] + bought[who] - sold[who] for who in people}
+    for who, person in people.items():
+        while "owe" in person and balances[who] < -person["owe"]:
+            if "budget" in person and (bought[who] + 1) * FARE > person["budget"]:
+                break
+            seller = max(balances, key=balances.get)
+            balances[seller] -= 1
+            sold[seller] += 1
+            balances[who] += 1
+            bought[who] += 1
+    return balances
+
+
+def audit_payments(people, printed, bought, sold):
+    """Pairs off the rides that each has bought or sold on balance, one at a time."""
+    payers = [who for who in people for _ in range(bought[who] - sold[who])]
+    payees = [who for who in people for _ in range(sold[who] - bought[who])]
+    assert len(payers) == len(payees) > len(people), "too few rides are bought"
+    expected = [f"Payments, at {money(FARE)} a ride"]
+    for (payer, payee), rides in Counter(zip(payers, payees)).items():
+        noun = "ride" if rides == 1 else "rides"
+        expected.append(f"  {payer} pays {payee} {money(rides * FARE)} for {rides} {noun}")
+    assert expected == printed.splitlines()
+
+
+def audit_week(people, options, given, taken, has_fare=False):
+    output = subprocess.check_output([os.environ["PROGRAM"], "group", *options], text=True)
+    sections = output.split("\n\n")
+    payments = sections.pop() if has_fare else None
+    summary, *weeks, tally = sections
+    trips = read_trips(weeks)
+    audit_summary(people, summary, trips)
+    audit_people(people, trips)
+    audit_column(people, tally, "Before", given, taken)
+
+    bought, sold = Counter(), Counter()
+    for day in DAYS:
+        morning = settle(people, given, taken, bought, sold)
+        audit_cars(people, {key: trip for key, trip in trips.items() if key[1] == day}, morning, given, taken)
+        audit_column(people, tally, day, given, taken)
+    audit_balances(tally, settle(people, given, taken, bought, sold))
+
+    columns = {"given": given, "taken": taken}
+    if has_fare:
+        columns |= {"bought": bought, "sold": sold}
+        audit_column(people, tally, "Bought/sold", bought, sold)
+        audit_payments(people, payments, bought, sold)
+    audit_saved(people, options[-1], columns)
 
 
 def main():
@@ -176,18 +237,17 @@ def main():
     write_group(homes, people)
 
     given, taken = Counter(), Counter()
-    for options in (["--save-tally", "week1"], ["--tally", "week1", "--save-tally", "week2"]):
-        output = subprocess.check_output([os.environ["PROGRAM"], "group", *options], text=True)
-        summary, *weeks, tally = output.split("\n\n")
-        trips = read_trips(weeks)
-        audit_summary(people, summary, trips)
-        audit_people(people, trips)
-        audit_column(people, tally, "Before", given, taken)
-        for day in DAYS:
-            audit_cars(people, {key: trip for key, trip in trips.items() if key[1] == day}, given, taken)
-            audit_column(people, tally, day, given, taken)
-        audit_balances(people, tally, given, taken)
-        audit_saved(people, options[-1], given, taken)
+    audit_week(people, ["--save-tally", "week1"], given, taken)
+    audit_week(people, ["--tally", "week1", "--save-tally", "week2"], given, taken)
+
+    for person in rng.sample(list(people.values()), 700):
+        person["owe"] = rng.choice([0, 2, 10])
+        if rng.random() < 0.5:
+            person["budget"] = rng.randrange(3000)
+    write_group(homes, people)
+    with open("group", "a") as out:
+        print("fare", money(FARE), file=out)
+    audit_week(people, ["--tally", "week2", "--save-tally", "week3"], given, taken, has_fare=True)
 
 
 main()
