@@ -4,6 +4,9 @@
 - **What if a count passes a billion during the week?** It's saved as it is, and that file is then
   refused as the next `--tally`. Settling can get there in one week, but only from counts that are
   already in the hundreds of millions. The week could be refused instead, or the limit raised.
+- **Should a misspelled `bought` and `sold` be caught?** Column names match exactly, unknown columns
+  are ignored and a missing one means zeros. So if someone retypes both as `Bought,Sold`, those rides
+  are bought and paid for again. Such a file could be refused instead.
 
 ## Rules that must always hold
 1. If I'm driven to work, I have a ride home that day.
@@ -67,6 +70,6 @@
 - Payments net each person's buying and selling in this week alone. In the tally table's order, the
   first payer pays the first payee as much as both have left, and so on down.
 - The bought and sold counts are only printed and saved once someone has bought or sold. A missing
-  column means zeros, and a tally whose two totals differ is refused.
+  column means zeros, but an empty cell is a mistake. So is a difference between the two totals.
 - `owe` without a `fare`, or `budget` without that person's `owe`, is a mistake on its own line. The
   three may come in any order, and a `fare` among a person's lines doesn't end them.

@@ -2,7 +2,8 @@
 
 `carpool` plans a week of rides for coworkers. For each day it chooses the drivers, groups the
 passengers and orders the pickups, with a different ride home where hours differ. It prints each
-person's week, and a running tally of rides given and taken.
+person's week, and a running tally of rides given and taken. People who can't repay their rides by
+driving can choose to pay for them.
 
     stet release -o out/carpool
     out/carpool examples/group.txt --tally examples/tally.csv
@@ -52,15 +53,35 @@ with 141.
 | `detour MINUTES` | How much longer than driving alone each of their trips may take. The default is 10. |
 | `wait MINUTES` | How early they'll arrive, and how long they'll wait after work. The default is 20. |
 | `lead RIDES` | If their balance is more than this above someone's, they won't carry that person on a day when that person has a car. The default is 30. |
+| `fare AMOUNT` | The price of one ride, from 0.01 to 1000. It's for the whole group, and can go anywhere. |
+| `owe RIDES` | The most rides that they want to owe, 0 or more. They buy the rest, so it needs a `fare`. Without it they never buy. |
+| `budget AMOUNT` | The most that they'll spend buying rides in one week's plan, from 0 to 1000000. It needs their `owe`. Without it there's no limit. |
+
+An amount is digits, optionally with a point and one or two decimals.
 
 ## The tally
 
-A ride is one passenger carried one way, and a balance is rides given less rides taken. The tally is
-a CSV file with the columns `name,given,taken`, whose two totals have to match. To carry it from
-week to week, save it under a new name each time:
+A ride is one passenger carried one way, and a balance is given - taken + bought - sold. The tally
+is a CSV file with the columns `name,given,taken`, and also `bought,sold` once anyone has bought a
+ride. Each pair's totals have to match. To carry it from week to week, save it under a new name each
+time:
 
     out/carpool examples/group.txt --save-tally week1.csv
     out/carpool examples/group.txt --tally week1.csv --save-tally week2.csv
+
+## Paying for rides
+
+Before each day is planned, and once more after Sunday, whoever owes more rides than their `owe`
+buys the rest, as far as their `budget` goes. Each ride is sold by whoever has the highest balance
+at that moment, even if they've left the group. That helps drivers stay within their `lead`, and go
+on carrying someone who never gets to drive.
+
+The printed tally gains a `Bought/sold` column, with the counts to date. With a `fare`, the plan
+ends with this week's payments, in which nobody both pays and is paid:
+
+    Payments, at 2.50 a ride
+      Bob pays Ann 12.50 for 5 rides
+      Bob pays Zed (not in the group) 2.50 for 1 ride
 
 ## How it chooses
 
@@ -90,9 +111,22 @@ that the check never rejects one.
 - No car exceeds its seats or its driver's detour limit.
 - Nobody is late, leaves early or waits longer than they agreed to.
 - Each stop is exactly one travel time after the last.
-- No driver who starts the day more than their `lead` ahead of someone with a car carries them.
+- No driver who starts the day, after settling, more than their `lead` ahead of someone with a car
+  carries them.
 - Waiting and detours on one trip never take more than half of the time that someone would have had
   at home between two shifts.
+
+**Proved of buying and paying.**
+
+- Rides bought and sold add up to the same number in every tally, and an earlier tally is refused if
+  they don't.
+- Settling happens before each day and after Sunday, and never changes rides given or taken.
+- Only someone in the group with an `owe` buys. They buy just enough to get back to it, unless one
+  more ride would pass their budget. All that they buy in a week fits that budget, whatever they sell.
+- Selling never takes a balance below zero, and cuts the highest balances first, with ties in the
+  tally's order.
+- Each person's payments come to exactly the fare times their net between the two tallies that are
+  compared. Nobody both pays and is paid, and payers and payees are matched in the tally's order.
 
 **Proved of the rest.**
 
@@ -116,14 +150,16 @@ that the check never rejects one.
 - That each quickest path leads back to its start, with no loop, is checked on every run. The proof
   of the travel times rests on that, and on what Stet's graph library claims.
 - Which spellings count as one name is left to Stet's `unicode.name_key`.
-- The claims and the code share a few short lookups, such as a person's hours on a day, their time
-  at home between two shifts and a trip's driver. Those are only tested.
+- The claims and the code share a few short lookups, such as a person's balance, their hours on a
+  day, their time at home between two shifts and a trip's driver. Those are only tested.
 - That a trip may use as much as half of someone's time at home is only tested.
-- That the saved tally is the one from the end of the week is only tested.
+- That the saved tally is the one from the end of the week is only tested. So is that the payments
+  compare the week's first and last tallies, at the group's fare.
 
 **Only tested:** reading and writing the files, and the printed text, which a script audits against
 the rules for 1,000 people. So is the quality of the plans, including that anyone shares a car or
 that someone without one gets a ride. For random groups of up to six, plans match the best that's
 found by trying every plan. For groups of up to 30, the score that guides the search matches a
 recount. Up to nine neighbors with the same home, hours and cars, who start from an empty tally,
-drive within two days of each other over four weeks.
+drive within two days of each other over four weeks. Settling is also compared with buying one ride
+at a time, and run on a debt of a billion rides.
