@@ -11,18 +11,19 @@ pub data Worker {
   detour: Int,
   wait: Int,
   lead: Int,
-  balance: Int,
+  // These are as the day starts, after settling.
+  balance: Int = 0,
+  standing: Int = 0,
+  given: Int = 0,
   taken: Int = 0,
 }
 
 // `given` has the time that the group gave from each place to each other.
 pub data Town { given: List<List<Int>>, workers: List<Worker> }
 
-// People left out, cars, the sum of the squared balances afterward, the same for rides given plus
-// rides taken, and minutes driven.
-pub type Cost = (Int, Int, Int, Int, Int)
-
-pub fn Worker.given(self) -> Int { @taken + @balance }
+// People left out, cars, the sum of the squared standings afterward, the same for given + taken,
+// the same for given - taken, and minutes driven.
+pub type Cost = (Int, Int, Int, Int, Int, Int)
 
 // Homes are close together and hours are alike, so that most people have several choices.
 pub fn random_town(seed: Int, size: Size) -> Town {
@@ -43,7 +44,6 @@ pub fn random_town(seed: Int, size: Size) -> Town {
     detour: 3 * rng.below(7),
     wait: [0, 15, 15, 30, 30][rng.below(5)],
     lead: [4, 30, 30][rng.below(3)],
-    balance: 0,
   })
 
   for _ in 0..rng.below(40) {
@@ -51,8 +51,25 @@ pub fn random_town(seed: Int, size: Size) -> Town {
     workers[rng.below(size)].balance -= 1
   }
 
-  for edit worker in workers { worker.taken = 50 + rng.below(3) }
+  for edit worker in workers {
+    worker.taken = 50 + rng.below(3)
+    worker.given = worker.taken + worker.balance
+    worker.standing = worker.balance
+  }
+
   Town { given, workers }
+}
+
+// Rewrites the past so that some rides were paid for. Only given - taken changes, so people still
+// tie as often on their standings and on the rides that they've shared.
+pub fn Town.add_paid_rides(edit self, edit rng: random.Rng) {
+  for _ in 0..rng.below(20) {
+    for change in [1, -1] {
+      edit worker = @workers[rng.below(@workers.size)]
+      worker.given += change
+      worker.taken -= change
+    }
+  }
 }
 
 type Model { workers: List<Worker>, minutes: List<List<Int>> }
@@ -139,21 +156,24 @@ pub fn lowest_cost(town: Town) -> Cost {
       if left_out.any(worker => worker.seats > 0) { continue }
       if best is some(known) and (left_out.size, drivers.size) > (known.0, known.1) { continue }
 
-      others_squares = left_out.sum(worker => worker.balance.pow(2))
-        + passengers.sum(worker => (worker.balance - 2).pow(2))
-      others_shared = left_out.sum(worker => (worker.given() + worker.taken).pow(2))
-        + passengers.sum(worker => (worker.given() + worker.taken + 2).pow(2))
+      others_squares = left_out.sum(worker => worker.standing.pow(2))
+        + passengers.sum(worker => (worker.standing - 2).pow(2))
+      others_shared = left_out.sum(worker => (worker.given + worker.taken).pow(2))
+        + passengers.sum(worker => (worker.given + worker.taken + 2).pow(2))
+      others_net = left_out.sum(worker => (worker.given - worker.taken).pow(2))
+        + passengers.sum(worker => (worker.given - worker.taken - 2).pow(2))
       evenings = model.shares(drivers, passengers, false)
       for (loads_there, there) in model.shares(drivers, passengers, true) {
         for (loads_back, back) in evenings {
-          var squares = others_squares, shared_squares = others_shared
+          var squares = others_squares, shared_squares = others_shared, net_squares = others_net
           for at, driver in drivers {
             load = loads_there[at] + loads_back[at]
-            squares += (driver.balance + load).pow(2)
-            shared_squares += (driver.given() + driver.taken + load).pow(2)
+            squares += (driver.standing + load).pow(2)
+            shared_squares += (driver.given + driver.taken + load).pow(2)
+            net_squares += (driver.given - driver.taken + load).pow(2)
           }
 
-          cost = (left_out.size, drivers.size, squares, shared_squares, there + back)
+          cost = (left_out.size, drivers.size, squares, shared_squares, net_squares, there + back)
           best = if best is some(known) and known < cost { known } else { cost }
         }
       }

@@ -1,13 +1,14 @@
 import ./group_file { read_group }
-import ./model { Cost, Town, lowest_cost, random_town }
+import ./model { Cost, Town, Worker, lowest_cost, random_town }
 import ./rules
 import ./tally { Row }
+import ./week
 
 fn place_name(place: Int) -> Text {
   if place == 0 { "work" } else { "home{place}" }
 }
 
-fn group_of(town: Town) -> Group {
+fn group_of(town: Town, days: Str = "mon") -> Group {
   var text = ""
   for start, row in town.given {
     for end in 0..start {
@@ -18,10 +19,10 @@ fn group_of(town: Town) -> Group {
   for id, worker in town.workers {
     text.add("person P{id}\nhome {place_name(worker.home)}\n")
     text.add(
-      "hours mon {clock.time_text(:mon, worker.start)}-{clock.time_text(:mon, worker.end)}\n"
+      "hours {days} {clock.time_text(:mon, worker.start)}-{clock.time_text(:mon, worker.end)}\n"
     )
     text.add("detour {worker.detour}\nwait {worker.wait}\nlead {worker.lead}\n")
-    if worker.seats > 0 { text.add("car mon {worker.seats}\n") }
+    if worker.seats > 0 { text.add("car {days} {worker.seats}\n") }
   }
 
   read_group(text)
@@ -29,7 +30,9 @@ fn group_of(town: Town) -> Group {
 
 fn tally_of(town: Town, group: Group) -> Tally {
   history = List.filled_by(town.workers.size, id => {
-    Row { name: "P{id}", given: town.workers[id].given(), taken: town.workers[id].taken }
+    Worker { given, taken, balance, .. } = town.workers[id]
+    net_bought = balance - (given - taken)
+    Row { name: "P{id}", given, taken, bought: max(net_bought, 0), sold: max(-net_bought, 0) }
   })
 
   Tally.resume(group, history)
@@ -38,19 +41,32 @@ fn tally_of(town: Town, group: Group) -> Tally {
 fn planned_cost(town: Town) -> Cost {
   group = group_of(town)
   morning = tally_of(town, group)
-  cost_of(group, morning, choose_cars(group, :mon, morning))
+  cost_of(group, :mon, town, choose_cars(group, :mon, morning))
+}
+
+fn Town.count_rides(edit self, cars: [Car]) {
+  for trip in cars.flat_map(car => [car.to_work, car.home]) {
+    driver = trip.stops[0].person
+    for stop in trip.stops[1..] {
+      @workers[driver].given += 1
+      @workers[driver].standing += 1
+      @workers[stop.person].taken += 1
+      @workers[stop.person].standing -= 1
+    }
+  }
 }
 
 // Measures a day's plan as the model does.
-fn cost_of(group: Group, take counts: Tally, cars: [Car]) -> Cost {
-  expect rules.broken_rule(group, :mon, counts, cars) is none
+fn cost_of(group: Group, day: Weekday, take town: Town, cars: [Car]) -> Cost {
+  expect rules.broken_rule(group, day, tally_of(town, group), cars) is none
 
-  counts.record(cars)
+  town.count_rides(cars)
   (
     group.people.size - cars.sum(car => car.to_work.stops.size),
     cars.size,
-    counts.rows.sum(row => row.balance().pow(2)),
-    counts.rows.sum(row => (row.given + row.taken).pow(2)),
+    town.workers.sum(worker => worker.standing.pow(2)),
+    town.workers.sum(worker => (worker.given + worker.taken).pow(2)),
+    town.workers.sum(worker => (worker.given - worker.taken).pow(2)),
     cars.sum(car => {
       car.to_work.at_work - car.to_work.stops[0].time + car.home.stops[0].time - car.home.at_work
     }),
@@ -76,6 +92,35 @@ test "a longer drive is chosen if it gives a turn to someone who has shared less
   expect planned_cost(town) == lowest_cost(town)
 }
 
+// The standings are counted here from the cars. Only the rides bought and sold, which are proved,
+// are taken from the plan's tallies.
+test "a small group that pays for rides gets the best plan each day" (
+  seed: u32,
+  size: FewPeople,
+  works_monday: Bool,
+) {
+  var rng = random.new(seed), town = random_town(seed, size)
+  town.add_paid_rides(edit rng)
+  var group = group_of(town, if works_monday { "mon-wed,sun" } else { "tue,thu-sat" })
+  group.fare = 1
+  for id in 0..size {
+    if rng.below(4) > 0 { group.people[id].owe = rng.below(3) }
+    if rng.below(4) == 0 { group.people[id].budget = 3 }
+  }
+
+  for day in week.plan_week(group, tally_of(town, group)).days {
+    for id, edit worker in town.workers {
+      Row { bought, sold, .. } = day.tally.rows[id]
+      worker.balance = worker.given - worker.taken + bought - sold
+      if day.weekday is :mon { worker.standing = worker.balance }
+    }
+
+    if not group.people[0].works_on(day.weekday) { continue }
+    expect cost_of(group, day.weekday, town, day.cars) == lowest_cost(town)
+    town.count_rides(day.cars)
+  }
+}
+
 type SomePeople = Int where 1 <= it <= 30
 
 // No proof covers the score, and these groups are too large for the model.
@@ -95,7 +140,7 @@ test "the score stays true as people are reseated and rounds are undone" (
     if rng.below(2) == 0 { search.seating.keep() } else { search.seating.undo() }
     score = search.seating.score
     (balances, sharing) = (squares + score.unevenness, shared_squares + score.uneven_sharing)
-    expect (score.left_out, score.cars, balances, sharing, score.minutes)
-      == cost_of(group, morning, search.seating.cars())
+    expect (score.left_out, score.cars, balances, sharing, balances, score.minutes)
+      == cost_of(group, :mon, town, search.seating.cars())
   }
 }

@@ -63,6 +63,32 @@ test "neighbors who are alike drive about as often as each other" {
   expect driven.all(days => driven.all(other => days - other <= 2))
 }
 
+type Neighbors = Int where 2 <= it <= 9
+type SharedSeats = Int where 2 <= it <= 9
+type SmallDebt = Int where 0 <= it <= 8
+
+test "neighbors who are alike take turns, however soon they pay up" (
+  size: Neighbors,
+  seats: SharedSeats,
+  owe: SmallDebt,
+  first: Weekday,
+) {
+  set_time_limit(120s)
+  days = "{first.title}-{first.plus(4).title}"
+  people = List.filled_by(size, id => {
+    neighbor("P{id}", "{days} 9:00-17:00", "{days} {seats}") + "owe {owe}\n"
+  })
+
+  driven = days_driven(elm + "fare 2.50\n" + people.join(""), weeks: 4)
+  expect driven.all(mine => driven.all(other => mine - other <= 2))
+}
+
+test "three neighbors with no `owe`, `owe 0` and `owe 2` drive 20 days each in twelve weeks" {
+  terms = [("Ann", ""), ("Bob", "owe 0\n"), ("Cy", "owe 2\n")]
+  people = terms.map(((name, owe)) => neighbor(name, "mon-fri 9:00-17:00", "mon-fri 4") + owe)
+  expect days_driven(elm + "fare 2.50\n" + people.join(""), weeks: 12) == [20, 20, 20]
+}
+
 // How many days each person drives, when the tally is carried from week to week.
 fn days_driven(text: Str, weeks: Int) -> List<Int> {
   group = read_group(text)
