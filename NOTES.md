@@ -26,9 +26,12 @@
     to me is exactly the fare times my net for the week.
 13. I never buy more than my `owe` calls for or my budget allows, and selling never takes my balance
     below zero.
+14. Up to nine neighbors with the same home, hours, cars and `owe`, and no budget, who start from an
+    empty tally, drive within two days of each other over four five-day weeks.
+15. If nothing is ever bought or sold, my standing is just my balance, and a `fare` changes no trip.
 
 ## Other rules
-- Fewer cars win over an even tally, until a driver is more than their `lead` limit ahead of a
+- Fewer cars win over even standings, until a driver is more than their `lead` limit ahead of a
   passenger who has a car that day.
 - Someone without a car who can't be fitted in both ways gets no ride that day. The plan says so at
   its top, everyone else's week is still planned, and the exit code is 0.
@@ -41,7 +44,7 @@
   takes no time, so any margin belongs in the travel times.
 - Passengers have no detour limit of their own. Theirs is never longer than their driver's.
 - When there are too few seats for those without a car, the tally decides too, so those with the
-  lowest balances tend to be the ones left out.
+  lowest standings tend to be the ones left out.
 - The `lead` limit goes by the balances at the start of the day. So where only one of two car owners
   can fetch the other, they stop sharing once it's reached, unless the driver raises it or the
   passenger buys rides.

@@ -85,14 +85,22 @@ ends with this week's payments, in which nobody both pays and is paid:
 
 ## How it chooses
 
-The days are planned in order, each from the tally so far. Among plans that keep the rules, it wants:
+The days are planned in order, each from the tally so far. Someone's *standing* is their balance
+after Monday's settling, even if nobody works on Monday, plus the rides that they've given since,
+less those that they've taken since. Among plans that keep the rules, each day wants:
 
 1. the fewest people left without a ride,
 2. then the fewest cars,
-3. then the most even tally, by the sum of the squared balances,
+3. then the most even standings, by the sum of their squares,
 4. then rides for those who have shared the fewest, given and taken together, so that people take
    turns to be the one who drives alone,
-5. then the fewest minutes of driving.
+5. then the least sum of the squares of each person's given - taken, to date,
+6. then the fewest minutes of driving.
+
+So paying up during the week doesn't excuse anyone from their turn, and rides that were paid for in
+earlier weeks only ever break a tie. Neighbors with different `owe` limits may still drive somewhat
+unevenly. Standings aren't printed or saved, and `lead` goes by the real balances after each day's
+settling.
 
 The search isn't exhaustive, so it can miss the best plan, and even a ride that was possible. The
 same files always give the same plan. A week takes a second or two for 200 people, and up to a

@@ -77,15 +77,16 @@ spec fn Search.all_have_partners(self, ids: [PersonId]) -> Bool {
   every id in ids { @seating.terms().works(id) and @partners[id].size > 0 }
 }
 
-pub fn choose_cars(group: Group, day: Weekday, counts: Tally) -> List<Car> {
-  require counts.rows.size >= group.people.size
+// `counts` is the tally after this day's settling, and `monday` is the one after Monday's.
+pub fn choose_cars(group: Group, day: Weekday, counts: Tally, monday: Tally) -> List<Car> {
+  require counts.rows.size >= group.people.size, monday.rows.size >= group.people.size
   claim rules.keeps_every_rule(group, day, counts, result)
 
   // Those two keep the running sums of the score, which aren't proved to fit in 64 bits.
   claim never panics except [Seating.count_car, Seating.count_ride]
   claim terminates
 
-  var search = Search(group, day, counts)
+  var search = Search(group, day, counts, monday)
   search.seat_everyone()
   var best_score = search.seating.score, best = search.seating.cars()
 
@@ -109,12 +110,12 @@ pub fn choose_cars(group: Group, day: Weekday, counts: Tally) -> List<Car> {
   best
 }
 
-fn Search.new(group: Group, day: Weekday, counts: Tally) -> Search {
-  proved require counts.rows.size >= group.people.size
+fn Search.new(group: Group, day: Weekday, counts: Tally, monday: Tally) -> Search {
+  proved require counts.rows.size >= group.people.size, monday.rows.size >= group.people.size
   claim result.seating.terms() == Terms { group, day, morning: counts }
   claim never panics
 
-  seating = Seating(group, day, counts)
+  seating = Seating(group, day, counts, monday)
   var carriers = List<[List<PersonId>; 2]>.filled(group.people.size, [[], []])
   var partners = List<List<PersonId>>.filled(group.people.size, [])
   for at, id in seating.workers {
@@ -148,12 +149,12 @@ fn partners_of(seating: Seating, id: PersonId) -> List<PersonId> {
 fn Search.carriers_of(self, rider: PersonId, way: Way) -> [PersonId] { @carriers[rider][Int(way)] }
 
 // Those without a car go first. The others then drive if there's no seat left for them, which falls
-// to those who are furthest behind in the tally, since they come next.
+// to those with the lowest standings, since they come next.
 fn Search.seat_everyone(edit self) {
   claim @seating.is_complete(), @seating.was_complete()
   claim never panics except [Seating.count_car, Seating.count_ride]
 
-  @seat_each(@seating.workers.sorted_by(id => (@seating.has_car(id), @seating.balance(id))))
+  @seat_each(@seating.workers.sorted_by(id => (@seating.has_car(id), @seating.standing(id))))
   @seating.keep()
 }
 
@@ -275,14 +276,15 @@ fn Search.best_offer(edit self, rider: PersonId, way: Way) -> Offer? {
   claim if result is some(offer) { offer.way == way and @seating.is_open(offer, rider) }
   claim never panics
 
-  var best: Offer? = none, best_rank = (0, 0, 0)
+  var best: Offer? = none, best_rank = (0, 0, 0, 0)
   for driver in @carriers[rider][Int(way)] {
     offer = @seating.offer(driver, rider, way) else continue
-    (balance, rides) = (@seating.balance(driver), @seating.rides_shared_by(driver))
+    (standing, rides) = (@seating.standing(driver), @seating.rides_shared_by(driver))
+    net_given = @seating.net_given_by(driver)
     rank = match @preference {
-      :furthest_behind => (balance, rides, offer.added_minutes)
-      :shortest_detour => (offer.added_minutes, balance, rides)
-      :any_seat => (@rng.below(1 << 30), 0, 0)
+      :furthest_behind => (standing, rides, net_given, offer.added_minutes)
+      :shortest_detour => (offer.added_minutes, standing, rides, net_given)
+      :any_seat => (@rng.below(1 << 30), 0, 0, 0)
     }
 
     if best is none or rank < best_rank { (best, best_rank) = (offer, rank) }

@@ -41,7 +41,7 @@ fn tally_of(town: Town, group: Group) -> Tally {
 fn planned_cost(town: Town) -> Cost {
   group = group_of(town)
   morning = tally_of(town, group)
-  cost_of(group, :mon, town, choose_cars(group, :mon, morning))
+  cost_of(group, :mon, town, choose_cars(group, :mon, morning, monday: morning))
 }
 
 fn Town.count_rides(edit self, cars: [Car]) {
@@ -127,20 +127,34 @@ type SomePeople = Int where 1 <= it <= 30
 test "the score stays true as people are reseated and rounds are undone" (
   seed: u32,
   size: SomePeople,
+  has_trades: Bool,
 ) {
-  town = random_town(seed, size)
+  var rng = random.new(seed), town = random_town(seed, size)
+  if has_trades { town.add_paid_rides(edit rng) }
   group = group_of(town)
+  monday = tally_of(town, group)
+  if has_trades {  // Someone has bought rides since Monday too.
+    for change in [3, -3] { town.workers[rng.below(size)].balance += change }
+  }
+
   morning = tally_of(town, group)
-  squares = morning.rows.sum(row => row.balance().pow(2))
-  shared_squares = morning.rows.sum(row => (row.given + row.taken).pow(2))
-  var search = Search(group, :mon, morning), rng = random.new(seed)
+  squares = town.workers.sum(worker => worker.standing.pow(2))
+  shared_squares = town.workers.sum(worker => (worker.given + worker.taken).pow(2))
+  net_squares = town.workers.sum(worker => (worker.given - worker.taken).pow(2))
+  var search = Search(group, :mon, morning, monday)
   search.seat_everyone()
   for id in search.sharers() {
     search.reseat(search.pick_around(id))
     if rng.below(2) == 0 { search.seating.keep() } else { search.seating.undo() }
     score = search.seating.score
-    (balances, sharing) = (squares + score.unevenness, shared_squares + score.uneven_sharing)
-    expect (score.left_out, score.cars, balances, sharing, balances, score.minutes)
-      == cost_of(group, :mon, town, search.seating.cars())
+    expect cost_of(group, :mon, town, search.seating.cars())
+      == (
+        score.left_out,
+        score.cars,
+        squares + score.unevenness,
+        shared_squares + score.uneven_sharing,
+        net_squares + score.uneven_giving,
+        score.minutes,
+      )
   }
 }

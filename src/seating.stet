@@ -15,11 +15,13 @@ part proofs/seating
 pub data Score {
   left_out: Int,
   cars: Int = 0,
-  // How much the day adds to the sum of everyone's squared balance.
+  // How much the day adds to the sum of everyone's squared standing.
   unevenness: Int = 0,
-  // The same for the rides that each has shared. Driving alone changes no balance, so without this
+  // The same for the rides that each has shared. Driving alone changes no standing, so without this
   // it could fall to the same person every day.
   uneven_sharing: Int = 0,
+  // The same for given - taken, which still shows the rides that have been paid for.
+  uneven_giving: Int = 0,
   minutes: Int = 0,
 }
 
@@ -68,17 +70,18 @@ pub type Seating {
   morning: read Tally,
   pub readonly workers: List<PersonId>,
   pub readonly score: Score,
-  // These three have an item for each person. The counts include the rides that are planned so far.
+  // These four have an item for each person. The counts include the rides that are planned so far.
   halves: List<[Half; 2]>,
-  balances: List<Int>,
+  standings: List<Int>,
   rides_shared: List<Int>,
+  net_given: List<Int>,
   changes: List<Change> = [],
   // The halves as they were at the last `keep`.
   kept: ProofOnly<Halves>,
 }
   claim Terms { group: @group, day: @day, morning: @morning }.are_the_workers(@workers)
-  claim @halves.size == @group.people.size, @balances.size == @group.people.size
-  claim @rides_shared.size == @group.people.size
+  claim @halves.size == @group.people.size, @standings.size == @group.people.size
+  claim @rides_shared.size == @group.people.size, @net_given.size == @group.people.size
 
 pub spec fn Seating.terms(self) -> Terms { Terms { group: @group, day: @day, morning: @morning } }
 
@@ -136,9 +139,9 @@ pub spec fn Seating.is_complete_but_for(self, ids: [PersonId]) -> Bool {
   }
 }
 
-// Starts with nobody seated.
-pub fn Seating.new(group: Group, day: Weekday, morning: Tally) -> Seating {
-  require morning.rows.size >= group.people.size
+// Starts with nobody seated. `monday` is the tally that standings count from.
+pub fn Seating.new(group: Group, day: Weekday, morning: Tally, monday: Tally) -> Seating {
+  require morning.rows.size >= group.people.size, monday.rows.size >= group.people.size
   claim result.is_sound(), result.terms() == Terms { group, day, morning }
   claim never panics
 
@@ -153,8 +156,9 @@ pub fn Seating.new(group: Group, day: Weekday, morning: Tally) -> Seating {
     score: Score { left_out: workers.size },
     kept: proof_only(halves),
     halves,
-    balances: ids.map(id => morning.rows[id].balance()),
+    standings: ids.map(id => morning.rows[id].standing(monday.rows[id])),
     rides_shared: ids.map(id => morning.rows[id].rides_shared()),
+    net_given: ids.map(id => morning.rows[id].net_given()),
   }
 }
 
@@ -178,9 +182,11 @@ pub fn Seating.is_driving(self, id: PersonId) -> Bool { @driver_of(id, :to_work)
 
 pub fn Seating.has_car(self, id: PersonId) -> Bool { @group.people[id].has_car_on(@day) }
 
-pub fn Seating.balance(self, id: PersonId) -> Int { @balances[id] }
+pub fn Seating.standing(self, id: PersonId) -> Int { @standings[id] }
 
 pub fn Seating.rides_shared_by(self, id: PersonId) -> Int { @rides_shared[id] }
+
+pub fn Seating.net_given_by(self, id: PersonId) -> Int { @net_given[id] }
 
 // Whether `driver` could take `rider` this way in an otherwise empty car.
 pub fn Seating.could_carry(self, driver: PersonId, rider: PersonId, way: Way) -> Bool {
@@ -508,20 +514,24 @@ fn Seating.count_car(edit self, driver: PersonId, sign: Int) {
 }
 
 fn Seating.count_ride(edit self, rider: PersonId, offer: Offer, sign: Int) {
-  proved require max(rider, offer.driver) < min(@halves.size, @balances.size)
+  proved require max(rider, offer.driver) < min(@halves.size, @standings.size)
 
   if offer.way is :to_work { @score.left_out -= sign }
   @half(offer.driver, offer.way).detour += sign * offer.added_minutes
   @score.minutes += sign * offer.added_minutes
 
   // This is the change in the sum of the two squares, which could themselves overflow.
-  @score.unevenness += 2 * sign * (@balances[offer.driver] - @balances[rider]) + 2
-  @balances[offer.driver] += sign
-  @balances[rider] -= sign
+  @score.unevenness += 2 * sign * (@standings[offer.driver] - @standings[rider]) + 2
+  @standings[offer.driver] += sign
+  @standings[rider] -= sign
 
   @score.uneven_sharing += 2 * sign * (@rides_shared[offer.driver] + @rides_shared[rider]) + 2
   @rides_shared[offer.driver] += sign
   @rides_shared[rider] += sign
+
+  @score.uneven_giving += 2 * sign * (@net_given[offer.driver] - @net_given[rider]) + 2
+  @net_given[offer.driver] += sign
+  @net_given[rider] -= sign
 }
 
 pub fn Seating.cars(self) -> List<Car> {

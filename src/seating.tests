@@ -42,7 +42,7 @@ fn Seating.ride_with(edit self, rider: PersonId, driver: PersonId) {
 test "who could carry whom depends on cars, detours and each way's hours" {
   group = read_group(along_a_road)
   morning = Tally(group)
-  seating = Seating(group, :mon, morning)
+  seating = Seating(group, :mon, morning, monday: morning)
   expect seating.could_carry(ann, di, :home) and not seating.could_carry(bob, di, :home)
   expect seating.could_carry(ann, ed, :to_work) and not seating.could_carry(ann, ed, :home)
   expect not seating.could_carry(cy, ed, :to_work) and not seating.could_carry(ann, ann, :home)
@@ -51,22 +51,29 @@ test "who could carry whom depends on cars, detours and each way's hours" {
 test "stops go where they add least, until the car is full" {
   group = read_group(along_a_road)
   morning = Tally(group)
-  var seating = Seating(group, :mon, morning)
+  var seating = Seating(group, :mon, morning, monday: morning)
   expect seating.offer(ann, di, :to_work) is none
 
   seating.drive(ann)
   seating.ride_with(di, ann)
   seating.ride_with(bob, ann)
   expect seating.cars()[0].home.stops.map(stop => stop.person) == [ann, bob, di]
-  expect seating.score
-    == Score { left_out: 2, cars: 1, unevenness: 24, uneven_sharing: 24, minutes: 52 }
+  expect seating.score == Score {
+    left_out: 2,
+    cars: 1,
+    unevenness: 24,
+    uneven_sharing: 24,
+    uneven_giving: 24,
+    minutes: 52,
+  }
+
   expect seating.offer(ann, cy, :to_work) is none
 }
 
 test "unseating a driver frees their passengers, and undo puts them back" {
   group = read_group(along_a_road)
   morning = Tally(group)
-  var seating = Seating(group, :mon, morning), freed = List<PersonId>()
+  var seating = Seating(group, :mon, morning, monday: morning), freed = List<PersonId>()
   seating.drive(ann)
   seating.ride_with(di, ann)
   seating.ride_with(bob, ann)

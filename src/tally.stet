@@ -10,7 +10,17 @@ pub fn Row.balance(self) -> Int { @given - @taken + @bought - @sold }
 
 pub fn Row.net_bought(self) -> Int { @bought - @sold }
 
+pub fn Row.net_given(self) -> Int { @given - @taken }
+
 pub fn Row.rides_shared(self) -> Int { @given + @taken }
+
+// This decides whose turn it is to drive. `monday` is the same person's row after Monday's
+// settling. Later trades are left out, or someone who pays up each day would never be behind.
+pub fn Row.standing(self, monday: Row) -> Int {
+  claim result == monday.balance() + (@given - monday.given) - (@taken - monday.taken)
+
+  @net_given() + monday.net_bought()
+}
 
 // A person's row is at their PersonId. Any later rows are of people who have left the group, whose
 // rides still count toward the totals.

@@ -36,11 +36,17 @@ pub fn plan_week(group: Group, opening: Tally) -> Week {
   claim every person in 0..group.people.size { result.leaves_time_to_get_home(group, person) }
   claim rules.broken_rule never returned some(_)
 
+  // All week, standings count from Monday's settling, whether or not anyone works that day.
+  claim before search.choose_cars(_, _, _, start) {
+    settling.is_settled(group, opening, opening, start)
+  }
+
   var days = List<Day>(), running = opening
+  settling.settle(group, opening, edit running)
+  monday = running
   for weekday in Weekday.all {
-    settling.settle(group, opening, edit running)
     spec morning = running
-    cars = search.choose_cars(group, weekday, running)
+    cars = search.choose_cars(group, weekday, running, monday)
 
     // The proofs rule this out. It stays for builds that skip them, as the tests do.
     if rules.broken_rule(group, weekday, running, cars) is some(rule) {
@@ -49,9 +55,9 @@ pub fn plan_week(group: Group, opening: Tally) -> Week {
 
     running.record(cars)
     days.push(Day { weekday, morning: proof_only(morning), cars, tally: running })
+    settling.settle(group, opening, edit running)
   }
 
-  settling.settle(group, opening, edit running)
   week = Week { opening, days, closing: running }
   proof everyone_gets_home(week, group)
   week
