@@ -771,6 +771,32 @@ test "`lead` goes by each day's settled balances, and not by standings" with sce
   })
 }
 
+test "rides aren't charged again if the tally's headings have capitals" with scenarios {
+  totals = """
+    Running tally of rides, as given/taken
+             Before    Mon    Tue    Wed    Thu    Fri  Bought/sold  Balance
+      Ann      20/0   22/0   24/0   26/0   28/0   30/0         0/30        0
+      Bob      0/20   0/22   0/24   0/26   0/28   0/30         30/0        0
+      Total   20/20  22/22  24/24  26/26  28/28  30/30        30/30        0
+
+    Payments, at 2.50 a ride
+      Bob pays Ann 25.00 for 10 rides
+
+    """
+  with_group(one_way_pair(""), () => {
+    write_file("tally", "name,given,taken,Bought,Sold\nAnn,20,0,0,20\nBob,0,20,20,0\n")
+    expect run_command("group --tally tally") == printed(ann_drives_all_week, totals)
+  })
+}
+
+test "a tally with two columns for one count is refused" with scenarios {
+  with_group(one_way_pair(""), () => {
+    write_file("tally.csv", "name,given,taken,bought,sold,Sold\nAnn,20,0,0,20,0\nBob,0,20,20,0,0\n")
+    expect run_command("group --tally tally.csv")
+      == refusal("tally.csv: more than one column is named `sold`")
+  })
+}
+
 const example_group: Str = embed "../examples/group.txt"
 const example_tally: Str = embed "../examples/tally.csv"
 const example_plan: Str = embed "../examples/plan.txt"
