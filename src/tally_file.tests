@@ -1,3 +1,4 @@
+import random
 import ./group_file { read_group }
 
 const two = "person Ann Lee\nhome work\nperson Bob\nhome work"
@@ -69,4 +70,57 @@ test mistake_in_trades {
   "bought,sold", "4,3"                   => "rides bought add up to 4, but rides sold to 3"
   "bought", "4"                          => "rides bought add up to 4, but rides sold to 0"
   "sold", "3"                            => "rides bought add up to 0, but rides sold to 3"
+}
+
+// Puts some or all of a heading's letters in capitals, or none, and sometimes spaces around it.
+fn retyped(heading: Str, edit rng: random.Rng) -> Text {
+  share = rng.below(3)
+  var text = ""
+  for letter in heading.chars {
+    text.add(if rng.below(2) < share { "{letter}".upper_ascii() } else { "{letter}" })
+  }
+
+  if rng.below(4) == 0 { " {text}\t" } else { text }
+}
+
+// Each column has its heading, and then Bob's cell and Zed's. Only the first five count.
+const sheet_columns: List<[Text; 3]> = [
+  ["name", "Bob", "Zed"],
+  ["given", "1", "9"],
+  ["taken", "8", "2"],
+  ["bought", "7", "4"],
+  ["sold", "5", "6"],
+  ["note", `"paid, in ""cash"""`, ""],
+  ["note", "3", "3"],
+  ["unsold", "3", "3"],
+]
+
+// Writes the columns in any order, as a person or a spreadsheet might.
+fn sheet(take chosen: List<[Text; 3]>, seed: u32) -> Text {
+  var rng = random.new(seed)
+  rng.shuffle(edit chosen)
+  start = ["", "\u{feff}", "\n"][rng.below(3)]
+  quote = ["", `"`][rng.below(2)]
+  lines: List<Text> = [
+    chosen.map(column => "{quote}{retyped(column[0], edit rng)}{quote}").join(","),
+    chosen.map(column => column[1]).join(","),
+    ",".repeat(chosen.size - 1),
+    chosen.map(column => column[2]).join(","),
+  ]
+  start + lines.join(["\n", "\r\n"][rng.below(2)])
+}
+
+type Width = Int where 5 <= it <= 8
+
+test "every count is read and saved, however the headings are typed" (seed: u32, width: Width) {
+  counts = read_tally(read_group(two), sheet(sheet_columns[..width], seed))
+  expect tally_text(counts)
+    == "name,given,taken,bought,sold\nAnn Lee,0,0,0,0\nBob,1,8,7,5\nZed,9,2,4,6\n"
+}
+
+test "any of the five columns is refused if it's there twice, however it's typed" (seed: u32) {
+  for again in sheet_columns[..5] {
+    expect mistake_in(sheet(sheet_columns + [again], seed))
+      == "more than one column is named `{again[0]}`"
+  }
 }
