@@ -1,12 +1,7 @@
 # Notes
 
 ## Open questions
-- **What if a count passes a billion during the week?** It's saved as it is, and that file is then
-  refused as the next `--tally`. Settling can get there in one week, but only from counts that are
-  already in the hundreds of millions. The week could be refused instead, or the limit raised.
-- **Should a misspelled `bought` and `sold` be caught?** Column names match exactly, unknown columns
-  are ignored and a missing one means zeros. So if someone retypes both as `Bought,Sold`, those rides
-  are bought and paid for again. Such a file could be refused instead.
+None.
 
 ## Rules that must always hold
 1. If I'm driven to work, I have a ride home that day.
@@ -29,6 +24,7 @@
 14. Up to nine neighbors with the same home, hours, cars and `owe`, and no budget, who start from an
     empty tally, drive within two days of each other over four five-day weeks.
 15. If nothing is ever bought or sold, my standing is just my balance, and a `fare` changes no trip.
+16. Capitals in my tally's headings never change my plan or what I pay.
 
 ## Other rules
 - Fewer cars win over even standings, until a driver is more than their `lead` limit ahead of a
@@ -52,7 +48,8 @@
   is one space. A range of days may run past Sunday.
 - Giving a setting, a day's hours or car, or a pair's travel time twice is a mistake. So is a place
   with no chain of travel times to work.
-- A length of time is at most 1,440 minutes, and a count in a tally file at most a billion.
+- A length of time is at most 1,440 minutes, and a count in a tally file at most a billion. A count
+  that passes a billion during the week is saved, and refused when it's next read.
 - A time that falls on another day is printed with that day, as in "Tue 06:00".
 - Between two shifts, the trip home and the next trip to work may each use half of the time that
   someone would have at home. Their wait and the car's whole detour count toward that. If it's too
@@ -74,5 +71,7 @@
   first payer pays the first payee as much as both have left, and so on down.
 - The bought and sold counts are only printed and saved once someone has bought or sold. A missing
   column means zeros, but an empty cell is a mistake. So is a difference between the two totals.
+- Spaces around a tally's heading don't count. Any other column is ignored even if its heading is
+  repeated, and isn't saved.
 - `owe` without a `fare`, or `budget` without that person's `owe`, is a mistake on its own line. The
   three may come in any order, and a `fare` among a person's lines doesn't end them.

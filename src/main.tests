@@ -457,6 +457,16 @@ test "a debt of a billion rides is settled to the cent" with scenarios {
   })
 }
 
+test "a count that passes a billion is saved, and refused when it's next read" with scenarios {
+  with_group(pair, () => {
+    write_file("week0", "name,given,taken\nAnn,1000000000,999999999\nBob,0,1\n")
+    expect run_command("group --tally week0 --save-tally week1").exit_code == 0
+    expect read_file("week1") == "name,given,taken\nAnn,1000000000,1000000001\nBob,2,1\n"
+    expect run_command("group --tally week1")
+      == refusal("week1: taken: must be 0 to 1000000000, on line 2")
+  })
+}
+
 test "a fare alone only adds the payments" with scenarios {
   with_group(pair, () => {
     write_file("priced", "{pair}\nfare 1000")

@@ -12,13 +12,16 @@ data Record { name: Text, given: Rides, taken: Rides, bought: Rides = 0, sold: R
 
 Record is csv.Csv { is_saved = true }
 
+type RepeatedColumn { name: Text }
+
+RepeatedColumn is Shown {
+  fn text(self) -> Text { "more than one column is named `{@name}`" }
+}
+
 pub fn read_tally(group: Group, text: Str) -> Tally {
   claim if succeeds { result.rows.size >= group.people.size }
 
-  options = csv.RecordOptions { trim_cells: true, unescape_formulas: true }
-  records = csv.decode<Record>(text, ',', options) catch e {
-    fail Mistake { line: none, message: "{e}" }
-  }
+  records = read_records(text) catch e { fail Mistake { line: none, message: "{e}" } }
 
   var history = List<Row>(), seen = Set<Text>()
   for record in records {
@@ -43,6 +46,38 @@ pub fn read_tally(group: Group, text: Str) -> Tally {
 
     fail Mistake { line: none, message }
   }
+}
+
+// This rewrites the header, since `csv.Reader.rename_columns` can't be used with `csv.decode`, and
+// only that skips a spreadsheet's blank rows and checks the header of a file with no rows.
+fn read_records(text: Str) -> List<Record> {
+  options = csv.RecordOptions { trim_cells: true, unescape_formulas: true }
+  changes = header_changes(text)
+  if changes.is_empty() { return csv.decode<Record>(text, ',', options) }
+
+  rewritten = csv.with_changes(text, csv.Writer.for_programs(','), changes)
+  csv.decode<Record>(rewritten, ',', options)
+}
+
+// Puts the headings of Record's columns in lower case. Any other heading is blanked if it's a
+// repeat, so that `note,note` is ignored just as `note,Note` is.
+fn header_changes(text: Str) -> List<csv.Change> {
+  columns = csv.column_names<Record>()
+  var header = csv.reader(text, ','), seen = Set<Text>(), changes = List<csv.Change>()
+  if not header.next() { return changes }
+
+  for at, heading in header.row {
+    name = heading.trim().lower_ascii()
+    is_repeat = not seen.add(name)
+    if columns.has(name) {
+      if is_repeat { fail RepeatedColumn { name } }
+      if name != heading { changes.push(:set(header.row_number, at, name)) }
+    } else if is_repeat and not heading.is_empty() {
+      changes.push(:set(header.row_number, at, ""))
+    }
+  }
+
+  changes
 }
 
 // Leaves out the last two columns until someone has bought or sold.

@@ -55,6 +55,8 @@ test mistake_in {
   "name,given,taken\nBob,1000000001,1000000001" => "given: must be 0 to 1000000000, on line 2"
   "name,given,taken\nBob,1"            => "a row has a different number of cells than the header, on line 2"
   "name,given\nBob,0"                  => "taken: there's no column with this name, on line 1"
+  "Name,Given"                         => "taken: there's no column with this name, on line 1"
+  "\nNAME,Given,taken\nBob,-1,-1"      => "given: must be 0 to 1000000000, on line 3"
   "travel Elm work 20"                 => "name: there's no column with this name (no field matches 'travel Elm work 20'), on line 1"
   ""                                   => "name: there's no column with this name, on line 1"
 }
