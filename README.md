@@ -136,7 +136,9 @@ that the check never rejects one.
   more ride would pass their budget. All that they buy in a week fits that budget, whatever they sell.
 - Selling never takes a balance below zero, and cuts the highest balances first, with ties in the
   tally's order.
-- Each person's payments come to exactly the fare times their net between the two tallies that are
+- Each day's search is given the tally from just after Monday's settling, to count standings from.
+  That it evens them out is only tested.
+ to exactly the fare times their net between the two tallies that are
   compared. Nobody both pays and is paid, and payers and payees are matched in the tally's order.
 
 **Proved of the rest.**
@@ -170,7 +172,9 @@ that the check never rejects one.
 **Only tested:** reading and writing the files, and the printed text, which a script audits against
 the rules for 1,000 people. So is the quality of the plans, including that anyone shares a car or
 that someone without one gets a ride. For random groups of up to six, plans match the best that's
-found by trying every plan. For groups of up to 30, the score that guides the search matches a
-recount. Up to nine neighbors with the same home, hours and cars, who start from an empty tally,
-drive within two days of each other over four weeks. Settling is also compared with buying one ride
-at a time, and run on a debt of a billion rides.
+found by trying every plan, including on each day of a week in which they pay for rides. For groups
+of up to 30, the score that guides the search matches a recount. Up to nine neighbors with the same
+home, hours, cars and `owe`, and no budget, who start from an empty tally, drive within two days of
+each other over four five-day weeks. The tests draw such groups, and slow/turns.py, which is run by
+hand, tries 648 of them. Tallies are read with their headings in random capitals. Settling is also
+compared with buying one ride at a time, and run on a debt of a billion rides.
