@@ -63,9 +63,9 @@ An amount is digits, optionally with a point and one or two decimals.
 
 A ride is one passenger carried one way, and a balance is given - taken + bought - sold. The tally
 is a CSV file with the columns `name,given,taken`, and also `bought,sold` once anyone has bought a
-ride. Each pair's totals have to match. The five headings match whatever their case, and are saved in
-lower case. A file that has one of them twice is refused. Other columns are ignored, and that includes
-a misspelled `bought` or `sold`.
+ride. Each pair's totals have to match. The five headings match whatever their case, and are saved
+in lower case. A file that has one of them twice is refused. Other columns are ignored, so if both
+`bought` and `sold` are misspelled, those rides are charged again.
 
 To carry the tally from week to week, save it under a new name each time:
 
