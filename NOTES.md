@@ -1,7 +1,12 @@
 # Notes
 
 ## Open questions
-None.
+1. What should happen when those who sell have too few rides, because those who are ahead say
+   `sell no`? Going by the highest balance among the others, someone at zero or in debt would sell,
+   or even the buyer. Rule 13 forbids that, so today selling stops at zero. Buyers are served in the
+   tally table's order, each in full before the next, and the rest stay past their `owe` until a
+   later settling has rides for sale. The plan doesn't point that out. Should scarce rides be shared
+   out more evenly, or the plan say who couldn't buy?
 
 ## Rules that must always hold
 1. If I'm driven to work, I have a ride home that day.
@@ -21,10 +26,12 @@ None.
     to me is exactly the fare times my net for the week.
 13. I never buy more than my `owe` calls for or my budget allows, and selling never takes my balance
     below zero.
-14. Up to nine neighbors with the same home, hours, cars and `owe`, and no budget, who start from an
-    empty tally, drive within two days of each other over four five-day weeks.
+14. Up to nine neighbors with the same home, hours, cars, `owe` and `sell`, and no budget, who start
+    from an empty tally, drive within two days of each other over four five-day weeks.
 15. If nothing is ever bought or sold, my standing is just my balance, and a `fare` changes no trip.
 16. Capitals in my tally's headings never change my plan or what I pay.
+17. If I say `sell no`, my sold count doesn't rise that week, and nobody is told to pay me.
+18. If nobody says `sell no`, there's a seller for every ride that an `owe` and a budget call for.
 
 ## Other rules
 - Fewer cars win over even standings, until a driver is more than their `lead` limit ahead of a
@@ -62,10 +69,15 @@ None.
 - A balance is given - taken + bought - sold, even with no `fare`. Money never changes given or
   taken, and the count of rides shared is their sum.
 - Rides are settled before each day is planned, and once more after Sunday, even if nobody works.
-  Whoever is below minus their `owe` buys whole rides until they aren't, or until one more would
-  pass their `budget` for the week. Selling doesn't refill a budget.
-- Each ride is sold by whoever has the highest balance at that moment, the first in the tally table
-  on a tie. Nobody can decline to sell. People who have left the group sell too, but never buy.
+  In the tally table's order, whoever is below minus their `owe` buys whole rides until they aren't,
+  until one more would pass their `budget` for the week, or until nobody who sells is above zero.
+  Selling doesn't refill a budget.
+- Each ride is sold by whoever has the highest balance at that moment among those who don't say
+  `sell no`, the first in the tally table on a tie. People who have left the group sell too, whatever
+  they once said, but never buy.
+- Someone with `sell no` may still buy, and the rides that they sold in earlier weeks stay sold. The
+  setting isn't printed or saved, and does nothing without a `fare`.
+- A `sell` line takes just `yes` or `no`, in any case, once for each person.
 - A debt of a billion rides settles as quickly as a small one.
 - Payments net each person's buying and selling in this week alone. In the tally table's order, the
   first payer pays the first payee as much as both have left, and so on down.
