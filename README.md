@@ -138,7 +138,7 @@ that the check never rejects one.
   tally's order.
 - Each day's search is given the tally from just after Monday's settling, to count standings from.
   That it evens them out is only tested.
- to exactly the fare times their net between the two tallies that are
+- Each person's payments come to exactly the fare times their net between the two tallies that are
   compared. Nobody both pays and is paid, and payers and payees are matched in the tally's order.
 
 **Proved of the rest.**
