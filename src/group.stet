@@ -30,6 +30,8 @@ pub data Person {
   owe: RideLimit? = none,
   // The most that they'll spend on rides in one week. Without it, there's no limit.
   budget: Budget? = none,
+  // Whether they'll be paid for rides that they're ahead by.
+  sells: Bool = true,
   // These have an item for each day of the week.
   hours: [Hours?; 7] = [none; 7],
   seats: [Seats?; 7] = [none; 7],

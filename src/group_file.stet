@@ -82,9 +82,10 @@ fn Reader.read_line(edit self, words: [Str]) {
       @draft().person.owe = rides
     }
     "budget" => @read_budget(values)
+    "sell" => @read_sell(values)
     "fare" => @read_fare(values)
     else => {
-      keywords = "travel, fare, person, home, hours, car, detour, wait, lead, owe or budget"
+      keywords = "travel, fare, person, home, hours, car, detour, wait, lead, owe, budget or sell"
       fail @mistake("`{keyword}` isn't {keywords}")
     }
   }
@@ -155,6 +156,18 @@ fn Reader.read_budget(edit self, values: [Str]) {
     else fail @mistake("`{word}` isn't an amount from 0 to 1000000, such as 12.50")
   @set_once("budget")
   @draft().person.budget = budget
+}
+
+fn Reader.read_sell(edit self, values: [Str]) {
+  [word] = values else fail @expected("sell yes|no")
+  sells = match word.lower_ascii()[..] {
+    "yes" => true
+    "no" => false
+    else => fail @mistake("`{word}` isn't yes or no")
+  }
+
+  @set_once("sell")
+  @draft().person.sells = sells
 }
 
 fn Reader.read_fare(edit self, values: [Str]) {

@@ -17,6 +17,7 @@ const every_part = """
     budget 12.5
     fare 2
     owe 3
+    sell no
 
   Person Bob
     home Oak
@@ -34,6 +35,7 @@ test "every part of the format is read" {
     lead: 8,
     owe: 3,
     budget: 12.50,
+    sells: false,
     hours: [day, day, none, none, Hours { start: 1320, end: 1800 }, none, none],
     seats: [5, none, none, none, 2, none, none],
   }
@@ -60,7 +62,7 @@ fn mistake_in(lines: Str) -> Text {
 
 test mistake_in {
   ""                         => "nothing"
-  "drives 3"                 => "4: `drives` isn't travel, fare, person, home, hours, car, detour, wait, lead, owe or budget"
+  "drives 3"                 => "4: `drives` isn't travel, fare, person, home, hours, car, detour, wait, lead, owe, budget or sell"
   "travel Oak work"          => "4: expected `travel PLACE PLACE MINUTES [MINUTES_BACK]`"
   "travel Oak oak 3"         => "4: a travel time needs two different places"
   "travel work elm 9"        => "4: work and elm already have a travel time"
@@ -106,6 +108,26 @@ test mistake_in {
   "fare 2\nbudget 5\nperson Bob\nhome Elm\nowe 1" => "5: Ann has a `budget` line, but no `owe` line"
 }
 
+test mistake_in {
+  "sell no\nperson Bob\nhome Elm\nsell no" => "nothing"
+  "sell"                                   => "4: expected `sell yes|no`"
+  "sell no thanks"                         => "4: expected `sell yes|no`"
+  "sell n"                                 => "4: `n` isn't yes or no"
+  "sell 0"                                 => "4: `0` isn't yes or no"
+  "sell no\nsell no"                       => "5: Ann has already given their sell"
+  "sell yes\nSELL no"                      => "5: Ann has already given their sell"
+}
+
+fn sells_with(line: Str) -> Bool { read_group("person Ann\nhome work\n{line}").people[0].sells }
+
+test sells_with {
+  ""                       => true
+  "sell yes"               => true
+  "Sell YES"               => true
+  "sell no"                => false
+  "SELL No  # not insured" => false
+}
+
 test read_amount {
   "7"                           => 7.00
   "2.5"                         => 2.50
@@ -123,7 +145,7 @@ test "an amount is just digits, with up to two decimals" {
 test "a file needs a person, and a setting needs one above it" {
   expect read_group("") fails Mistake { line: none, message: "there's no `person` line" }
   expect read_group("fare 2\nperson Ann\nhome work").fare == 2.00
-  expect read_group(each("wait 5", "owe 5", "budget 5")) fails Mistake {
+  expect read_group(each("wait 5", "owe 5", "budget 5", "sell no")) fails Mistake {
     line: 1,
     message: "this line belongs under a `person` line",
   }
