@@ -62,16 +62,34 @@ pub fn settle(group: Group, opening: Tally, edit counts: Tally) {
 
   fare = group.fare else return
   balances = counts.rows.map(row => row.balance())
-  bought = List.filled_by(balances.size, id => {
+  wanted = List.filled_by(balances.size, id => {
     person = group.people.get(id) else return 0
     rides_to_buy(person, fare, balances[id], counts.rows[id].bought - opening.rows[id].bought)
   })
 
-  proof buyers_can_be_served(counts, balances, bought)
+  proof buyers_can_be_served(counts, balances, wanted)
 
-  // Buyers never get above zero and sellers never get below it, so it doesn't matter who buys
-  // first.
-  counts.trade(bought, rides_to_sell(balances, bought.sum()))
+  // Someone who declines has no more to sell than someone whose balance is zero.
+  for_sale = List.filled_by(balances.size, id => {
+    if group.people.get(id) is some(person) and not person.sells { 0 } else { balances[id] }
+  })
+
+  // Buyers never get above zero and sellers never get below it, so who buys first only matters if
+  // the rides run out.
+  bought = serve_in_order(wanted, rides_above(for_sale, 0))
+  counts.trade(bought, rides_to_sell(for_sale, bought.sum()))
+}
+
+// Gives each person all the rides that they want, until the `supply` runs out.
+fn serve_in_order(wanted: [Int], supply: Int) -> List<Int> {
+  var bought = List<Int>(), left = supply
+  for rides in wanted {
+    served = min(rides, left)
+    bought.push(served)
+    left -= served
+  }
+
+  bought
 }
 
 fn rides_to_buy(person: Person, fare: Fare, balance: Int, bought_this_week: Int) -> Int {

@@ -11,16 +11,25 @@ fn settle_slowly(group: Group, edit rows: List<Row>, edit spent: List<Money>) {
     while balance_of(rows[id]) < -owe {
       if person.budget is some(budget) and spent[id] + fare > budget { break }
 
-      var seller = 0
-      for other, row in rows {
-        if balance_of(row) > balance_of(rows[seller]) { seller = other }
-      }
+      seller = highest_seller(group, rows) else break
+      if balance_of(rows[seller]) <= 0 { break }  // Selling never takes a balance below zero.
 
       rows[seller].sold += 1
       rows[id].bought += 1
       spent[id] += fare
     }
   }
+}
+
+fn highest_seller(group: Group, rows: [Row]) -> Int? {
+  var highest: Int? = none
+  for id, row in rows {
+    if id < group.people.size and not group.people[id].sells { continue }
+    if highest is some(first) and balance_of(rows[first]) >= balance_of(row) { continue }
+    highest = id
+  }
+
+  highest
 }
 
 fn balance_of(row: Row) -> Int { row.given - row.taken + row.bought - row.sold }
@@ -66,7 +75,16 @@ fn random_car(group: Group, edit rng: random.Rng) -> trips.Car {
 
 test "a week of settling matches selling one ride at a time" (seed: u32) {
   var rng = random.new(seed)
-  group = random_group(edit rng)
+  expect_week_to_match(random_group(edit rng), edit rng)
+}
+
+test "it matches when people decline to sell" (seed: u32) {
+  var rng = random.new(seed), group = random_group(edit rng)
+  for edit person in group.people { person.sells = rng.below(2) == 0 }
+  expect_week_to_match(group, edit rng)
+}
+
+fn expect_week_to_match(group: Group, edit rng: random.Rng) {
   opening = Tally.resume(group, random_history(edit rng))
   var counts = copy opening, spent: List<Money> = List.filled(group.people.size, Money(0))
   for _ in 0..8 {
@@ -77,6 +95,34 @@ test "a week of settling matches selling one ride at a time" (seed: u32) {
 
     counts.record([random_car(group, edit rng)])
   }
+}
+
+// Ann declines to sell, and Bob and Cy both say `owe 0`. Zed has left. Returns their balances.
+fn after_settling(balances: [Int]) -> List<Int> {
+  group = read_group(
+    "fare 1\nperson Ann\nhome work\nsell no\n"
+      + "person Bob\nhome work\nowe 0\nperson Cy\nhome work\nowe 0"
+  )
+  history = List.filled_by(4, id => {
+    name = ["Ann", "Bob", "Cy", "Zed"][id]
+    Row { name, given: max(balances[id], 0), taken: max(-balances[id], 0) }
+  })
+
+  opening = Tally.resume(group, history)
+  var counts = copy opening
+  settle(group, opening, edit counts)
+  counts.rows.map(balance_of)
+}
+
+// Nobody sells from zero or less, and the first buyer gets what there is.
+test after_settling {
+  [4, -4, 0, 0]                                => [4, -4, 0, 0]
+  [9, -2, -3, -4]                              => [9, -2, -3, -4]
+  [4, -4, -3, 3]                               => [4, -1, -3, 0]
+  [2, -3, -4, 5]                               => [2, 0, -2, 0]
+  [3, -6, 2, 1]                                => [3, -3, 0, 0]
+  [-1, -3, 2, 2]                               => [-1, 0, 0, 1]
+  [400_000_000, -1, -999_999_999, 600_000_000] => [400_000_000, 0, -400_000_000, 0]
 }
 
 test rides_to_sell {

@@ -148,6 +148,22 @@ test "the week is settled before Monday and after Sunday, and selling doesn't re
   expect plan.closing.rows[1] == Row { name: "Bob", given: 2, taken: 5, bought: 4, sold: 2 }
 }
 
+test "a debt that finds no seller is bought off once someone who sells is ahead" {
+  // Ann carries Bob on Monday, and Cy carries her on Wednesday.
+  group = read_group(
+    elm
+      + "fare 1\n"
+      + neighbor("Ann", "mon,wed 9:00-17:00", "mon 2")
+      + "sell no\n"
+      + neighbor("Bob", "mon 9:00-17:00")
+      + "owe 0\n"
+      + neighbor("Cy", "wed 9:00-17:00", "wed 2")
+  )
+  plan = plan_week(group, Tally(group))
+  expect plan.days.map(day => day.tally.rows[1].bought) == [0, 0, 0, 2, 2, 2, 2]
+  expect plan.closing.rows.map(row => row.sold) == [0, 0, 2]
+}
+
 // Ann's drive takes 20 minutes each way.
 fn clash_of(first: Str, second: Str) -> (Weekday, Weekday)? {
   group = read_group(elm + neighbor("Ann", first, "mon-sun 4") + "hours {second}")
