@@ -2,7 +2,8 @@
 """Checks that neighbors who are alike drive within two days of each other over four weeks.
 
 It tries every group of up to nine, with every size of car that they could fill, and each `owe` up
-to 16 or none. That takes a few minutes, so run it by hand: PROGRAM=out/carpool slow/turns.py
+to 16 or none, and also `owe 0` with `sell no`. That takes a few minutes, so run it by hand:
+PROGRAM=out/carpool slow/turns.py
 """
 import os
 import re
@@ -13,8 +14,8 @@ from concurrent.futures import ThreadPoolExecutor
 PROGRAM = os.path.abspath(os.environ["PROGRAM"])
 
 
-def days_driven(size, seats, owe):
-    terms = f"home Elm\nhours mon-fri 9:00-17:00\ncar mon-fri {seats}\n"
+def days_driven(size, seats, owe, sell):
+    terms = f"home Elm\nhours mon-fri 9:00-17:00\ncar mon-fri {seats}\nsell {sell}\n"
     if owe is not None:
         terms += f"owe {owe}\n"
 
@@ -35,15 +36,15 @@ def days_driven(size, seats, owe):
 
 def main():
     groups = [
-        (size, seats, owe)
+        (size, seats, owe, sell)
         for size in range(2, 10)
         for seats in range(2, size + 1)
-        for owe in [None, *range(17)]
+        for owe, sell in [(owe, "yes") for owe in [None, *range(17)]] + [(0, "no")]
     ]
     with ThreadPoolExecutor(os.cpu_count()) as pool:
         for group, driven in zip(groups, pool.map(lambda group: days_driven(*group), groups)):
             assert sum(driven) >= 20, "somebody drives each day"
-            assert max(driven) - min(driven) <= 2, f"size, seats and owe {group} drive {driven}"
+            assert max(driven) - min(driven) <= 2, f"size, seats, owe and sell {group} drive {driven}"
 
 
 main()

@@ -83,6 +83,17 @@ test "neighbors who are alike take turns, however soon they pay up" (
   expect driven.all(mine => driven.all(other => mine - other <= 2))
 }
 
+test "neighbors who all decline to sell take the same turns as with no fare" (
+  size: Neighbors,
+  seats: SharedSeats,
+  owe: SmallDebt,
+) {
+  set_time_limit(120s)
+  people = List.filled_by(size, id => neighbor("P{id}", "mon-tue 9:00-17:00", "mon-tue {seats}"))
+  declining = people.map(lines => lines + "owe {owe}\nsell no\n")
+  expect cars_by_day(elm + "fare 2.50\n" + declining.join("")) == cars_by_day(elm + people.join(""))
+}
+
 test "three neighbors with no `owe`, `owe 0` and `owe 2` drive 20 days each in twelve weeks" {
   terms = [("Ann", ""), ("Bob", "owe 0\n"), ("Cy", "owe 2\n")]
   people = terms.map(((name, owe)) => neighbor(name, "mon-fri 9:00-17:00", "mon-fri 4") + owe)

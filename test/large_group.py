@@ -1,7 +1,8 @@
 #!/usr/bin/env python3
 """Plans two weeks for 1,000 people, and audits what's printed and saved against the rules.
 
-A third week adds a fare, and is audited against buying one ride at a time.
+A third week adds a fare, and is audited against buying one ride at a time. It's then planned again
+with so many declining to sell that the rides run out.
 The homes are on a street grid, so each time that's given is already the shortest.
 """
 import csv
@@ -51,11 +52,13 @@ def random_person(homes):
     }
 
 
-def write_group(homes, people):
+def write_group(homes, people, has_fare=False):
     def name(place):
         return "work" if place == WORK else f"{place[0]}/{place[1]}"
 
     with open("group", "w") as out:
+        if has_fare:
+            print("fare", money(FARE), file=out)
         for at, a in enumerate(homes):
             for b in homes[:at] + [WORK]:
                 print("travel", name(a), name(b), minutes(a, b), minutes(b, a), file=out)
@@ -67,6 +70,8 @@ def write_group(homes, people):
                 print(f"owe {person['owe']}", file=out)
             if "budget" in person:
                 print(f"budget {money(person['budget'])}", file=out)
+            if "sell" in person:
+                print(f"sell {person['sell']}", file=out)
             for day, (start, end) in person["hours"].items():
                 print(f"hours {day} {clock(start)}-{clock(end)}", file=out)
             for day, seats in person["seats"].items():
@@ -179,11 +184,14 @@ def audit_saved(people, saved, columns):
 def settle(people, given, taken, bought, sold):
     """Buys one ride at a time, and returns the balances. `bought` and `sold` start this week."""
     balances = {who: given[who] - taken[who] + bought[who] - sold[who] for who in people}
+    sellers = [who for who in people if people[who].get("sell") != "no"]
     for who, person in people.items():
         while "owe" in person and balances[who] < -person["owe"]:
             if "budget" in person and (bought[who] + 1) * FARE > person["budget"]:
                 break
-            seller = max(balances, key=balances.get)
+            seller = max(sellers, key=balances.get)
+            if balances[seller] <= 0:
+                break
             balances[seller] -= 1
             sold[seller] += 1
             balances[who] += 1
@@ -218,7 +226,8 @@ def audit_week(people, options, given, taken, has_fare=False):
         morning = settle(people, given, taken, bought, sold)
         audit_cars(people, {key: trip for key, trip in trips.items() if key[1] == day}, morning, given, taken)
         audit_column(people, tally, day, given, taken)
-    audit_balances(tally, settle(people, given, taken, bought, sold))
+    closing = settle(people, given, taken, bought, sold)
+    audit_balances(tally, closing)
 
     columns = {"given": given, "taken": taken}
     if has_fare:
@@ -226,6 +235,7 @@ def audit_week(people, options, given, taken, has_fare=False):
         audit_column(people, tally, "Bought/sold", bought, sold)
         audit_payments(people, payments, bought, sold)
     audit_saved(people, options[-1], columns)
+    return closing
 
 
 def main():
@@ -244,10 +254,18 @@ def main():
         person["owe"] = rng.choice([0, 2, 10])
         if rng.random() < 0.5:
             person["budget"] = rng.randrange(3000)
-    write_group(homes, people)
-    with open("group", "a") as out:
-        print("fare", money(FARE), file=out)
-    audit_week(people, ["--tally", "week2", "--save-tally", "week3"], given, taken, has_fare=True)
+    write_group(homes, people, has_fare=True)
+    options = ["--tally", "week2", "--save-tally", "week3"]
+    audit_week(people, options, given.copy(), taken.copy(), has_fare=True)
+
+    for person in people.values():
+        person["sell"] = "no" if rng.random() < 0.75 else "yes"
+    write_group(homes, people, has_fare=True)
+    closing = audit_week(people, options, given, taken, has_fare=True)
+    assert any(
+        "owe" in person and "budget" not in person and closing[who] < -person["owe"]
+        for who, person in people.items()
+    ), "the rides never run out, so that isn't being tested"
 
 
 main()
