@@ -34,6 +34,10 @@ pub fn payments_due(fare: Fare, opening: Tally, closing: Tally) -> List<Payment>
       and max(payment.payer, payment.payee) < closing.rows.size
   }
 
+  claim every payment in result {
+    closing.rows[payment.payee].net_bought() < opening.rows[payment.payee].net_bought()
+  }
+
   claim every at in 1..result.size {
     result[at - 1].payer <= result[at].payer and result[at - 1].payee <= result[at].payee
   }

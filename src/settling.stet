@@ -10,11 +10,19 @@ pub spec fn is_settled(group: Group, opening: Tally, before: Tally, after: Tally
     and is_within_budgets(group, opening, after)
     and every id in 0..before.rows.size {
       buys_no_more_than_owed(group, id, before.rows[id], after.rows[id])
-        and has_bought_enough(group, id, opening.rows[id], after.rows[id])
+        and (has_bought_enough(group, id, opening.rows[id], after.rows[id])
+          or ran_out_at(group, before, after, id))
         and if after.rows[id].sold > before.rows[id].sold {
-          after.rows[id].balance() >= 0 and was_highest(after, id)
+          not declines(group, id)
+            and after.rows[id].balance() >= 0
+            and was_highest(group, after, id)
         }
     }
+}
+
+// Whether this row's person says `sell no`. Those who have left the group can't.
+pub spec fn declines(group: Group, id: Int) -> Bool {
+  group.people.get(id) is some(person) and not person.sells
 }
 
 pub spec fn is_within_budgets(group: Group, opening: Tally, now: Tally) -> Bool {
@@ -44,14 +52,26 @@ spec fn has_bought_enough(group: Group, id: Int, opening: Row, after: Row) -> Bo
   }
 }
 
-// Whether, with their last ride back, the seller would be the first of those who are highest.
-spec fn was_highest(after: Tally, seller: Int) -> Bool {
-  after.rows.get(seller) is some(row) and every id, other in after.rows {
-    if id < seller {
-      other.balance() < row.balance() + 1
-    } else {
-      other.balance() <= row.balance() + 1
+// A buyer only goes short if someone declines, nobody else is left above zero, and no ride went to
+// a later buyer.
+spec fn ran_out_at(group: Group, before: Tally, after: Tally, buyer: Int) -> Bool {
+  group.people.any(person => not person.sells)
+    and after.rows.size == before.rows.size
+    and every id, row in after.rows {
+      (declines(group, id) or row.balance() <= 0)
+        and if id > buyer { row.bought == before.rows[id].bought }
     }
+}
+
+// Whether, with their last ride back, the seller would be the first of the highest who sell.
+spec fn was_highest(group: Group, after: Tally, seller: Int) -> Bool {
+  after.rows.get(seller) is some(row) and every id, other in after.rows {
+    declines(group, id)
+      or if id < seller {
+        other.balance() < row.balance() + 1
+      } else {
+        other.balance() <= row.balance() + 1
+      }
   }
 }
 
@@ -77,13 +97,35 @@ pub fn settle(group: Group, opening: Tally, edit counts: Tally) {
   // Buyers never get above zero and sellers never get below it, so who buys first only matters if
   // the rides run out.
   bought = serve_in_order(wanted, rides_above(for_sale, 0))
-  counts.trade(bought, rides_to_sell(for_sale, bought.sum()))
+  sold = rides_to_sell(for_sale, bought.sum())
+  prove if group.people.all(person => person.sells) { for_sale == balances }
+  proof sold_out(for_sale, sold)
+  counts.trade(bought, sold)
 }
 
 // Gives each person all the rides that they want, until the `supply` runs out.
 fn serve_in_order(wanted: [Int], supply: Int) -> List<Int> {
+  proved require supply >= 0, every rides in wanted { rides >= 0 }
+  claim result.size == wanted.size and result.sum() == min(wanted.sum(), supply)
+  claim every id, rides in result {
+    0 <= rides <= wanted[id]
+      and if rides < wanted[id] {
+        result.sum() == supply < wanted.sum()
+          and every later in id + 1..result.size { result[later] == 0 }
+      }
+  }
+
   var bought = List<Int>(), left = supply
-  for rides in wanted {
+  for at, rides in wanted {
+    invariant bought.size == at and left >= 0 and bought.sum() + left == supply
+    invariant bought.sum() == min(wanted[..at].sum(), supply)
+    invariant every id, count in bought {
+      0 <= count <= wanted[id]
+        and if count < wanted[id] {
+          supply < wanted[..at].sum() and every later in id + 1..at { bought[later] == 0 }
+        }
+    }
+
     served = min(rides, left)
     bought.push(served)
     left -= served

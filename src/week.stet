@@ -1,7 +1,8 @@
 // Plans the days in order, each from the tally that the day before left, once it's settled.
 import ./breaks
 import ./clock { Time, Weekday }
-import ./group { Group, PersonId }
+import ./group { Fare, Group, PersonId }
+import ./payments
 import ./rules
 import ./search
 import ./settling

@@ -1,4 +1,5 @@
-// Why there are always enough rides to sell, and why cutting down to a level sells them in turn.
+// Why there are enough rides to sell unless someone declines, and why cutting down to a level sells
+// them in turn.
 part of settling
 
 spec fn surplus(balances: [Int], level: Int) -> Int {
@@ -19,6 +20,17 @@ proof fn buyers_can_be_served(counts: Tally, balances: [Int], bought: [Int]) {
   claim 0 <= bought.sum() <= surplus(balances, 0)
 
   debts_are_covered(counts.rows, balances, bought)
+}
+
+// If the whole surplus is sold, nobody has any of theirs left.
+proof fn sold_out(balances: [Int], sold: [Int]) {
+  require sold.size == balances.size, every id, count in sold { count <= max(balances[id], 0) }
+  claim sold.sum() <= surplus(balances, 0)
+  claim if sold.sum() == surplus(balances, 0) {
+    every id, count in sold { count >= balances[id] }
+  }
+
+  if sold.size > 0 { sold_out(balances[1..], sold[1..]) }
 }
 
 proof fn debts_are_covered(rows: [Row], balances: [Int], bought: [Int]) {

@@ -1,4 +1,5 @@
-// Why a group's hours alone decide whether everyone has time to get home.
+// Why a group's hours alone decide whether everyone has time to get home, and why nobody who
+// declines to sell is paid.
 part of week
 
 spec fn Day.has_sound_times(self, group: Group) -> Bool {
@@ -77,4 +78,27 @@ proof fn everyone_gets_home(week: Week, group: Group) {
   } by {
     sharing_makes_no_clash(earlier, later, group, person)
   }
+}
+
+// Someone who says `sell no` ends the week with the sold count that they began it with, and nobody
+// is told to pay them.
+pub proof fn decliners_are_never_paid(week: Week, group: Group, fare: Fare, id: PersonId) {
+  require week.keeps_every_rule(group), id < group.people.size <= week.opening.rows.size
+  require not group.people[id].sells
+  claim week.closing.rows[id].sold == week.opening.rows[id].sold
+  claim every payment in payments.payments_due(fare, week.opening, week.closing) {
+    payment.payee != id
+  }
+
+  decliners_only_buy(week, group, id, 6)
+}
+
+proof fn decliners_only_buy(week: Week, group: Group, id: PersonId, at: Int) {
+  require week.keeps_every_rule(group), id < week.opening.rows.size, 0 <= at < 7
+  require settling.declines(group, id)
+  claim week.days[at].tally.rows.size == week.opening.rows.size
+  claim week.days[at].tally.rows[id].sold == week.opening.rows[id].sold
+  claim week.days[at].tally.rows[id].bought >= week.opening.rows[id].bought
+
+  if at > 0 { decliners_only_buy(week, group, id, at - 1) }
 }
