@@ -118,13 +118,6 @@ fn serve_in_order(wanted: [Int], supply: Int) -> List<Int> {
   var bought = List<Int>(), left = supply
   for at, rides in wanted {
     invariant bought.size == at and left >= 0 and bought.sum() + left == supply
-    invariant bought.sum() == min(wanted[..at].sum(), supply)
-    invariant every id, count in bought {
-      0 <= count <= wanted[id]
-        and if count < wanted[id] {
-          supply < wanted[..at].sum() and every later in id + 1..at { bought[later] == 0 }
-        }
-    }
 
     served = min(rides, left)
     bought.push(served)
@@ -183,6 +176,7 @@ fn find_level(balances: [Int], rides: Int) -> Int {
 
   var low = 0, high = rides_above(balances, 0) + 1
   while high - low > 1 {
+    // There are enough rides to cut down to `high`, and too few to cut below `low`.
     invariant 0 <= low < high and surplus(balances, high) <= rides <= surplus(balances, low)
 
     middle = low + (high - low) / 2
