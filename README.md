@@ -56,6 +56,7 @@ with 141.
 | `fare AMOUNT` | The price of one ride, from 0.01 to 1000. It's for the whole group, and can go anywhere. |
 | `owe RIDES` | The most rides that they want to owe, 0 or more. They buy the rest, so it needs a `fare`. Without it they never buy. |
 | `budget AMOUNT` | The most that they'll spend buying rides in one week's plan, from 0 to 1000000. It needs their `owe`. Without it there's no limit. |
+| `sell yes`, `sell no` | Whether they'll sell rides and be paid for them. The default is `yes`. Without a `fare` it does nothing. |
 
 An amount is digits, optionally with a point and one or two decimals.
 
@@ -78,6 +79,15 @@ Before each day is planned, and once more after Sunday, whoever owes more rides 
 buys the rest, as far as their `budget` goes. Each ride is sold by whoever has the highest balance
 at that moment, even if they've left the group. That helps drivers stay within their `lead`, and go
 on carrying someone who never gets to drive.
+
+Someone with `sell no` sells nothing, keeps their balance and is never paid, and each ride is sold by
+the highest balance among the others. So a driver who doesn't sell may reach their `lead` sooner.
+They can still have an `owe` and buy, and rides that they sold in earlier weeks stay sold. The
+setting isn't printed or saved, so they can change it for any week.
+
+Nobody sells once their balance is down to zero, so with `sell no` the rides can run out. Buyers are
+then served in the tally's order, and the rest go on owing more than their `owe` until someone who
+sells is ahead again.
 
 The printed tally gains a `Bought/sold` column, with the counts to date. With a `fare`, the plan
 ends with this week's payments, in which nobody both pays and is paid:
@@ -102,8 +112,8 @@ less those that they've taken since. Among plans that keep the rules, each day w
 
 So paying up during the week doesn't excuse anyone from their turn, and rides that were paid for in
 earlier weeks only ever break a tie. Neighbors with different `owe` limits may still drive somewhat
-unevenly. Standings aren't printed or saved, and `lead` goes by the real balances after each day's
-settling.
+unevenly, and those who differ in `sell` don't count as alike for taking turns either. Standings
+aren't printed or saved, and `lead` goes by the real balances after each day's settling.
 
 The search isn't exhaustive, so it can miss the best plan, and even a ride that was possible. The
 same files always give the same plan. A week takes a second or two for 200 people, and up to a
@@ -133,9 +143,14 @@ that the check never rejects one.
   they don't.
 - Settling happens before each day and after Sunday, and never changes rides given or taken.
 - Only someone in the group with an `owe` buys. They buy just enough to get back to it, unless one
-  more ride would pass their budget. All that they buy in a week fits that budget, whatever they sell.
-- Selling never takes a balance below zero, and cuts the highest balances first, with ties in the
-  tally's order.
+  more ride would pass their budget or the rides run out. All that they buy in a week fits that
+  budget, whatever they sell.
+- The rides only run out if someone says `sell no`, and nobody who sells is left above zero. Then no
+  buyer gets a ride while one who's earlier in the tally goes short.
+- Selling never takes a balance below zero, and cuts the highest balances first among those who sell,
+  with ties in the tally's order.
+- Someone with `sell no` ends the week with the sold count that they began it with, and no payment
+  for that week is to them.
 - Each day's search is given the tally from just after Monday's settling, to count standings from.
   That it evens them out is only tested.
 - Each person's payments come to exactly the fare times their net between the two tallies that are
@@ -174,7 +189,8 @@ the rules for 1,000 people. So is the quality of the plans, including that anyon
 that someone without one gets a ride. For random groups of up to six, plans match the best that's
 found by trying every plan, including on each day of a week in which they pay for rides. For groups
 of up to 30, the score that guides the search matches a recount. Up to nine neighbors with the same
-home, hours, cars and `owe`, and no budget, who start from an empty tally, drive within two days of
-each other over four five-day weeks. The tests draw such groups, and slow/turns.py, which is run by
-hand, tries 648 of them. Tallies are read with their headings in random capitals. Settling is also
-compared with buying one ride at a time, and run on a debt of a billion rides.
+home, hours, cars, `owe` and `sell`, and no budget, who start from an empty tally, drive within two
+days of each other over four five-day weeks. The tests draw such groups, and slow/turns.py, which is
+run by hand, tries 684 of them. Tallies are read with their headings in random capitals. Settling is
+also compared with buying one ride at a time, with and without people who decline to sell, and run
+on a debt of a billion rides.
