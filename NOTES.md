@@ -75,8 +75,6 @@
 - Each ride is sold by whoever has the highest balance at that moment among those who don't say
   `sell no`, the first in the tally table on a tie. People who have left the group sell too, whatever
   they once said, but never buy.
-- Someone with `sell no` may still buy, and the rides that they sold in earlier weeks stay sold. The
-  setting isn't printed or saved, and does nothing without a `fare`.
 - A `sell` line takes just `yes` or `no`, in any case, once for each person.
 - A debt of a billion rides settles as quickly as a small one.
 - Payments net each person's buying and selling in this week alone. In the tally table's order, the
