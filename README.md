@@ -68,6 +68,9 @@ ride. Each pair's totals have to match. The five headings match whatever their c
 in lower case. A file that has one of them twice is refused. Other columns are ignored, so if both
 `bought` and `sold` are misspelled, those rides are charged again.
 
+*The tally's order* is that of the printed table, whatever the order of the CSV file's rows: the
+people as the group file lists them, and then those who have left.
+
 To carry the tally from week to week, save it under a new name each time:
 
     out/carpool examples/group.txt --save-tally week1.csv
@@ -128,7 +131,8 @@ that the check never rejects one.
 
 - Anyone who's driven to work has a ride home, and nobody is in two cars.
 - Everyone who works and has a car gets to work.
-- Every car returns with its own driver, on a day when they have it.
+- Every car returns with its own driver, who has it on the day that their shift starts. A trip for a
+  night shift may fall on the day before or after.
 - No car exceeds its seats or its driver's detour limit.
 - Nobody is late, leaves early or waits longer than they agreed to.
 - Each stop is exactly one travel time after the last.
@@ -145,16 +149,18 @@ that the check never rejects one.
 - Only someone in the group with an `owe` buys. They buy just enough to get back to it, unless one
   more ride would pass their budget or the rides run out. All that they buy in a week fits that
   budget, whatever they sell.
-- The rides only run out if someone says `sell no`, and nobody who sells is left above zero. Then no
-  buyer gets a ride while one who's earlier in the tally goes short.
+- The rides only run out if someone says `sell no`, and nobody who sells is left above zero. Buyers
+  are then served in the tally's order, each in full before the next.
 - Selling never takes a balance below zero, and cuts the highest balances first among those who sell,
   with ties in the tally's order.
 - Someone with `sell no` ends the week with the sold count that they began it with, and no payment
-  for that week is to them.
-- Each day's search is given the tally from just after Monday's settling, to count standings from.
-  That it evens them out is only tested.
-- Each person's payments come to exactly the fare times their net between the two tallies that are
-  compared. Nobody both pays and is paid, and payers and payees are matched in the tally's order.
+  for that week is to them. That doesn't cover a row under another spelling of their name, which
+  counts as someone who has left, and so can sell and be paid.
+- All week, the search is given the balances from just after Monday's settling, which standings
+  count from. That it evens out the standings is only tested.
+- Each person pays exactly the fare times the rides that they bought less those that they sold, or
+  is paid that if they sold more. Nobody both pays and is paid, and payers and payees are matched in
+  the tally's order.
 
 **Proved of the rest.**
 
@@ -163,13 +169,14 @@ that the check never rejects one.
 - Each person starts with just the rides in the rows that were read under their name, and the rows
   of people who have left are kept as they were.
 - Each travel time is that of a real chain of the roads that were read, and no chain is quicker. So
-  dropping a stop never makes a trip longer. A place is only called cut off if some place has no
-  chain to it.
+  dropping a stop never makes a trip longer. A group is only refused for a missing road if two
+  of its places have no chain between them. That the message names the right place is only tested.
 - Nobody sets out before they're home from an earlier shift. Someone with no ride is given the time
   to drive straight there and back. This holds from one week's plan to the next too, as long as the
   group file is the same.
 - A week is refused for a clash exactly when someone's hours leave no time to drive straight home
-  and back, so that no plan could work. Such a week is never printed, and saves no tally.
+  and back between two shifts. The hours are taken to repeat, so Sunday night can clash with Monday.
+  Such a week is never printed, and saves no tally.
 
 **Where the proofs stop.**
 
@@ -181,8 +188,9 @@ that the check never rejects one.
 - The claims and the code share a few short lookups, such as a person's balance, their hours on a
   day, their time at home between two shifts and a trip's driver. Those are only tested.
 - That a trip may use as much as half of someone's time at home is only tested.
-- That the saved tally is the one from the end of the week is only tested. So is that the payments
-  compare the week's first and last tallies, at the group's fare.
+- It's only tested that the week starts from the tally that was read, that the saved tally is the
+  one from the end of the week, and that the printed payments are for just this week, at the group's
+  fare.
 
 **Only tested:** reading and writing the files, and the printed text, which a script audits against
 the rules for 1,000 people. So is the quality of the plans, including that anyone shares a car or
@@ -191,6 +199,7 @@ found by trying every plan, including on each day of a week in which they pay fo
 of up to 30, the score that guides the search matches a recount. Up to nine neighbors with the same
 home, hours, cars, `owe` and `sell`, and no budget, who start from an empty tally, drive within two
 days of each other over four five-day weeks. The tests draw such groups, and slow/turns.py, which is
-run by hand, tries 684 of them. Tallies are read with their headings in random capitals. Settling is
-also compared with buying one ride at a time, with and without people who decline to sell, and run
-on a debt of a billion rides.
+run by hand, tries 684 of them. Those all have the default `lead` and the same seats every day, and
+REVIEWS.md has other groups for which it fails. Tallies are read with their headings in random
+capitals. Settling is also compared with buying one ride at a time, with and without people who
+decline to sell, and run on a debt of a billion rides.
