@@ -72,3 +72,99 @@ Each of these was seen. They follow the notes or the tickets, but could hurt som
 - Saving over an input through symbolic and hard links, a full disk, and piping the plan back in.
 - Large groups at one address. A week took 4 s for 200 people, 64 s for 1,000, 51 s for 200 in four
   buses, and 107 s for 1,000 in vans of 15. That's up to twice README.md's times, on this machine.
+
+## 2027-01-08, second review, of fa4eade
+
+The code is the same as above, so those two bugs are still open.
+
+### Bugs, worst first
+
+**1. Neighbors who are alike don't take turns, if the group has other people in it.** Unlike bug 1
+above, the cars are the same all week and `lead` is the default.
+
+Plan four weeks from no tally, giving each week's `--save-tally` to the next week's `--tally`.
+
+    travel Elm work 20
+    person Ann
+      home Elm
+      hours mon-fri 9:00-17:00
+      car mon-fri 4
+    person Bob
+      home Elm
+      hours mon-fri 9:00-17:00
+      car mon-fri 4
+    person Cy
+      home Elm
+      hours mon,wed 9:00-17:00
+
+- Right: Ann and Bob drive within two days of each other, by NOTES.md's rule 14, which doesn't ask
+  that they be the whole group. Swapping their parts each week gives 10 and 10, with the same cars.
+- Seen: Ann drives 12 days and Bob 8, and after 52 weeks it's 156 and 104.
+- With Cy, Di and Ed all on `hours mon,wed,fri 9:00-17:00` and without cars, it's 20 and 12 where
+  swapping gives 16 and 16. After 52 weeks Ann has driven on all 260 days, and Bob on 156.
+- Of 216 such groups, with two to five car owners and one to three part-timers, 15 broke the rule.
+
+It also happens when the others never share a car with them. This group has `fare 2`, and three
+streets that each have only a 20-minute road to work. All have `hours mon-fri 9:00-17:00`. In order:
+
+| Street | People | Their other lines |
+|-|-|-|
+| Elm | 7 | `car mon-fri 3` |
+| Oak | 5 | `car mon-fri 5`, `owe 0` |
+| Ash | 4 | `car mon-fri 5`, `sell no`, `owe 5` |
+
+Elm's seven drive 9, 7, 10, 7, 9, 10 and 8 days in four weeks, and from 87 to 130 in 52. As a group
+by themselves, they drive 8 or 9 days, and 111 or 112.
+
+**2. A few hundred people in coaches take minutes, even when the plan is obvious.**
+
+    python3 -c 'print("travel Town work 30")
+    for i in range(500):
+        print(f"person P{i}\nhome Town\nhours mon-fri 9:00-17:00")
+        if i < 10: print("car mon-fri 55")' > group.txt
+
+- Right: seconds, or at most README.md's minute for 1,000 people. Everyone has the same home and
+  hours, so there's no route to choose, and all ten coaches are needed.
+- Seen: 289 s, with nothing printed until the end. The plan was ten coaches, as expected. 300 people
+  in six took 119 s.
+- README.md does say that buses are slower, but its only figure is 30 s for 200 in four. That took
+  50 s here, so allow for a slower machine.
+
+### For the owner to decide
+
+Each of these was seen. They follow the notes or README.md, but could hurt someone.
+
+1. **Turns can drift apart after the four weeks that rule 14 covers.** With `fare 2`, seven like
+   neighbors with `car mon-fri 5` and `owe 0` drive 5 or 6 days each in four weeks. After 52, one has
+   driven 53 days and the rest 77 or 78. With no `owe` it's 74 or 75 each. Should the rule last?
+2. **Offering to wait longer can cost someone their ride.** README.md says that the search can miss a
+   ride, and here it does so for 15 people. All have `home Town`, with `travel Town work 30`. First
+   come three drivers with `hours mon 9:00-16:00`, `wait 120` and `car mon 5`. Then come twelve
+   without cars, whose Monday hours are 7-16, 7-17, 7-17, 7-18, 8-16, 8-16, 8-17, 8-18, 9-16, 9-17,
+   9-18 and 9-18. Everyone rides. Give `wait 60` to all twelve but the 2nd, 5th and 11th, and the 5th
+   has NO RIDE, though the first plan is still allowed. Of 300 groups of up to 60 with staggered
+   shifts and just enough seats, 58 left out one to six people who could have ridden.
+3. **A slip in a `travel` line can be taken without warning.** `travel Elm Oka 2`, for Oak, makes a
+   new place, and Bob of Oak has NO RIDE. `travel Elm Route 66 5`, for a place called Route 66, is
+   read as 66 minutes there and 5 back. Should the plan list the places where nobody lives?
+4. **The default `lead` parks a bus after one day.** Three 55-seat buses carry 150 car owners on
+   Monday, and the rest of the week takes 38 cars a day. The plan doesn't say why.
+5. **An invisible character makes another person.** If the tally's `Ann` ends in U+200B, Ann starts at
+   zero, and `Ann (not in the group)` is paid for her old rides. A name with a direction mark, as
+   pasted Hebrew may have, is refused with only ``expected `person NAME` ``.
+6. **Someone with `home work` is given rides of no length,** from 09:00 to 09:00, and with `owe 0`
+   pays the full fare for them.
+7. **A split shift can't be entered, nor can 24 hours from 7:00.** Both are refused, with exit 2.
+
+### What else was tried, with no bug found
+
+- The ticket's second rule: 300 random weeks gave the same plan, payments and saved tally as the
+  program from before the ticket, with `SELL Yes` added and the members' tally rows shuffled.
+- 300 groups with one to three vans on a street grid, and detour limits within five minutes of a
+  known route. Nobody was left out.
+- Turns on night shifts, and in five-day weeks that aren't Monday to Friday.
+- 1,000 people at 1,000 homes with all 500,500 travel times (44 s), and a tally of 210,000 rows (1 s).
+- Tallies with reordered columns, quoted and two-line cells, short and long rows, CR line endings, a
+  `sep=` line, and numbers such as `1.000` or `1,000`. Each was read rightly or refused.
+- Inputs from pipes and `/dev/stdin`, and saving to a folder, a device, or an input by another path.
+- Shifts that start or end at midnight, a day's wait, and the largest `car` and `lead`.
