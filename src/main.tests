@@ -1171,6 +1171,80 @@ test "nobody pays if the only one who's ahead declines to sell" with scenarios {
   })
 }
 
+// Ann carries Bob, who has no car and pays for every ride. `terms` are hers.
+fn paying_passenger(days: Str, terms: Str = "") -> Text {
+  """
+    fare 2.50
+    travel Elm work 20
+    person Ann
+      home Elm
+      hours {days} 9:00-17:00
+      car {days} 4
+      {terms}
+    person Bob
+      home Elm
+      hours {days} 9:00-17:00
+      owe 0
+    """
+}
+
+test "rides aren't charged again if the tally's headings end in a no-break space" with scenarios {
+  expected = """
+    This week
+      Mon  2 people in 1 car
+      Tue  2 people in 1 car
+      Wed  2 people in 1 car
+      Thu  2 people in 1 car
+      Fri  2 people in 1 car
+
+    Ann
+      Mon  to work  08:40 - 09:00  drive, and pick up Bob at 08:40
+           home     17:00 - 17:20  drive, and drop off Bob at 17:20
+      Tue  to work  08:40 - 09:00  drive, and pick up Bob at 08:40
+           home     17:00 - 17:20  drive, and drop off Bob at 17:20
+      Wed  to work  08:40 - 09:00  drive, and pick up Bob at 08:40
+           home     17:00 - 17:20  drive, and drop off Bob at 17:20
+      Thu  to work  08:40 - 09:00  drive, and pick up Bob at 08:40
+           home     17:00 - 17:20  drive, and drop off Bob at 17:20
+      Fri  to work  08:40 - 09:00  drive, and pick up Bob at 08:40
+           home     17:00 - 17:20  drive, and drop off Bob at 17:20
+
+    Bob
+      Mon  to work  08:40 - 09:00  Ann picks you up at 08:40
+           home     17:00 - 17:20  Ann takes you home
+      Tue  to work  08:40 - 09:00  Ann picks you up at 08:40
+           home     17:00 - 17:20  Ann takes you home
+      Wed  to work  08:40 - 09:00  Ann picks you up at 08:40
+           home     17:00 - 17:20  Ann takes you home
+      Thu  to work  08:40 - 09:00  Ann picks you up at 08:40
+           home     17:00 - 17:20  Ann takes you home
+      Fri  to work  08:40 - 09:00  Ann picks you up at 08:40
+           home     17:00 - 17:20  Ann takes you home
+
+    Running tally of rides, as given/taken
+             Before    Mon    Tue    Wed    Thu    Fri  Bought/sold  Balance
+      Ann      10/0   12/0   14/0   16/0   18/0   20/0         0/20        0
+      Bob      0/10   0/12   0/14   0/16   0/18   0/20         20/0        0
+      Total   10/10  12/12  14/14  16/16  18/18  20/20        20/20        0
+
+    Payments, at 2.50 a ride
+      Bob pays Ann 25.00 for 10 rides
+
+    """
+  with_group(paying_passenger("mon-fri"), () => {
+    write_file("tally", "name,given,taken,bought\u{a0},sold\u{a0}\nAnn,10,0,0,10\nBob,0,10,10,0\n")
+    expect run_command("group --tally tally") == CommandResult { stdout: expected }
+  })
+}
+
+test "a tally with the printed table's `Bought/sold` column is refused" with scenarios {
+  with_group(paying_passenger("mon-fri"), () => {
+    write_file("tally.csv", "name,given,taken,Bought/sold\nAnn,10,0,0/10\nBob,0,10,10/0\n")
+    expect run_command("group --tally tally.csv")
+      == refusal("tally.csv: there's a column `Bought/sold`, but none named `bought` or `sold`")
+  })
+}
+
 const example_group: Str = embed "../examples/group.txt"
 const example_tally: Str = embed "../examples/tally.csv"
 const example_plan: Str = embed "../examples/plan.txt"
