@@ -74,6 +74,18 @@ test mistake_in_trades {
   "sold", "3"                            => "rides bought add up to 0, but rides sold to 3"
 }
 
+// Unicode's spaces, but for the two that end a row.
+const spaces = " \t\u{b}\u{c}\u{85}\u{a0}\u{1680}\u{2000}\u{2001}\u{2002}\u{2003}\u{2004}\u{2005}"
+  + "\u{2006}\u{2007}\u{2008}\u{2009}\u{200a}\u{2028}\u{2029}\u{202f}\u{205f}\u{3000}"
+
+// Usually nothing, and otherwise one or more of these characters.
+fn strays(characters: Str, edit rng: random.Rng) -> Text {
+  choices = characters.char_list()
+  var text = ""
+  while rng.below(3) == 0 { text.push_char(choices[rng.below(choices.size)]) }
+  text
+}
+
 // Puts some or all of a heading's letters in capitals, or none, and sometimes spaces around it.
 fn retyped(heading: Str, edit rng: random.Rng) -> Text {
   share = rng.below(3)
@@ -82,7 +94,7 @@ fn retyped(heading: Str, edit rng: random.Rng) -> Text {
     text.add(if rng.below(2) < share { "{letter}".upper_ascii() } else { "{letter}" })
   }
 
-  if rng.below(4) == 0 { " {text}\t" } else { text }
+  strays(spaces, edit rng) + text + strays(spaces, edit rng)
 }
 
 // Each column has its heading, and then Bob's cell and Zed's. Only the first five count.
@@ -125,4 +137,26 @@ test "any of the five columns is refused if it's there twice, however it's typed
     expect mistake_in(sheet(sheet_columns + [again], seed))
       == "more than one column is named `{again[0]}`"
   }
+}
+
+test "a column that may hold rides bought or sold is never taken for none" (seed: u32) {
+  var rng = random.new(seed)
+  others = ["", "rides ", "un", "/", "_total", " (2026)", "é"]
+  (before, after) = (others[rng.below(others.size)], others[rng.between(1, others.size - 1)])
+  for word in ["bought", "sold"] {
+    for words in ["{before}{word}{after}", "{after}{word}{before}"] {
+      heading = retyped(words, edit rng)
+      expect mistake_in_trades("note,{heading}", "0,4")
+        == "there's a column `{heading}`, but none named `bought` or `sold`"
+
+      // Beside either real column, it's just another one to ignore.
+      for real in ["bought", "sold"] {
+        expect mistake_in_trades("{heading},{retyped(real, edit rng)}", "4,0") == "nothing"
+      }
+    }
+  }
+}
+
+test "other columns are ignored in a tally with no `bought` or `sold`" {
+  expect mistake_in_trades("note,Balance,so ld", "1,2,3") == "nothing"
 }
