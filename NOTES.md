@@ -32,6 +32,7 @@
 16. Capitals in my tally's headings never change my plan or what I pay.
 17. If I say `sell no`, my sold count doesn't rise that week, and nobody is told to pay me.
 18. If nobody says `sell no`, there's a seller for every ride that an `owe` and a budget call for.
+19. Spaces around a heading never change whose rides are whose or what I pay.
 
 ## Other rules
 - Fewer cars win over even standings, until a driver is more than their `lead` limit ahead of a
@@ -81,7 +82,7 @@
   first payer pays the first payee as much as both have left, and so on down.
 - The bought and sold counts are only printed and saved once someone has bought or sold. A missing
   column means zeros, but an empty cell is a mistake. So is a difference between the two totals.
-- Spaces around a tally's heading don't count. Any other column is ignored even if its heading is
-  repeated, and isn't saved.
+- A tally's other columns are ignored even if their headings are repeated, and aren't saved. If it's
+  refused for headings that only contain "bought" or "sold", the first of them is named.
 - `owe` without a `fare`, or `budget` without that person's `owe`, is a mistake on its own line. The
   three may come in any order, and a `fare` among a person's lines doesn't end them.

@@ -64,9 +64,10 @@ An amount is digits, optionally with a point and one or two decimals.
 
 A ride is one passenger carried one way, and a balance is given - taken + bought - sold. The tally
 is a CSV file with the columns `name,given,taken`, and also `bought,sold` once anyone has bought a
-ride. Each pair's totals have to match. The five headings match whatever their case, and are saved
-in lower case. A file that has one of them twice is refused. Other columns are ignored, so if both
-`bought` and `sold` are misspelled, those rides are charged again.
+ride. Each pair's totals have to match. The five headings match whatever their case, with spaces of
+any kind around them, and are saved in lower case. A file that has one of them twice is refused. So
+is one with neither `bought` nor `sold`, if another heading contains either word, as `Bought/sold`
+does. Other columns are ignored, so if both words are misspelled, those rides are charged again.
 
 *The tally's order* is that of the printed table, whatever the order of the CSV file's rows: the
 people as the group file lists them, and then those who have left.

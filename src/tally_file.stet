@@ -12,10 +12,15 @@ data Record { name: Text, given: Rides, taken: Rides, bought: Rides = 0, sold: R
 
 Record is csv.Csv { is_saved = true }
 
-type RepeatedColumn { name: Text }
+type BadHeader = repeated(name: Text) | unread_trades(heading: Text)
 
-RepeatedColumn is Shown {
-  fn text(self) -> Text { "more than one column is named `{@name}`" }
+BadHeader is Shown {
+  fn text(self) -> Text {
+    match self {
+      :repeated(name) => "more than one column is named `{name}`"
+      :unread_trades(heading) => "there's a column `{heading}`, but none named `bought` or `sold`"
+    }
+  }
 }
 
 pub fn read_tally(group: Group, text: Str) -> Tally {
@@ -59,18 +64,21 @@ fn read_records(text: Str) -> List<Record> {
   csv.decode<Record>(rewritten, ',', options)
 }
 
-// Puts the headings of Record's columns in lower case. Any other heading is blanked if it's a
+fn heading_key(heading: Str) -> Text { unicode.trim(heading).lower_ascii() }
+
+// Spells the headings of Record's columns as it does. Any other heading is blanked if it's a
 // repeat, so that `note,note` is ignored just as `note,Note` is.
 fn header_changes(text: Str) -> List<csv.Change> {
   columns = csv.column_names<Record>()
   var header = csv.reader(text, ','), seen = Set<Text>(), changes = List<csv.Change>()
   if not header.next() { return changes }
 
+  check_trade_columns(header.row)
   for at, heading in header.row {
-    name = heading.trim().lower_ascii()
+    name = heading_key(heading)
     is_repeat = not seen.add(name)
     if columns.has(name) {
-      if is_repeat { fail RepeatedColumn { name } }
+      if is_repeat { fail BadHeader.repeated(name) }
       if name != heading { changes.push(:set(header.row_number, at, name)) }
     } else if is_repeat and not heading.is_empty() {
       changes.push(:set(header.row_number, at, ""))
@@ -78,6 +86,18 @@ fn header_changes(text: Str) -> List<csv.Change> {
   }
 
   changes
+}
+
+// A missing column means zeros, so ignoring one such as `Bought/sold` would charge its rides again.
+// If just one of the two is missing, the totals show it.
+fn check_trade_columns(headings: [Text]) {
+  words = ["bought", "sold"]
+  if headings.any(heading => words.has(heading_key(heading))) { return }
+
+  for heading in headings {
+    key = heading_key(heading)
+    if words.any(word => key.contains(word)) { fail BadHeader.unread_trades(heading) }
+  }
 }
 
 // Leaves out the last two columns until someone has bought or sold.
