@@ -1,12 +1,7 @@
 # Notes
 
 ## Open questions
-1. What should happen when those who sell have too few rides, because those who are ahead say
-   `sell no`? Going by the highest balance among the others, someone at zero or in debt would sell,
-   or even the buyer. Rule 13 forbids that, so today selling stops at zero. Buyers are served in the
-   tally table's order, each in full before the next, and the rest stay past their `owe` until a
-   later settling has rides for sale. The plan doesn't point that out. Should scarce rides be shared
-   out more evenly, or the plan say who couldn't buy?
+None.
 
 ## Rules that must always hold
 1. If I'm driven to work, I have a ride home that day.
@@ -73,6 +68,9 @@
   In the tally table's order, whoever is below minus their `owe` buys whole rides until they aren't,
   until one more would pass their `budget` for the week, or until nobody who sells is above zero.
   Selling doesn't refill a budget.
+- When those who sell have too few rides, selling stops at zero. Buyers are served in the tally
+  table's order, each in full before the next, and the rest stay past their `owe` until a later
+  settling has rides for sale. The plan prints nothing about that.
 - Each ride is sold by whoever has the highest balance at that moment among those who don't say
   `sell no`, the first in the tally table on a tie. People who have left the group sell too, whatever
   they once said, but never buy.
