@@ -1245,6 +1245,43 @@ test "a tally with the printed table's `Bought/sold` column is refused" with sce
   })
 }
 
+test "an invisible character in a tally's name doesn't make another person" with scenarios {
+  expected = """
+    This week
+      Mon  2 people in 1 car
+
+    Ann
+      Mon  to work  08:40 - 09:00  drive, and pick up Bob at 08:40
+           home     17:00 - 17:20  drive, and drop off Bob at 17:20
+
+    Bob
+      Mon  to work  08:40 - 09:00  Ann picks you up at 08:40
+           home     17:00 - 17:20  Ann takes you home
+
+    Running tally of rides, as given/taken
+             Before    Mon  Balance
+      Ann      10/0   12/0      +12
+      Bob      0/10   0/12      -12
+      Total   10/10  12/12        0
+
+    Payments, at 2.50 a ride
+      nobody pays
+
+    """
+  with_group(paying_passenger("mon", "sell no"), () => {
+    write_file("tally", "name,given,taken\nAnn\u{200b},10,0\nBob,0,10\n")
+    expect run_command("group --tally tally") == CommandResult { stdout: expected }
+  })
+}
+
+test "two rows whose names differ only by an invisible character are refused" with scenarios {
+  with_group(paying_passenger("mon", "sell no"), () => {
+    write_file("tally.csv", "name,given,taken\nAnn,6,0\nAn\u{ad}n,4,0\nBob,0,10\n")
+    expect run_command("group --tally tally.csv")
+      == refusal("tally.csv: An\u{ad}n has more than one row")
+  })
+}
+
 const example_group: Str = embed "../examples/group.txt"
 const example_tally: Str = embed "../examples/tally.csv"
 const example_plan: Str = embed "../examples/plan.txt"
