@@ -1,4 +1,6 @@
+import random
 import ./clock { Hours }
+import ./typing { invisibles, with_invisibles }
 
 const every_part = """
   # Two neighbors
@@ -149,4 +151,26 @@ test "a file needs a person, and a setting needs one above it" {
     line: 1,
     message: "this line belongs under a `person` line",
   }
+}
+
+test "invisible characters don't make another place" (seed: u32) {
+  var rng = random.new(seed)
+  names = ["Elm", "work", "elm"].map(name => with_invisibles(name, edit rng))
+  group = read_group("travel {names[0]} {names[1]} 25\nperson Ann\nhome {names[2]}")
+  expect group.travel.place_count() == 2
+  expect group.travel.minutes(group.people[0].home, travel.work) == 25
+}
+
+test "invisible characters don't hide a repeat" (seed: u32) {
+  var rng = random.new(seed)
+  ann = with_invisibles("Ann", edit rng)
+  elm = with_invisibles("Elm", edit rng)
+  expect mistake_in("person {ann}") == "4: there's already a person called {ann}"
+  expect mistake_in("travel {elm} work 9") == "4: {elm} and work already have a travel time"
+  expect mistake_in("travel {elm} Elm 9") == "4: a travel time needs two different places"
+}
+
+test "a name that can't be seen is blank" {
+  mark = each(invisibles.char_list())
+  expect mistake_in("person {mark}{each("", " {mark}")}") == "4: expected `person NAME`"
 }

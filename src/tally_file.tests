@@ -1,5 +1,6 @@
 import random
 import ./group_file { read_group }
+import ./typing { invisibles, spaces, strays, with_invisibles }
 
 const two = "person Ann Lee\nhome work\nperson Bob\nhome work"
 
@@ -74,19 +75,8 @@ test mistake_in_trades {
   "sold", "3"                            => "rides bought add up to 0, but rides sold to 3"
 }
 
-// Unicode's spaces, but for the two that end a row.
-const spaces = " \t\u{b}\u{c}\u{85}\u{a0}\u{1680}\u{2000}\u{2001}\u{2002}\u{2003}\u{2004}\u{2005}"
-  + "\u{2006}\u{2007}\u{2008}\u{2009}\u{200a}\u{2028}\u{2029}\u{202f}\u{205f}\u{3000}"
-
-// Usually nothing, and otherwise one or more of these characters.
-fn strays(characters: Str, edit rng: random.Rng) -> Text {
-  choices = characters.char_list()
-  var text = ""
-  while rng.below(3) == 0 { text.push_char(choices[rng.below(choices.size)]) }
-  text
-}
-
-// Puts some or all of a heading's letters in capitals, or none, and sometimes spaces around it.
+// Puts some or all of a heading's letters in capitals, or none, and sometimes spaces around it
+// and invisible characters in it.
 fn retyped(heading: Str, edit rng: random.Rng) -> Text {
   share = rng.below(3)
   var text = ""
@@ -94,7 +84,8 @@ fn retyped(heading: Str, edit rng: random.Rng) -> Text {
     text.add(if rng.below(2) < share { "{letter}".upper_ascii() } else { "{letter}" })
   }
 
-  strays(spaces, edit rng) + text + strays(spaces, edit rng)
+  padded = strays(spaces, edit rng) + text + strays(spaces, edit rng)
+  with_invisibles(padded, edit rng)
 }
 
 // Each column has its heading, and then Bob's cell and Zed's. Only the first five count.
@@ -159,4 +150,39 @@ test "a column that may hold rides bought or sold is never taken for none" (seed
 
 test "other columns are ignored in a tally with no `bought` or `sold`" {
   expect mistake_in_trades("note,Balance,so ld", "1,2,3") == "nothing"
+}
+
+test "invisible characters never change whose rides are whose" (seed: u32) {
+  var rng = random.new(seed)
+
+  // Each name is given with the cell that it's saved as.
+  for (plain, cell) in [
+    ("Ann Lee", " ann  lee "),
+    ("Zoë", "Zoe\u{308}"),
+    ("True", "'True"),
+    ("007", "'007"),
+    ("'tis", "'tis"),
+  ] {
+    name = with_invisibles(plain, edit rng)
+    group = read_group("person {name}\nhome work")
+    text = "name,given,taken\n{with_invisibles(cell, edit rng)},7,7\n"
+    counts = read_tally(group, text)
+    expect counts.rows == [Row { name, given: 7, taken: 7 }]
+    expect read_tally(group, tally_text(counts)).rows == counts.rows
+    expect read_tally(group, "{text}{with_invisibles(cell, edit rng)},0,0") fails Mistake { .. }
+  }
+}
+
+test "a name that can't be seen is blank, and someone who has left has one row too" {
+  mark = each(invisibles.char_list())
+  expect mistake_in("name,given,taken\n{mark}{each("", " {mark}")},1,1")
+    == "a name is blank, or has a control character"
+  expect mistake_in("name,given,taken\nZed,1,1\nZ{mark}ed,1,1") == "Z{mark}ed has more than one row"
+}
+
+test "direction marks in a name, and invisible characters in a count, are still refused" {
+  expect mistake_in("name,given,taken\nBob{each("\u{200e}", "\u{200f}", "\u{202e}")},1,1")
+    == "a name is blank, or has a control character"
+  expect mistake_in("name,given,taken\nBob,1\u{200b},1")
+    == "given: must be a whole number, on line 2"
 }
