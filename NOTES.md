@@ -27,7 +27,8 @@ None.
 16. Capitals in my tally's headings never change my plan or what I pay.
 17. If I say `sell no`, my sold count doesn't rise that week, and nobody is told to pay me.
 18. If nobody says `sell no`, there's a seller for every ride that an `owe` and a budget call for.
-19. Spaces around a heading never change whose rides are whose or what I pay.
+19. Spaces around a heading, and the invisible characters that README.md lists, never change whose
+    rides are whose or what I pay.
 
 ## Other rules
 - Fewer cars win over even standings, until a driver is more than their `lead` limit ahead of a
@@ -49,6 +50,8 @@ None.
   passenger buys rides.
 - Names, places and keywords match whatever their case, and any run of spaces in a name, of any kind,
   is one space. A range of days may run past Sunday.
+- An invisible character is still a mistake in a keyword, a number, days or hours, or outside a CSV
+  cell's quotes. Someone who has left keeps the tally's spelling, invisible characters included.
 - Giving a setting, a day's hours or car, or a pair's travel time twice is a mistake. So is a place
   with no chain of travel times to work.
 - A length of time is at most 1,440 minutes, and a count in a tally file at most a billion. A count

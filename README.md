@@ -60,6 +60,11 @@ with 141.
 
 An amount is digits, optionally with a point and one or two decimals.
 
+The invisible characters U+00AD, U+200B to U+200D, U+2060 and U+FEFF don't count when names, places
+or the tally's headings are compared. Repeats that result are refused, even in a tally that was saved
+earlier, and a name with nothing else is blank. Members' names are printed and saved as the group
+file spells them.
+
 ## The tally
 
 A ride is one passenger carried one way, and a balance is given - taken + bought - sold. The tally
@@ -185,7 +190,7 @@ that the check never rejects one.
   The rest of the program isn't proved free of crashes. Its indexes and sums are checked as it runs.
 - That each quickest path leads back to its start, with no loop, is checked on every run. The proof
   of the travel times rests on that, and on what Stet's graph library claims.
-- Which spellings count as one name is left to Stet's `unicode.name_key`.
+- Which spellings count as one name is only tested.
 - The claims and the code share a few short lookups, such as a person's balance, their hours on a
   day, their time at home between two shifts and a trip's driver. Those are only tested.
 - That a trip may use as much as half of someone's time at home is only tested.
@@ -202,5 +207,6 @@ home, hours, cars, `owe` and `sell`, and no budget, who start from an empty tall
 days of each other over four five-day weeks. The tests draw such groups, and slow/turns.py, which is
 run by hand, tries 684 of them. Those all have the default `lead` and the same seats every day, and
 REVIEWS.md has other groups for which it fails. Tallies are read with their headings in random
-capitals. Settling is also compared with buying one ride at a time, with and without people who
+capitals and spaces, and invisible characters are scattered through names, places and headings.
+Settling is also compared with buying one ride at a time, with and without people who
 decline to sell, and run on a debt of a billion rides.

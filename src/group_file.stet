@@ -2,6 +2,7 @@
 import unicode
 import ./clock { Weekday }
 import ./group { Budget, Fare, Group, Money, Person, RideLimit, Seats }
+import ./spelling { name_key, place_key, plain_name }
 import ./tally
 import ./travel { Minutes, Place, Road, Travel }
 
@@ -16,7 +17,7 @@ data Draft { person: Person, line: Int, given: Map<Text, Int> = Map() }
 
 type Reader {
   line: Int = 0,
-  // The keys are name keys, so that "Elm" and "elm" are one place.
+  // The keys are place keys, so that "Elm" and "elm" are one place.
   places: Map<Text, Place> = Map.of_pairs([("work", travel.work)]),
   mentions: List<Mention> = [Mention { name: "work", line: 0 }],
   roads: Map<(Place, Place), Road> = Map(),
@@ -24,7 +25,7 @@ type Reader {
   drafts: List<Draft> = [],
   fare: Fare? = none,
 }
-  claim every draft in @drafts { @names.has(unicode.name_key(draft.person.name)) }
+  claim every draft in @drafts { @names.has(name_key(draft.person.name)) }
   claim every later in 0..@drafts.size {
     every earlier in 0..later {
       not tally.is_same_name(@drafts[earlier].person.name, @drafts[later].person.name)
@@ -48,7 +49,7 @@ pub fn read_group(text: Str) -> Group {
 
 // Names are printed as they are, so they mustn't be able to move a terminal's cursor.
 pub fn is_printable(name: Str) -> Bool {
-  not unicode.trim(name).is_empty() and not name.char_list().any(c => c.is_unsafe_to_print())
+  not plain_name(name).is_empty() and not name.char_list().any(c => c.is_unsafe_to_print())
 }
 
 fn Reader.read_line(edit self, words: [Str]) {
@@ -110,7 +111,7 @@ fn Reader.read_road(edit self, values: [Str]) {
 fn Reader.start_person(edit self, typed: Str) {
   name = unicode.words(typed).join(" ")
   if not is_printable(name) { fail @expected("person NAME") }
-  key = unicode.name_key(name)
+  key = name_key(name)
   if @names.has(key) { fail @mistake("there's already a person called {name}") }
   @names.add(key)
 
@@ -222,7 +223,7 @@ fn Reader.set_once(edit self, setting: Str) {
 
 // Returns the place's number, and gives it one if it's new.
 fn Reader.place(edit self, name: Str) -> Place {
-  key = unicode.name_key(name)
+  key = place_key(name)
   if @places.get(key) is some(known) { return known }
 
   place = @mentions.size

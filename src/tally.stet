@@ -1,6 +1,6 @@
 // The running count of rides. A ride is one passenger carried one way.
-import unicode
 import ./group { Group, PersonId }
+import ./spelling { name_key }
 import ./trips { Car, Trip }
 
 pub data Row { name: Text, given: Size = 0, taken: Size = 0, bought: Size = 0, sold: Size = 0 }
@@ -42,7 +42,7 @@ pub fn Tally.has_trades(self) -> Bool { @rows.any(row => row.bought > 0 or row.s
 
 pub type Unbalanced = rides(given: Int, taken: Int) | trades(bought: Int, sold: Int)
 
-pub spec fn is_same_name(a: Str, b: Str) -> Bool { unicode.name_key(a) == unicode.name_key(b) }
+pub spec fn is_same_name(a: Str, b: Str) -> Bool { name_key(a) == name_key(b) }
 
 pub spec fn is_member(group: Group, name: Str) -> Bool {
   any person in group.people { is_same_name(person.name, name) }
@@ -117,7 +117,7 @@ pub fn Tally.resume(group: Group, history: [Row]) -> Tally {
     invariant rows[group.people.size..]
       == history[..at].filter(row => not is_member(group, row.name))
 
-    if ids.get(unicode.name_key(earlier.name)) is some(id) {
+    if ids.get(name_key(earlier.name)) is some(id) {
       rows[id].given += earlier.given
       rows[id].taken += earlier.taken
       rows[id].bought += earlier.bought
@@ -131,13 +131,13 @@ pub fn Tally.resume(group: Group, history: [Row]) -> Tally {
 }
 
 fn ids_by_name_key(group: Group) -> Map<Text, PersonId> {
-  claim every person in group.people { result.has(unicode.name_key(person.name)) }
+  claim every person in group.people { result.has(name_key(person.name)) }
   claim every key, id in result {
-    id < group.people.size and unicode.name_key(group.people[id].name) == key
+    id < group.people.size and name_key(group.people[id].name) == key
   }
 
   var ids = Map<Text, PersonId>()
-  for id, person in group.people { ids[unicode.name_key(person.name)] = id }
+  for id, person in group.people { ids[name_key(person.name)] = id }
   ids
 }
 

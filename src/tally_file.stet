@@ -3,6 +3,7 @@ import csv
 import unicode
 import ./group { Group }
 import ./group_file { Mistake, is_printable }
+import ./spelling { heading_key, name_key }
 import ./tally { Row, Tally }
 
 // Far more than anyone can give, and small enough that no total overflows.
@@ -28,14 +29,15 @@ pub fn read_tally(group: Group, text: Str) -> Tally {
 
   records = read_records(text) catch e { fail Mistake { line: none, message: "{e}" } }
 
+  members = Set.of(group.people.map(person => name_key(person.name)))
   var history = List<Row>(), seen = Set<Text>()
   for record in records {
-    name = unicode.words(record.name).join(" ")
+    name = read_name(members, record.name)
     if not is_printable(name) {
       fail Mistake { line: none, message: "a name is blank, or has a control character" }
     }
 
-    if not seen.add(unicode.name_key(name)) {
+    if not seen.add(name_key(name)) {
       fail Mistake { line: none, message: "{name} has more than one row" }
     }
 
@@ -53,6 +55,17 @@ pub fn read_tally(group: Group, text: Str) -> Tally {
   }
 }
 
+// A name such as True is saved with a ' before it, for spreadsheets. An invisible character can
+// stop `csv.decode` from taking that off again, so it's tried here too. `members` has name keys.
+fn read_name(members: Set<Text>, cell: Str) -> Text {
+  if cell.char_list().any(spelling.is_invisible) and not members.has(name_key(cell)) {
+    unescaped = csv.unescape_formula(spelling.plain_name(cell))
+    if members.has(name_key(unescaped)) { return unescaped }
+  }
+
+  unicode.words(cell).join(" ")
+}
+
 // This rewrites the header, since `csv.Reader.rename_columns` can't be used with `csv.decode`, and
 // only that skips a spreadsheet's blank rows and checks the header of a file with no rows.
 fn read_records(text: Str) -> List<Record> {
@@ -63,8 +76,6 @@ fn read_records(text: Str) -> List<Record> {
   rewritten = csv.with_changes(text, csv.Writer.for_programs(','), changes)
   csv.decode<Record>(rewritten, ',', options)
 }
-
-fn heading_key(heading: Str) -> Text { unicode.trim(heading).lower_ascii() }
 
 // Spells the headings of Record's columns as it does. Any other heading is blanked if it's a
 // repeat, so that `note,note` is ignored just as `note,Note` is.
