@@ -158,3 +158,31 @@ test "the score stays true as people are reseated and rounds are undone" (
       )
   }
 }
+
+// The lines for a driver who will wait two hours, and for someone who has no car.
+fn patient_driver(seats: Int) -> Text { "hours mon 9:00-16:00\nwait 120\ncar mon {seats}\n" }
+
+fn shift_worker(start: Int, end: Int, will_wait: Bool) -> Text {
+  "hours mon {start}:00-{end}:00\n{if will_wait { "wait 60\n" } else { "" }}"
+}
+
+// How many of these people get to work on Monday, if they all live in one place.
+fn people_carried(people: [Text]) -> Int {
+  var text = "travel Town work 30\n"
+  for id, lines in people { text.add("person P{id}\nhome Town\n{lines}") }
+
+  group = read_group(text)
+  counts = Tally(group)
+  choose_cars(group, :mon, counts, monday: counts).sum(car => car.to_work.stops.size)
+}
+
+// They only all fit if each car takes one shift to work, and one shift home.
+fn fifteen_on_three_shifts() -> List<Text> {
+  ends = [16, 17, 17, 18, 16, 16, 17, 18, 16, 17, 18, 18]
+  List.filled(3, patient_driver(5))
+    + List.filled_by(12, at => shift_worker(7 + at / 4, ends[at], will_wait: at is not 1 | 4 | 10))
+}
+
+test "offering to wait longer doesn't cost one of fifteen their ride" {
+  expect people_carried(fifteen_on_three_shifts()) == 15
+}
