@@ -186,3 +186,27 @@ fn fifteen_on_three_shifts() -> List<Text> {
 test "offering to wait longer doesn't cost one of fifteen their ride" {
   expect people_carried(fifteen_on_three_shifts()) == 15
 }
+
+test "all fifteen ride, however they're listed" (seed: u32) {
+  var rng = random.new(seed), people = fifteen_on_three_shifts()
+  rng.shuffle(edit people)
+  expect people_carried(people) == 15
+}
+
+type CarSize = Int where 2 <= it <= 5
+
+// The group is made from a plan that fills three cars, and waiting longer only allows more plans.
+test "three shifts with just enough seats all ride, whoever offers to wait" (
+  seed: u32,
+  seats: CarSize,
+) {
+  var rng = random.new(seed), people = List.filled(3, patient_driver(seats))
+  var ends = List.filled_by(3 * (seats - 1), at => 16 + at % 3)
+  rng.shuffle(edit ends)
+  for at, end in ends {
+    people.push(shift_worker(7 + at % 3, end, will_wait: rng.below(4) > 0))
+  }
+
+  rng.shuffle(edit people)
+  expect people_carried(people) == people.size
+}
