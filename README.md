@@ -202,7 +202,8 @@ that the check never rejects one.
 the rules for 1,000 people. So is the quality of the plans, including that anyone shares a car or
 that someone without one gets a ride. For random groups of up to six, plans match the best that's
 found by trying every plan, including on each day of a week in which they pay for rides. For groups
-of up to 30, the score that guides the search matches a recount. Up to nine neighbors with the same
+of up to 30, the score that guides the search matches a recount. Up to fifteen people on three
+shifts, who just fill three cars, all ride in whatever order they're listed. Up to nine neighbors with the same
 home, hours, cars, `owe` and `sell`, and no budget, who start from an empty tally, drive within two
 days of each other over four five-day weeks. The tests draw such groups, and slow/turns.py, which is
 run by hand, tries 684 of them. Those all have the default `lead` and the same seats every day, and

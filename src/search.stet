@@ -21,12 +21,13 @@ const people_per_budget = 100
 const max_picked = 7
 
 // While it's saving cars, the search lets the tally and the minutes get worse, since the way to a
-// plan with one car fewer often leads through less even ones.
-type Stage = saving_cars | evening_out
+// plan with one car fewer often leads through less even ones. The same goes for finding rides for
+// those who are still left out.
+type Stage = saving_cars | finding_rides | evening_out
 
 fn Stage.accepts(self, before: Score, after: Score) -> Bool {
   match self {
-    :saving_cars => (after.left_out, after.cars) <= (before.left_out, before.cars)
+    :saving_cars | :finding_rides => (after.left_out, after.cars) <= (before.left_out, before.cars)
     :evening_out => after <= before
   }
 }
@@ -174,8 +175,57 @@ fn Search.improve(edit self, sharers: [PersonId], stage: Stage) {
 
   for round in 0..rounds_per_person * sharers.size {
     before = @seating.score
-    @reseat(@pick_around(sharers[round % sharers.size]))
+    if stage is :finding_rides {
+      waiting = sharers.filter(id => @may_yet_ride(id))
+      if waiting.is_empty() { return }
+      @push_in(waiting)
+    } else {
+      @reseat(@pick_around(sharers[round % sharers.size]))
+    }
+
     if stage.accepts(before, @seating.score) { @seating.keep() } else { @seating.undo() }
+  }
+}
+
+fn Search.may_yet_ride(self, id: PersonId) -> Bool {
+  not @seating.is_seated(id) and Way.all.all(way => not @carriers_of(id, way).is_empty())
+}
+
+// Seats one of those who are waiting in the place of passengers, who then look for other seats.
+// When seats are tight, `reseat` empties too many cars for everyone to fit again by chance.
+fn Search.push_in(edit self, take waiting: List<PersonId>) {
+  proved require waiting.size > 0, @seating.terms().all_work(waiting), @seating.is_complete()
+  claim @seating.is_complete(), @seating.was_complete() == old @seating.was_complete()
+  claim never panics except [Seating.count_car, Seating.count_ride]
+
+  @rng.shuffle(edit waiting)
+  var freed = List<PersonId>()
+  @make_room(waiting[0], :to_work, edit freed)
+  @make_room(waiting[0], :home, edit freed)
+
+  @rng.shuffle(edit freed)
+  @preference = @rng.choice(Preference.all) else panic("there are preferences")
+  @seat(waiting[0])
+  @seat_each(freed)
+
+  // A car that now goes at another time may have room for more of those who are waiting.
+  @seat_each(waiting[1..].first_items(freed.size))
+}
+
+// Picks a car that could carry `rider`, and frees its passengers until it has a seat for them.
+fn Search.make_room(edit self, rider: PersonId, way: Way, edit freed: List<PersonId>) {
+  proved require @seating.terms().works(rider), @seating.is_waiting_for(freed)
+  claim @seating.is_waiting_for(freed), @seating.was_complete() == old @seating.was_complete()
+  claim never panics except [Seating.count_car, Seating.count_ride]
+
+  driver = @rng.choice(@carriers[rider][Int(way)]) else return
+  while @seating.offer(driver, rider, way) is none {
+    invariant @seating.is_waiting_for(freed)
+    decreases @seating.riders_of(driver, way).size
+
+    passenger = @rng.choice(@seating.passengers_of(driver, way)) else return
+    @seating.cancel_rides(passenger)
+    freed.push(passenger)
   }
 }
 

@@ -180,6 +180,20 @@ pub fn Seating.is_seated(self, id: PersonId) -> Bool { @driver_of(id, :to_work) 
 
 pub fn Seating.is_driving(self, id: PersonId) -> Bool { @driver_of(id, :to_work) == id }
 
+// This is empty unless they're driving.
+pub fn Seating.passengers_of(self, driver: PersonId, way: Way) -> [PersonId] {
+  proved require @is_sound(), @terms().works(driver)
+  claim every id in result {
+    @terms().works(id) and @driver_of(id, way) == driver and @is_seated(id) and not @is_driving(id)
+  }
+
+  claim never panics
+
+  proof look_at(@terms(), @halves, driver, way)
+  riders = @half(driver, way).riders
+  riders[min(1, riders.size)..]
+}
+
 pub fn Seating.has_car(self, id: PersonId) -> Bool { @group.people[id].has_car_on(@day) }
 
 pub fn Seating.standing(self, id: PersonId) -> Int { @standings[id] }
