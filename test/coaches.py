@@ -13,7 +13,7 @@ def allow_a_minute():
 
 
 def plan(people, owners, seats, days):
-    """Checks that everyone rides, in the fewest vehicles."""
+    """Checks that everyone rides, in the fewest vehicles, and returns the seconds that it took."""
     with open("group", "w") as out:
         print("travel Town work 30", file=out)
         for number in range(people):
@@ -21,9 +21,21 @@ def plan(people, owners, seats, days):
             if number < owners:
                 print(f"car {','.join(days)} {seats}", file=out)
 
+    start = os.times().children_user
     output = subprocess.check_output([os.environ["PROGRAM"], "group"], text=True, preexec_fn=allow_a_minute)
     summary = output.split("\n\n")[0].splitlines()[1:]
     assert summary == [f"  {day}  {people} people in {-(-people // seats)} cars" for day in days], summary
+    return os.times().children_user - start
 
 
+def check_every_size(people):
+    """Vans and coaches mustn't take much longer than the same crowd does in nine-seat cars."""
+    in_cars = plan(people, -(-people // 9), 9, DAYS[:1])
+    for seats in [15, 30, 55, 80, 150]:
+        for spare in [0, 3]:
+            seconds = plan(people, -(-people // seats) + spare, seats, DAYS[:1])
+            assert seconds < 3 * in_cars, f"{seats} seats took {seconds:.1f} s, and cars {in_cars:.1f} s"
+
+
+check_every_size(people=300)
 plan(people=500, owners=10, seats=55, days=DAYS)
