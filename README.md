@@ -126,8 +126,8 @@ aren't printed or saved, and `lead` goes by the real balances after each day's s
 
 The search isn't exhaustive, so it can miss the best plan, and even a ride that was possible. The
 same files always give the same plan. A week takes a second or two for 200 people, and up to a
-minute for 1,000. Buses are slower, at about 30 seconds for 200 people in four. Memory grows with the
-square of the number of places, to 700 MB for 10,000.
+minute for 1,000. 500 people in ten coaches take about 15 seconds. Memory grows with the square of
+the number of places, to 700 MB for 10,000.
 
 ## What's proved, checked and tested
 

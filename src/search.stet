@@ -20,6 +20,9 @@ const people_per_budget = 100
 // How many people a round picks to unseat, at most. A driver's passengers come too.
 const max_picked = 7
 
+// A vehicle with more people in it than this is a coach, whose driver is picked less often.
+const max_car_load = 9
+
 // While it's saving cars, the search lets the tally and the minutes get worse, since the way to a
 // plan with one car fewer often leads through less even ones. The same goes for finding rides for
 // those who are still left out.
@@ -246,7 +249,22 @@ fn Search.pick_around(edit self, first: PersonId) -> List<PersonId> {
     picked.push_unique(partner)
   }
 
+  @spare_coaches(edit picked)
   picked
+}
+
+// Usually leaves out the drivers of coaches. The work of reseating a whole coach grows with the
+// square of its load, so the chance of that shrinks by as much. It's all of them or none, since
+// coaches can only trade routes if they're emptied together.
+fn Search.spare_coaches(edit self, edit picked: List<PersonId>) {
+  proved require @seating.terms().all_work(picked), has_no_repeats(picked)
+  claim @seating.terms().all_work(picked), has_no_repeats(picked)
+  claim never panics
+
+  load = picked.map(id => @seating.load(id)).max() else return
+  if load > max_car_load and max(@rng.below(load), @rng.below(load)) >= max_car_load {
+    picked = picked.filter(id => @seating.load(id) <= max_car_load)
+  }
 }
 
 fn Search.reseat(edit self, picked: [PersonId]) {
@@ -328,19 +346,28 @@ fn Search.best_offer(edit self, rider: PersonId, way: Way) -> Offer? {
 
   var best: Offer? = none, best_rank = (0, 0, 0, 0)
   for driver in @carriers[rider][Int(way)] {
-    offer = @seating.offer(driver, rider, way) else continue
-    (standing, rides) = (@seating.standing(driver), @seating.rides_shared_by(driver))
-    net_given = @seating.net_given_by(driver)
-    rank = match @preference {
-      :furthest_behind => (standing, rides, net_given, offer.added_minutes)
-      :shortest_detour => (offer.added_minutes, standing, rides, net_given)
-      :any_seat => (@rng.below(1 << 30), 0, 0, 0)
-    }
+    if not @seating.is_driving(driver) { continue }
 
+    // Finding a place in a coach is slow, so don't if it would lose even by adding no minutes.
+    if best is not none and @rank(driver, 0) is some(at_best) and at_best >= best_rank { continue }
+
+    offer = @seating.offer(driver, rider, way) else continue
+    rank = @rank(driver, offer.added_minutes) else (@rng.below(1 << 30), 0, 0, 0)
     if best is none or rank < best_rank { (best, best_rank) = (offer, rank) }
   }
 
   best
+}
+
+// The seat with the lowest rank is preferred. This is none if any seat will do.
+fn Search.rank(self, driver: PersonId, added_minutes: Int) -> (Int, Int, Int, Int)? {
+  (standing, rides) = (@seating.standing(driver), @seating.rides_shared_by(driver))
+  net_given = @seating.net_given_by(driver)
+  match @preference {
+    :furthest_behind => (standing, rides, net_given, added_minutes)
+    :shortest_detour => (added_minutes, standing, rides, net_given)
+    :any_seat => none
+  }
 }
 
 // Puts more cars on the road, if that's what it takes for `rider` to have a seat both ways.

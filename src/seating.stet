@@ -194,6 +194,11 @@ pub fn Seating.passengers_of(self, driver: PersonId, way: Way) -> [PersonId] {
   riders[min(1, riders.size)..]
 }
 
+// How many people are on the fuller of this person's two trips, or 0 if they aren't driving.
+pub fn Seating.load(self, id: PersonId) -> Size {
+  max(@half(id, :to_work).riders.size, @half(id, :home).riders.size)
+}
+
 pub fn Seating.has_car(self, id: PersonId) -> Bool { @group.people[id].has_car_on(@day) }
 
 pub fn Seating.standing(self, id: PersonId) -> Int { @standings[id] }
