@@ -1282,6 +1282,142 @@ test "two rows whose names differ only by an invisible character are refused" wi
   })
 }
 
+// Ann and Bob are alike, and pass Cy's home. `terms` are theirs, and `cy_terms` are his.
+fn like_pair(days: Str, terms: Str = "", cy_terms: Str = "") -> Text {
+  lines = "home Elm\nhours {days} 9:00-17:00\ncar {days} 4\n{terms}"
+  """
+    travel Elm Oak 5
+    travel Oak work 15
+    person Ann
+    {lines}
+    person Bob
+    {lines}
+    person Cy
+    home Oak
+    {cy_terms}
+    """
+}
+
+test "someone who has taken four fewer rides than a like neighbor doesn't drive him"
+    with scenarios {
+  expected = """
+    This week
+      Mon  3 people in 1 car
+      Tue  2 people in 1 car
+      Wed  3 people in 1 car
+      Thu  2 people in 1 car
+      Fri  2 people in 1 car
+
+    Ann
+      Mon  to work  08:40 - 09:00  Bob picks you up at 08:40
+           home     17:00 - 17:20  Bob takes you home
+      Tue  to work  08:40 - 09:00  drive, and pick up Bob at 08:40
+           home     17:00 - 17:20  drive, and drop off Bob at 17:20
+      Wed  to work  08:40 - 09:00  Bob picks you up at 08:40
+           home     17:00 - 17:20  Bob takes you home
+      Thu  to work  08:40 - 09:00  drive, and pick up Bob at 08:40
+           home     17:00 - 17:20  drive, and drop off Bob at 17:20
+      Fri  to work  08:40 - 09:00  Bob picks you up at 08:40
+           home     17:00 - 17:20  Bob takes you home
+
+    Bob
+      Mon  to work  08:40 - 09:00  drive, and pick up Ann at 08:40, Cy at 08:45
+           home     17:00 - 17:20  drive, and drop off Cy at 17:15, Ann at 17:20
+      Tue  to work  08:40 - 09:00  Ann picks you up at 08:40
+           home     17:00 - 17:20  Ann takes you home
+      Wed  to work  08:40 - 09:00  drive, and pick up Ann at 08:40, Cy at 08:45
+           home     17:00 - 17:20  drive, and drop off Cy at 17:15, Ann at 17:20
+      Thu  to work  08:40 - 09:00  Ann picks you up at 08:40
+           home     17:00 - 17:20  Ann takes you home
+      Fri  to work  08:40 - 09:00  drive, and pick up Ann at 08:40
+           home     17:00 - 17:20  drive, and drop off Ann at 17:20
+
+    Cy
+      Mon  to work  08:45 - 09:00  Bob picks you up at 08:45
+           home     17:00 - 17:15  Bob takes you home
+      Wed  to work  08:45 - 09:00  Bob picks you up at 08:45
+           home     17:00 - 17:15  Bob takes you home
+
+    Running tally of rides, as given/taken
+             Before    Mon    Tue    Wed    Thu    Fri  Balance
+      Ann      14/8  14/10  16/10  16/12  18/12  18/14       +4
+      Bob     20/12  24/12  24/14  28/14  28/16  30/16      +14
+      Cy       0/14   0/16   0/16   0/18   0/18   0/18      -18
+      Total   34/34  38/38  40/40  44/44  46/46  48/48        0
+
+    """
+  with_group(like_pair("mon-fri", cy_terms: "hours mon,wed 9:00-17:00"), () => {
+    write_file("tally", "name,given,taken\nAnn,14,8\nBob,20,12\nCy,0,14\n")
+    expect run_command("group --tally tally") == CommandResult { stdout: expected }
+  })
+}
+
+test "a like neighbor who has taken three more rides drives, even right at his `lead`"
+    with scenarios {
+  expected = """
+    This week
+      Mon  2 people in 1 car
+
+    Ann
+      Mon  to work  08:40 - 09:00  Bob picks you up at 08:40
+           home     17:00 - 17:20  Bob takes you home
+
+    Bob
+      Mon  to work  08:40 - 09:00  drive, and pick up Ann at 08:40
+           home     17:00 - 17:20  drive, and drop off Ann at 17:20
+
+    Cy
+      no working hours
+
+    Running tally of rides, as given/taken
+             Before    Mon  Balance
+      Ann       0/2    0/4       -4
+      Bob       8/5   10/5       +5
+      Cy        0/1    0/1       -1
+      Total     8/8  10/10        0
+
+    """
+  with_group(like_pair("mon", "lead 5"), () => {
+    write_file("tally", "name,given,taken\nAnn,0,2\nBob,8,5\nCy,0,1\n")
+    expect run_command("group --tally tally") == CommandResult { stdout: expected }
+  })
+}
+
+test "like neighbors don't swap parts if that would break a `lead`" with scenarios {
+  expected = """
+    This week
+      Mon  2 people in 1 car
+      Tue  2 people in 1 car
+
+    Ann
+      Mon  to work  08:40 - 09:00  drive, and pick up Bob at 08:40
+           home     17:00 - 17:20  drive, and drop off Bob at 17:20
+      Tue  to work  08:40 - 09:00  drive, and pick up Bob at 08:40
+           home     17:00 - 17:20  drive, and drop off Bob at 17:20
+
+    Bob
+      Mon  to work  08:40 - 09:00  Ann picks you up at 08:40
+           home     17:00 - 17:20  Ann takes you home
+      Tue  to work  08:40 - 09:00  Ann picks you up at 08:40
+           home     17:00 - 17:20  Ann takes you home
+
+    Cy
+      no working hours
+
+    Running tally of rides, as given/taken
+             Before    Mon    Tue  Balance
+      Ann       0/0    2/0    4/0       +4
+      Bob      10/4   10/6   10/8       +2
+      Cy        0/6    0/6    0/6       -6
+      Total   10/10  12/12  14/14        0
+
+    """
+  with_group(like_pair("mon,tue", "lead 5"), () => {
+    write_file("tally", "name,given,taken\nAnn,0,0\nBob,10,4\nCy,0,6\n")
+    expect run_command("group --tally tally") == CommandResult { stdout: expected }
+  })
+}
+
 const example_group: Str = embed "../examples/group.txt"
 const example_tally: Str = embed "../examples/tally.csv"
 const example_plan: Str = embed "../examples/plan.txt"

@@ -100,6 +100,21 @@ test "three neighbors with no `owe`, `owe 0` and `owe 2` drive 20 days each in t
   expect days_driven(elm + "fare 2.50\n" + people.join(""), weeks: 12) == [20, 20, 20]
 }
 
+test "two like neighbors share the driving, though a passenger only comes on two days" {
+  set_time_limit(120s)
+  owners = ["Ann", "Bob"].map(name => neighbor(name, "mon-fri 9:00-17:00", "mon-fri 4"))
+  driven = days_driven(elm + owners.join("") + neighbor("Cy", "mon,wed 9:00-17:00"), weeks: 12)
+  expect driven.sum() == 60 and (driven[0] - driven[1]).abs() <= 2
+}
+
+test "like neighbors keep taking turns, with larger cars on Fridays or with `owe 0`" {
+  set_time_limit(120s)
+  (size, car) = each((5, "mon-thu 4\ncar fri 5"), (7, "mon-fri 5\nowe 0"))
+  people = List.filled_by(size, id => neighbor("P{id}", "mon-fri 9:00-17:00", car))
+  driven = days_driven(elm + "fare 2\n" + people.join(""), weeks: 12)
+  expect driven.all(mine => driven.all(other => mine - other <= 2))
+}
+
 // How many days each person drives, when the tally is carried from week to week.
 fn days_driven(text: Str, weeks: Int) -> List<Int> {
   group = read_group(text)
