@@ -10,6 +10,7 @@ import ./rules
 import ./seating { Offer, Score, Seating }
 import ./tally { Tally }
 import ./trips { Car, Way }
+import ./turns
 
 // Each stage of the search has this many rounds for each person.
 const rounds_per_person = 100
@@ -85,6 +86,7 @@ spec fn Search.all_have_partners(self, ids: [PersonId]) -> Bool {
 pub fn choose_cars(group: Group, day: Weekday, counts: Tally, monday: Tally) -> List<Car> {
   require counts.rows.size >= group.people.size, monday.rows.size >= group.people.size
   claim rules.keeps_every_rule(group, day, counts, result)
+  claim turns.takes_turns(group, day, counts, result)
 
   // Those two keep the running sums of the score, which aren't proved to fit in 64 bits.
   claim never panics except [Seating.count_car, Seating.count_ride]

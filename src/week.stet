@@ -9,6 +9,7 @@ import ./settling
 import ./tally { Tally }
 import ./travel { minutes_per_day }
 import ./trips { Car, Trip, Way }
+import ./turns
 
 part proofs/week
 
@@ -27,6 +28,7 @@ pub spec fn Week.keeps_every_rule(self, group: Group) -> Bool {
       Int(day.weekday) == at
         and settling.is_settled(group, @opening, night_before, day.morning)
         and rules.keeps_every_rule(group, day.weekday, day.morning, day.cars)
+        and turns.takes_turns(group, day.weekday, day.morning, day.cars)
         and tally.counts_rides(day.morning, day.cars, day.tally)
     }
 }

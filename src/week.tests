@@ -115,6 +115,38 @@ test "like neighbors keep taking turns, with larger cars on Fridays or with `owe
   expect driven.all(mine => driven.all(other => mine - other <= 2))
 }
 
+// The lines for someone who works on some of `days`, with a car whose size varies if `has_car`.
+fn random_week(days: [Weekday], has_car: Bool, edit rng: random.Rng) -> Text {
+  var text = "home {["Elm", "Oak"][rng.below(2)]}\nlead 1000\n"
+  for day in days {
+    if rng.below(4) == 0 { continue }
+    text.add("hours {day.title} 9:00-17:00\n")
+    if has_car { text.add("car {day.title} {rng.between(2, 5)}\n") }
+  }
+
+  text
+}
+
+type FewNeighbors = Int where 2 <= it <= 4
+
+test "like neighbors stay within two days of each other, whoever else is in the group" (
+  seed: u32,
+  size: FewNeighbors,
+) {
+  set_time_limit(120s)
+  var rng = random.new(seed), text = elm + "travel Oak Elm 3\nfare 1\n"
+  days = Weekday.all[..4]
+  shared_week = random_week(days, has_car: true, edit rng)
+  for id in 0..size + rng.below(4) {
+    lines = if id < size { shared_week } else { random_week(days, rng.below(3) == 0, edit rng) }
+    terms = ["", "", "owe 0\n", "owe 2\nbudget 3\n", "sell no\n"][rng.below(5)]
+    text.add("person P{id}\n{lines}{terms}")
+  }
+
+  driven = days_driven(text, weeks: 5)[..size]
+  expect driven.all(mine => driven.all(other => mine - other <= 2))
+}
+
 // How many days each person drives, when the tally is carried from week to week.
 fn days_driven(text: Str, weeks: Int) -> List<Int> {
   group = read_group(text)
