@@ -21,8 +21,8 @@ None.
     to me is exactly the fare times my net for the week.
 13. I never buy more than my `owe` calls for or my budget allows, and selling never takes my balance
     below zero.
-14. Up to nine neighbors with the same home, hours, cars, `owe` and `sell`, and no budget, who start
-    from an empty tally, drive within two days of each other over four five-day weeks.
+14. Like neighbors who always have their cars and start from an empty tally stay within two driving
+    days of each other, whoever else is in the group, unless a `lead` prevents it.
 15. If nothing is ever bought or sold, my standing is just my balance, and a `fare` changes no trip.
 16. Capitals in my tally's headings never change my plan or what I pay.
 17. If I say `sell no`, my sold count doesn't rise that week, and nobody is told to pay me.
@@ -33,6 +33,8 @@ None.
 ## Other rules
 - Fewer cars win over even standings, until a driver is more than their `lead` limit ahead of a
   passenger who has a car that day.
+- Being alike goes by all seven days, including a car on a day off. A `detour`, `wait` or `lead` that's
+  left out is the same as its default.
 - Someone without a car who can't be fitted in both ways gets no ride that day. The plan says so at
   its top, everyone else's week is still planned, and the exit code is 0.
 - Old rides never expire, so a group that wants a fresh start leaves the tally file out. That favors

@@ -120,9 +120,19 @@ less those that they've taken since. Among plans that keep the rules, each day w
 6. then the fewest minutes of driving.
 
 So paying up during the week doesn't excuse anyone from their turn, and rides that were paid for in
-earlier weeks only ever break a tie. Neighbors with different `owe` limits may still drive somewhat
-unevenly, and those who differ in `sell` don't count as alike for taking turns either. Standings
-aren't printed or saved, and `lead` goes by the real balances after each day's settling.
+earlier weeks only ever break a tie. Standings aren't printed or saved, and `lead` goes by the real
+balances after each day's settling.
+
+Two people are *alike* if they have the same home, hours, cars, `detour`, `wait` and `lead`, whatever
+their `owe`, `budget` and `sell`. If one starts a day having taken three or four fewer rides than the
+other, to date, she doesn't drive while he rides. This outranks even standings, and never adds a car
+or leaves anyone out. So like neighbors who always have their cars, and start from an empty tally,
+stay within two driving days of each other. It has two limits:
+
+- She may still drive if swapping their parts that day would break anyone's `lead`.
+- Other pairs go by standings. Those include people who differ in any of those settings, and like
+  neighbors who are five or more rides apart, such as a newcomer and an old hand, or two whom a
+  `lead` has kept from swapping.
 
 The search isn't exhaustive, so it can miss the best plan, and even a ride that was possible. The
 same files always give the same plan. A week takes a second or two for 200 people, and up to a

@@ -237,7 +237,7 @@ fn has_round_trips(group: Group, day: Weekday, cars: [Car]) -> Bool {
   true
 }
 
-fn exceeds_lead(group: Group, day: Weekday, morning: Tally, trip: Trip) -> Bool {
+pub fn exceeds_lead(group: Group, day: Weekday, morning: Tally, trip: Trip) -> Bool {
   claim result == not stays_within_lead(group, day, morning, trip)
 
   driver = trip.driver()

@@ -97,9 +97,8 @@ pub fn choose_cars(group: Group, day: Weekday, counts: Tally, monday: Tally) -> 
   var best_score = search.seating.score, best = search.seating.cars()
 
   sharers = search.sharers()
-  if sharers.is_empty() { return best }
-
-  for attempt in 0..people_per_budget.ceil_div(sharers.size) {
+  attempts = if sharers.is_empty() { 0 } else { people_per_budget.ceil_div(sharers.size) }
+  for attempt in 0..attempts {
     invariant search.seating.is_complete(), search.seating.was_complete()
 
     if attempt > 0 {  // Start afresh, however poor a plan that gives.
@@ -113,7 +112,7 @@ pub fn choose_cars(group: Group, day: Weekday, counts: Tally, monday: Tally) -> 
     }
   }
 
-  best
+  turns.take_turns(group, day, counts, best)
 }
 
 fn Search.new(group: Group, day: Weekday, counts: Tally, monday: Tally) -> Search {

@@ -1,0 +1,81 @@
+import ./group_file { read_group }
+import ./tally { Row }
+
+const ann = 0
+const bob = 1
+const cy = 2
+
+// Ann, Bob and Cy, who are alike but for these lines.
+fn neighbors(lines: [Str; 3]) -> Group {
+  var text = "fare 1\ntravel Elm work 20\n"
+  for id, name in ["Ann", "Bob", "Cy"] {
+    text.add("person {name}\nhome Elm\nhours mon 9:00-17:00\ncar mon 4\n{lines[id]}\n")
+  }
+
+  read_group(text)
+}
+
+// Each person's rides given and taken. Someone who has left makes up the totals.
+fn tally_of(group: Group, counts: [(Int, Int); 3]) -> Tally {
+  rows = List.filled_by(3, id => {
+    Row { name: group.people[id].name, given: counts[id].0, taken: counts[id].1 }
+  })
+
+  zed = Row { name: "Zed", given: rows.sum(row => row.taken), taken: rows.sum(row => row.given) }
+  Tally.resume(group, rows + [zed])
+}
+
+// Who drives once turns are taken. Each car is given as its riders to work and its riders home.
+fn drivers(
+  group: Group,
+  counts: [(Int, Int); 3],
+  riders: [(List<PersonId>, List<PersonId>)],
+) -> List<PersonId> {
+  cars = riders.map(((there, back)) => Car {
+    to_work: trips.timetable(group, :mon, :to_work, there),
+    home: trips.timetable(group, :mon, :home, back),
+  })
+
+  take_turns(group, :mon, tally_of(group, counts), cars).map(car => car.to_work.driver())
+}
+
+// Ann was to carry the others, and she and Cy have taken ten rides.
+fn driver_if_bob_took(rides: Int, group: Group) -> PersonId {
+  drivers(group, [(0, 10), (0, rides), (0, 10)], [([ann, bob, cy], [ann, bob, cy])])[0]
+}
+
+test "only a gap of three or four rides passes the turn" {
+  gap = each(-4..=8)
+  expect driver_if_bob_took(10 + gap, neighbors(["", "", ""]))
+    == if gap is 3 | 4 { bob } else { ann }
+}
+
+fn driver_if_bob_says(lines: Str) -> PersonId { driver_if_bob_took(14, neighbors(["", lines, ""])) }
+
+test driver_if_bob_says {
+  "owe 0\nbudget 5\nsell no"    => bob
+  "detour 10\nwait 20\nlead 30" => bob
+  "detour 11"                   => ann
+  "wait 21"                     => ann
+  "lead 31"                     => ann
+  "hours sun 9:00-17:00"        => ann
+  "car sun 4"                   => ann
+}
+
+test "the turn is passed on again if the new driver is owed one too" {
+  car: List<PersonId> = [ann, bob, cy]
+  expect drivers(neighbors(["", "", ""]), [(0, 0), (0, 4), (0, 7)], [(car, car)]) == [cy]
+}
+
+test "a third person's `lead` can stop a swap, even on the way home" {
+  (lead, driver) = each((6, bob), (5, ann))
+  group = neighbors(["", "", "lead {lead}"])
+  expect drivers(group, [(0, 0), (8, 4), (6, 0)], [([ann, bob], [ann]), ([cy], [cy, bob])])
+    == [driver, cy]
+}
+
+test "so can the new driver's `lead` over another passenger" {
+  (taken, driver) = each((26, bob), (27, ann))
+  car: List<PersonId> = [ann, bob, cy]
+  expect drivers(neighbors(["", "", ""]), [(0, 0), (8, 4), (0, taken)], [(car, car)]) == [driver]
+}
