@@ -109,7 +109,8 @@ ends with this week's payments, in which nobody both pays and is paid:
 
 The days are planned in order, each from the tally so far. Someone's *standing* is their balance
 after Monday's settling, even if nobody works on Monday, plus the rides that they've given since,
-less those that they've taken since. Among plans that keep the rules, each day wants:
+less those that they've taken since. Among plans that keep the rules, and in which like neighbors
+take turns as below, each day wants:
 
 1. the fewest people left without a ride,
 2. then the fewest cars,
@@ -211,7 +212,7 @@ that the check never rejects one.
 **Only tested:** reading and writing the files, and the printed text, which a script audits against
 the rules for 1,000 people. So is the quality of the plans, including that anyone shares a car or
 that someone without one gets a ride. For random groups of up to six, plans match the best that's
-found by trying every plan, including on each day of a week in which they pay for rides. For groups
+found by trying every plan, including with like neighbors, and on each day of a week in which they pay for rides. For groups
 of up to 30, the score that guides the search matches a recount. Up to fifteen people on three
 shifts, who just fill three cars, all ride in whatever order they're listed. Up to nine neighbors with the same
 home, hours, cars, `owe` and `sell`, and no budget, who start from an empty tally, drive within two

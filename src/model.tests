@@ -16,6 +16,8 @@ pub data Worker {
   standing: Int = 0,
   given: Int = 0,
   taken: Int = 0,
+  // The model sets this, to tell apart those who are the same in all else.
+  id: Int = 0,
 }
 
 // `given` has the time that the group gave from each place to each other.
@@ -72,6 +74,22 @@ pub fn Town.add_paid_rides(edit self, edit rng: random.Rng) {
   }
 }
 
+// Makes most people like one of the first two, with a few more or fewer rides behind them.
+pub fn Town.add_like_neighbors(edit self, edit rng: random.Rng) {
+  for id in 1..@workers.size {
+    Worker { balance, standing, given, taken, .. } = @workers[id]
+    like = if rng.below(4) == 0 { id } else { rng.below(2) }
+    more = rng.below(6)
+    @workers[id] = Worker {
+      ..@workers[like],
+      balance,
+      standing,
+      given: given + more,
+      taken: taken + more,
+    }
+  }
+}
+
 type Model { workers: List<Worker>, minutes: List<List<Int>> }
 
 fn Model.new(town: Town) -> Model {
@@ -84,7 +102,9 @@ fn Model.new(town: Town) -> Model {
     }
   }
 
-  Model { workers: town.workers, minutes }
+  var workers = town.workers
+  for id, edit worker in workers { worker.id = id }
+  Model { workers, minutes }
 }
 
 // The shortest drive from `start` to `end` that calls at all of `stops`, in any order.
@@ -96,12 +116,37 @@ fn Model.shortest(self, start: Int, stops: [Int], end: Int) -> Int {
   options.min() else @minutes[start][end]
 }
 
+fn is_past_lead(driver: Worker, rider: Worker) -> Bool {
+  rider.seats > 0 and driver.balance - rider.balance > driver.lead
+}
+
+// Whether a driver has taken three or four fewer rides than a passenger who's like her, and they
+// could swap. `there` and `back` have each driver's passengers.
+fn is_out_of_turn(drivers: [Worker], there: [List<Worker>], back: [List<Worker>]) -> Bool {
+  drivers.any(she => there.any(passengers => passengers.any(he => {
+    if he.taken - she.taken is not 3 | 4 or settings(she) != settings(he) { return false }
+    for at, driver in drivers {
+      for rider in there[at] + back[at] {
+        if is_past_lead(after_swap(driver, she, he), after_swap(rider, she, he)) { return false }
+      }
+    }
+
+    true
+  })))
+}
+
+fn settings(worker: Worker) -> [Int; 7] {
+  [worker.home, worker.start, worker.end, worker.seats, worker.detour, worker.wait, worker.lead]
+}
+
+fn after_swap(worker: Worker, she: Worker, he: Worker) -> Worker {
+  if worker == she { he } else if worker == he { she } else { worker }
+}
+
 // The minutes of a trip, or none if it breaks a rule.
 fn Model.trip(self, driver: Worker, passengers: [Worker], is_morning: Bool) -> Int? {
   if passengers.size + 1 > driver.seats { return none }
-  if passengers.any(rider => rider.seats > 0 and driver.balance - rider.balance > driver.lead) {
-    return none
-  }
+  if passengers.any(rider => is_past_lead(driver, rider)) { return none }
 
   riders = [driver] + passengers
   waits_too_long = riders.any(rider => riders.any(other => {
@@ -115,21 +160,21 @@ fn Model.trip(self, driver: Worker, passengers: [Worker], is_morning: Bool) -> I
   if minutes <= @minutes[start][end] + driver.detour { minutes } else { none }
 }
 
-// Every lawful way to share out the passengers one way, as each driver's load and the total
+// Every lawful way to share out the passengers one way, as each driver's passengers and the total
 // minutes.
 fn Model.shares(
   self,
   drivers: [Worker],
   passengers: [Worker],
   is_morning: Bool,
-) -> List<(List<Int>, Int)> {
+) -> List<(List<List<Worker>>, Int)> {
   driver = drivers.first() else return if passengers.is_empty() { [([], 0)] } else { [] }
-  var shares = List<(List<Int>, Int)>()
+  var shares = List<(List<List<Worker>>, Int)>()
   for mask in 0..1 << passengers.size {
     (mine, others) = split(passengers, mask)
     minutes = @trip(driver, mine, is_morning) else continue
-    for (loads, rest) in @shares(drivers[1..], others, is_morning) {
-      shares.push(([mine.size] + loads, minutes + rest))
+    for (theirs, rest) in @shares(drivers[1..], others, is_morning) {
+      shares.push(([mine] + theirs, minutes + rest))
     }
   }
 
@@ -167,14 +212,15 @@ pub fn lowest_cost(town: Town) -> Cost {
         for (loads_back, back) in evenings {
           var squares = others_squares, shared_squares = others_shared, net_squares = others_net
           for at, driver in drivers {
-            load = loads_there[at] + loads_back[at]
+            load = loads_there[at].size + loads_back[at].size
             squares += (driver.standing + load).pow(2)
             shared_squares += (driver.given + driver.taken + load).pow(2)
             net_squares += (driver.given - driver.taken + load).pow(2)
           }
 
           cost = (left_out.size, drivers.size, squares, shared_squares, net_squares, there + back)
-          best = if best is some(known) and known < cost { known } else { cost }
+          if best is some(known) and known <= cost { continue }
+          if not is_out_of_turn(drivers, loads_there, loads_back) { best = cost }
         }
       }
     }

@@ -29,7 +29,12 @@ const max_car_load = 9
 // those who are still left out.
 type Stage = saving_cars | finding_rides | evening_out
 
-fn Stage.accepts(self, before: Score, after: Score) -> Bool {
+// Lower is better. Taking turns comes after rides and cars, and before the rest of the score.
+data Cost { left_out: Int, cars: Int, out_of_turn: Int, score: Score }
+
+Cost is Ordered
+
+fn Stage.accepts(self, before: Cost, after: Cost) -> Bool {
   match self {
     :saving_cars | :finding_rides => (after.left_out, after.cars) <= (before.left_out, before.cars)
     :evening_out => after <= before
@@ -94,7 +99,7 @@ pub fn choose_cars(group: Group, day: Weekday, counts: Tally, monday: Tally) -> 
 
   var search = Search(group, day, counts, monday)
   search.seat_everyone()
-  var best_score = search.seating.score, best = search.seating.cars()
+  var best_cost = search.cost(), best = search.seating.cars()
 
   sharers = search.sharers()
   attempts = if sharers.is_empty() { 0 } else { people_per_budget.ceil_div(sharers.size) }
@@ -107,11 +112,10 @@ pub fn choose_cars(group: Group, day: Weekday, counts: Tally, monday: Tally) -> 
     }
 
     for stage in Stage.all { search.improve(sharers, stage) }
-    if search.seating.score < best_score {
-      (best_score, best) = (search.seating.score, search.seating.cars())
-    }
+    if search.cost() < best_cost { (best_cost, best) = (search.cost(), search.seating.cars()) }
   }
 
+  // The search looks for the best plan with nobody out of turn, but only this makes sure of one.
   turns.take_turns(group, day, counts, best)
 }
 
@@ -153,6 +157,14 @@ fn partners_of(seating: Seating, id: PersonId) -> List<PersonId> {
 
 fn Search.carriers_of(self, rider: PersonId, way: Way) -> [PersonId] { @carriers[rider][Int(way)] }
 
+fn Search.cost(self) -> Cost {
+  claim never panics
+
+  score = @seating.score
+  out_of_turn = @seating.drivers_out_of_turn()
+  Cost { left_out: score.left_out, cars: score.cars, out_of_turn, score }
+}
+
 // Those without a car go first. The others then drive if there's no seat left for them, which falls
 // to those with the lowest standings, since they come next.
 fn Search.seat_everyone(edit self) {
@@ -177,8 +189,8 @@ fn Search.improve(edit self, sharers: [PersonId], stage: Stage) {
   claim @seating.is_complete(), @seating.was_complete()
   claim never panics except [Seating.count_car, Seating.count_ride]
 
+  var before = @cost()
   for round in 0..rounds_per_person * sharers.size {
-    before = @seating.score
     if stage is :finding_rides {
       waiting = sharers.filter(id => @may_yet_ride(id))
       if waiting.is_empty() { return }
@@ -187,7 +199,13 @@ fn Search.improve(edit self, sharers: [PersonId], stage: Stage) {
       @reseat(@pick_around(sharers[round % sharers.size]))
     }
 
-    if stage.accepts(before, @seating.score) { @seating.keep() } else { @seating.undo() }
+    after = @cost()
+    if stage.accepts(before, after) {
+      @seating.keep()
+      before = after
+    } else {
+      @seating.undo()
+    }
   }
 }
 

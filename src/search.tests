@@ -80,6 +80,15 @@ test "a small group gets the best plan there is" (seed: u32, size: FewPeople) {
   expect planned_cost(town) == lowest_cost(town)
 }
 
+test "a small group with like neighbors gets the best plan in which they take turns" (
+  seed: u32,
+  size: FewPeople,
+) {
+  var rng = random.new(seed), town = random_town(seed, size)
+  town.add_like_neighbors(edit rng)
+  expect planned_cost(town) == lowest_cost(town)
+}
+
 // The best plan for each of these needs two new drivers at once, though one could ride with the
 // other.
 test "towns that an earlier search got wrong" {

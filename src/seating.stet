@@ -8,6 +8,7 @@ import ./rules
 import ./tally { Tally }
 import ./travel { Place }
 import ./trips { Car, Stop, Way }
+import ./turns { in_place_of }
 
 part proofs/seating
 
@@ -75,6 +76,8 @@ pub type Seating {
   standings: List<Int>,
   rides_shared: List<Int>,
   net_given: List<Int>,
+  // For each person, the like neighbors who owe them a turn at driving.
+  turns_owed: List<List<PersonId>>,
   changes: List<Change> = [],
   // The halves as they were at the last `keep`.
   kept: ProofOnly<Halves>,
@@ -82,6 +85,10 @@ pub type Seating {
   claim Terms { group: @group, day: @day, morning: @morning }.are_the_workers(@workers)
   claim @halves.size == @group.people.size, @standings.size == @group.people.size
   claim @rides_shared.size == @group.people.size, @net_given.size == @group.people.size
+  claim @turns_owed.size == @group.people.size,
+    every ids in @turns_owed {
+      every id in ids { id < @group.people.size }
+    }
 
 pub spec fn Seating.terms(self) -> Terms { Terms { group: @group, day: @day, morning: @morning } }
 
@@ -159,6 +166,7 @@ pub fn Seating.new(group: Group, day: Weekday, morning: Tally, monday: Tally) ->
     standings: ids.map(id => morning.rows[id].standing(monday.rows[id])),
     rides_shared: ids.map(id => morning.rows[id].rides_shared()),
     net_given: ids.map(id => morning.rows[id].net_given()),
+    turns_owed: ids.map(her => ids.filter(him => turns.owes_a_turn(group, morning, him, her))),
   }
 }
 
@@ -324,6 +332,33 @@ fn Seating.deadline(self, id: PersonId, way: Way) -> Int {
 fn Seating.is_riders_turn(self, driver: PersonId, rider: PersonId) -> Bool {
   lead = @morning.rows[driver].balance() - @morning.rows[rider].balance()
   @has_car(rider) and lead > @group.people[driver].lead
+}
+
+// How many drivers `turns.take_turns` could swap with a passenger, in the plan as it is.
+pub fn Seating.drivers_out_of_turn(self) -> Int {
+  proved require @is_sound()
+  claim never panics
+
+  @workers.count(her => {
+    @is_driving(her) and @turns_owed[her].any(him => not @is_driving(him) and @could_swap(her, him))
+  })
+}
+
+// Whether everyone would be within their `lead` if this driver and this passenger swapped parts.
+fn Seating.could_swap(self, her: PersonId, him: PersonId) -> Bool {
+  proved require @is_sound(), @terms().works(her), him < @halves.size
+  claim never panics
+
+  for way in Way.all {
+    proof look_at(@terms(), @halves, him, way)
+    his_driver = @driver_of(him, way) else return false
+    if @is_riders_turn(in_place_of(his_driver, her, him), her) { return false }
+    for rider in @passengers_of(her, way) {
+      if @is_riders_turn(him, in_place_of(rider, her, him)) { return false }
+    }
+  }
+
+  true
 }
 
 // What it adds to stop for `rider` between two other stops. If `inner` is none, that one is work.
