@@ -158,6 +158,15 @@ that the check never rejects one.
 - Waiting and detours on one trip never take more than half of the time that someone would have had
   at home between two shifts.
 
+**Proved of taking turns.** src/turns.stet states the rule.
+
+- Nobody drives while a like neighbor who has taken three or four more rides is a passenger, unless
+  swapping their parts would break a `lead`. The swaps that make sure of that add no car and leave
+  nobody out. That the search before them gives up no car or ride for a turn is only tested.
+- Like neighbors who always have their cars, and start from an empty tally, are within two driving
+  days of each other after every day, until a `lead` prevents such a swap between them. This carries
+  from week to week, as long as they stay alike and each week starts from the last one's tally.
+
 **Proved of buying and paying.**
 
 - Rides bought and sold add up to the same number in every tally, and an earlier tally is refused if

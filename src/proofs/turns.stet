@@ -1,4 +1,4 @@
-// Why like neighbors can swap parts, and why the swapping ends.
+// Why like neighbors can swap parts, why the swapping ends, and why that keeps them close.
 part of turns
 
 pub spec fn drives(cars: [Car], id: Int) -> Bool {
@@ -155,4 +155,88 @@ proof fn nobody_drives_and_rides(group: Group, day: Weekday, cars: [Car], id: Pe
   claim not (drives(cars, id) and rides(cars, id))
 
   rules.has_one_stop(group, day, cars, :to_work, id)
+}
+
+pub spec fn are_like_car_owners(group: Group, a: Int, b: Int) -> Bool {
+  group.people.get(a) is some(one)
+    and group.people.get(b) is some(other)
+    and are_alike(one, other)
+    and every day: Weekday {
+      if one.works_on(day) { one.has_car_on(day) }
+    }
+}
+
+// Whether she drives while he rides, though he owes her a turn, because of someone's `lead`.
+pub spec fn lead_prevents_turn(
+  group: Group,
+  day: Weekday,
+  morning: Tally,
+  cars: [Car],
+  her: PersonId,
+  him: PersonId,
+) -> Bool {
+  drives(cars, her)
+    and rides(cars, him)
+    and is_owed_a_turn(group, morning, her, him)
+    and not leads_allow_swap(group, day, morning, cars, her, him)
+}
+
+// Whether the tally shows that `a` has driven this many more days than `b`, two at most either way.
+// Each such day gave `b` two more rides. An empty tally shows 0.
+pub spec fn shows_close_days(counts: Tally, a: Int, b: Int, days: Int) -> Bool {
+  counts.rows.get(a) is some(one)
+    and counts.rows.get(b) is some(other)
+    and other.taken - one.taken == 2 * days
+    and -2 <= days <= 2
+}
+
+pub proof fn day_keeps_them_close(
+  group: Group,
+  day: Weekday,
+  morning: Tally,
+  cars: [Car],
+  night: Tally,
+  a: PersonId,
+  b: PersonId,
+  days: Int,
+) {
+  require rules.keeps_every_rule(group, day, morning, cars), takes_turns(group, day, morning, cars)
+  require tally.counts_rides(morning, cars, night)
+  require are_like_car_owners(group, a, b), shows_close_days(morning, a, b, days)
+  require not lead_prevents_turn(group, day, morning, cars, a, b)
+  require not lead_prevents_turn(group, day, morning, cars, b, a)
+  claim shows_close_days(night, a, b, days + Int(drives(cars, a)) - Int(drives(cars, b)))
+
+  drives_or_takes_two_rides(group, day, morning, cars, a)
+  drives_or_takes_two_rides(group, day, morning, cars, b)
+}
+
+proof fn drives_or_takes_two_rides(
+  group: Group,
+  day: Weekday,
+  morning: Tally,
+  cars: [Car],
+  id: PersonId,
+) {
+  require rules.keeps_every_rule(group, day, morning, cars), id < group.people.size
+  require if group.people[id].works_on(day) { group.people[id].has_car_on(day) }
+  claim Int(drives(cars, id)) + Int(rides(cars, id)) == Int(group.people[id].works_on(day))
+  claim tally.rides_taken(cars, id) == 2 * Int(rides(cars, id))
+
+  trips_are_drives_or_rides(cars, id)
+  nobody_drives_and_rides(group, day, cars, id)
+  prove rules.trips_to_work(cars, id) == Int(group.people[id].works_on(day))
+}
+
+proof fn trips_are_drives_or_rides(cars: [Car], id: PersonId) {
+  require every car in cars { car.home.driver() == car.to_work.driver() }
+  decreases cars.size
+
+  spec driven = cars.count(car => car.to_work.driver() == id)
+  claim rules.trips_to_work(cars, id) + rules.trips_home(cars, id)
+    == 2 * driven + tally.rides_taken(cars, id)
+  claim rules.trips_to_work(cars, id) >= driven,
+    rides(cars, id) == (rules.trips_to_work(cars, id) > driven)
+
+  if cars.size > 0 { trips_are_drives_or_rides(cars[..cars.size - 1], id) }
 }

@@ -1,5 +1,5 @@
-// Why a group's hours alone decide whether everyone has time to get home, and why nobody who
-// declines to sell is paid.
+// Why a group's hours alone decide whether everyone has time to get home, why nobody who declines
+// to sell is paid, and why like neighbors drive about as often as each other.
 part of week
 
 spec fn Day.has_sound_times(self, group: Group) -> Bool {
@@ -101,4 +101,62 @@ proof fn decliners_only_buy(week: Week, group: Group, id: PersonId, at: Int) {
   claim week.days[at].tally.rows[id].bought >= week.opening.rows[id].bought
 
   if at > 0 { decliners_only_buy(week, group, id, at - 1) }
+}
+
+// How many more of these days `a` drives than `b`.
+pub spec fn extra_days(days: [Day], a: Int, b: Int) -> Int {
+  days.sum(day => Int(turns.drives(day.cars, a)) - Int(turns.drives(day.cars, b)))
+}
+
+pub spec fn Week.lead_prevents_turns(self, group: Group, a: PersonId, b: PersonId) -> Bool {
+  any day in @days {
+    turns.lead_prevents_turn(group, day.weekday, day.morning, day.cars, a, b)
+      or turns.lead_prevents_turn(group, day.weekday, day.morning, day.cars, b, a)
+  }
+}
+
+// Like neighbors who always have their cars stay within two driving days of each other. `earlier`
+// is how many more `a` drove in earlier weeks, and each week leaves what the next one requires.
+pub proof fn like_neighbors_stay_close(
+  week: Week,
+  group: Group,
+  a: PersonId,
+  b: PersonId,
+  earlier: Int,
+) {
+  require week.keeps_every_rule(group), turns.are_like_car_owners(group, a, b)
+  require turns.shows_close_days(week.opening, a, b, earlier)
+  require not week.lead_prevents_turns(group, a, b)
+  claim every at in 0..7 { -2 <= earlier + extra_days(week.days[..at + 1], a, b) <= 2 } by {
+    stay_close_until(week, group, a, b, earlier, at)
+  }
+
+  claim turns.shows_close_days(week.closing, a, b, earlier + extra_days(week.days, a, b))
+
+  stay_close_until(week, group, a, b, earlier, 6)
+}
+
+proof fn stay_close_until(
+  week: Week,
+  group: Group,
+  a: PersonId,
+  b: PersonId,
+  earlier: Int,
+  at: Int,
+) {
+  require week.keeps_every_rule(group), turns.are_like_car_owners(group, a, b)
+  require turns.shows_close_days(week.opening, a, b, earlier)
+  require not week.lead_prevents_turns(group, a, b), 0 <= at < 7
+  decreases at
+  claim turns.shows_close_days(
+    week.days[at].tally,
+    a,
+    b,
+    earlier + extra_days(week.days[..at + 1], a, b),
+  )
+
+  if at > 0 { stay_close_until(week, group, a, b, earlier, at - 1) }
+  day = week.days[at]
+  so_far = earlier + extra_days(week.days[..at], a, b)
+  turns.day_keeps_them_close(group, day.weekday, day.morning, day.cars, day.tally, a, b, so_far)
 }
