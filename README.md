@@ -221,13 +221,11 @@ that the check never rejects one.
 **Only tested:** reading and writing the files, and the printed text, which a script audits against
 the rules for 1,000 people. So is the quality of the plans, including that anyone shares a car or
 that someone without one gets a ride. For random groups of up to six, plans match the best that's
-found by trying every plan, including with like neighbors, and on each day of a week in which they pay for rides. For groups
-of up to 30, the score that guides the search matches a recount. Up to fifteen people on three
-shifts, who just fill three cars, all ride in whatever order they're listed. Up to nine neighbors with the same
-home, hours, cars, `owe` and `sell`, and no budget, who start from an empty tally, drive within two
-days of each other over four five-day weeks. The tests draw such groups, and slow/turns.py, which is
-run by hand, tries 684 of them. Those all have the default `lead` and the same seats every day, and
-REVIEWS.md has other groups for which it fails. Tallies are read with their headings in random
-capitals and spaces, and invisible characters are scattered through names, places and headings.
-Settling is also compared with buying one ride at a time, with and without people who
-decline to sell, and run on a debt of a billion rides.
+found by trying every plan, including with like neighbors, and on each day of a week in which they
+pay for rides. For groups of up to 30, the score that guides the search matches a recount. Up to
+fifteen people on three shifts, who just fill three cars, all ride in whatever order they're listed.
+A script times 500 people in coaches. slow/turns.py, which is run by hand, shows that the default
+`lead` doesn't upset the turns in 684 groups of like neighbors over four weeks, or in six more over
+a year. Tallies are read with their headings in random capitals and spaces, and invisible characters
+are scattered through names, places and headings. Settling is also compared with buying one ride at
+a time, with and without people who decline to sell, and run on a debt of a billion rides.
