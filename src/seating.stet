@@ -350,7 +350,6 @@ fn Seating.could_swap(self, her: PersonId, him: PersonId) -> Bool {
   claim never panics
 
   for way in Way.all {
-    proof look_at(@terms(), @halves, him, way)
     his_driver = @driver_of(him, way) else return false
     if @is_riders_turn(in_place_of(his_driver, her, him), her) { return false }
     for rider in @passengers_of(her, way) {

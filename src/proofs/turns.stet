@@ -55,7 +55,6 @@ proof fn swap_keeps_the_rules(
   claim rules.keeps_every_rule(group, day, morning, after),
     carry_the_same_people(group, before, after)
 
-  prove rules.trips_to_work(before, a) == 1, rules.trips_to_work(before, b) == 1
   prove every id in 0..group.people.size {
     rules.trips_to_work(after, id) == rules.trips_to_work(before, id)
       and rules.trips_home(after, id) == rules.trips_home(before, id)
@@ -224,8 +223,6 @@ proof fn drives_or_takes_two_rides(
   claim tally.rides_taken(cars, id) == 2 * Int(rides(cars, id))
 
   trips_are_drives_or_rides(cars, id)
-  nobody_drives_and_rides(group, day, cars, id)
-  prove rules.trips_to_work(cars, id) == Int(group.people[id].works_on(day))
 }
 
 proof fn trips_are_drives_or_rides(cars: [Car], id: PersonId) {
