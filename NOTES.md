@@ -1,7 +1,10 @@
 # Notes
 
 ## Open questions
-None.
+1. Should like neighbors catch up after a `lead` has stopped a swap? Today they don't, since they're
+   then six rides apart and go by standings. The default `lead` can do this. If two work Monday to
+   Thursday, with three passengers on Mondays, one gets most of the Mondays and reaches his `lead`
+   in the seventh week. They then drive 109 and 99 days in a year.
 
 ## Rules that must always hold
 1. If I'm driven to work, I have a ride home that day.
@@ -33,8 +36,10 @@ None.
 ## Other rules
 - Fewer cars win over even standings, until a driver is more than their `lead` limit ahead of a
   passenger who has a car that day.
-- Being alike goes by all seven days, including a car on a day off. A `detour`, `wait` or `lead` that's
-  left out is the same as its default.
+- Being alike goes by all seven days, including a car on a day off. A `detour`, `wait` or `lead`
+  that's left out is the same as its default.
+- Only a straight swap counts for taking turns. If that would break a `lead`, she may drive even
+  though moving other people too would have let him.
 - Someone without a car who can't be fitted in both ways gets no ride that day. The plan says so at
   its top, everyone else's week is still planned, and the exit code is 0.
 - Old rides never expire, so a group that wants a fresh start leaves the tally file out. That favors

@@ -61,9 +61,9 @@ with 141.
 An amount is digits, optionally with a point and one or two decimals.
 
 The invisible characters U+00AD, U+200B to U+200D, U+2060 and U+FEFF don't count when names, places
-or the tally's headings are compared. Repeats that result are refused, even in a tally that was saved
-earlier, and a name with nothing else is blank. Members' names are printed and saved as the group
-file spells them.
+or the tally's headings are compared. Repeats that result are refused, even in a tally that was
+saved earlier, and a name with nothing else is blank. Members' names are printed and saved as the
+group file spells them.
 
 ## The tally
 
@@ -124,11 +124,11 @@ So paying up during the week doesn't excuse anyone from their turn, and rides th
 earlier weeks only ever break a tie. Standings aren't printed or saved, and `lead` goes by the real
 balances after each day's settling.
 
-Two people are *alike* if they have the same home, hours, cars, `detour`, `wait` and `lead`, whatever
-their `owe`, `budget` and `sell`. If one starts a day having taken three or four fewer rides than the
-other, to date, she doesn't drive while he rides. This outranks even standings, and never adds a car
-or leaves anyone out. So like neighbors who always have their cars, and start from an empty tally,
-stay within two driving days of each other. It has two limits:
+Two people are *alike* if they have the same home, hours, cars, `detour`, `wait` and `lead`,
+whatever their `owe`, `budget` and `sell`. If one starts a day having taken three or four fewer
+rides than the other, to date, she doesn't drive while he rides. This outranks even standings, and
+never adds a car or leaves anyone out. So like neighbors who always have their cars, and start from
+an empty tally, stay within two driving days of each other. It has two limits:
 
 - She may still drive if swapping their parts that day would break anyone's `lead`.
 - Other pairs go by standings. Those include people who differ in any of those settings, and like
