@@ -137,8 +137,8 @@ an empty tally, stay within two driving days of each other. It has two limits:
 
 The search isn't exhaustive, so it can miss the best plan, and even a ride that was possible. The
 same files always give the same plan. A week takes a second or two for 200 people, and up to a
-minute for 1,000. 500 people in ten coaches take about 15 seconds. Memory grows with the square of
-the number of places, to 700 MB for 10,000.
+minute for 1,000, or two if they're all alike. 500 people in ten coaches take about 15 seconds.
+Memory grows with the square of the number of places, to 700 MB for 10,000.
 
 ## What's proved, checked and tested
 

@@ -34,6 +34,10 @@ data Cost { left_out: Int, cars: Int, out_of_turn: Int, score: Score }
 
 Cost is Ordered
 
+fn Cost.new(score: Score, out_of_turn: [PersonId]) -> Cost {
+  Cost { left_out: score.left_out, cars: score.cars, out_of_turn: out_of_turn.size, score }
+}
+
 fn Stage.accepts(self, before: Cost, after: Cost) -> Bool {
   match self {
     :saving_cars | :finding_rides => (after.left_out, after.cars) <= (before.left_out, before.cars)
@@ -160,9 +164,7 @@ fn Search.carriers_of(self, rider: PersonId, way: Way) -> [PersonId] { @carriers
 fn Search.cost(self) -> Cost {
   claim never panics
 
-  score = @seating.score
-  out_of_turn = @seating.drivers_out_of_turn()
-  Cost { left_out: score.left_out, cars: score.cars, out_of_turn, score }
+  Cost(@seating.score, @seating.drivers_out_of_turn(@seating.workers))
 }
 
 // Those without a car go first. The others then drive if there's no seat left for them, which falls
@@ -189,8 +191,9 @@ fn Search.improve(edit self, sharers: [PersonId], stage: Stage) {
   claim @seating.is_complete(), @seating.was_complete()
   claim never panics except [Seating.count_car, Seating.count_ride]
 
-  var before = @cost()
+  var out_of_turn = @seating.drivers_out_of_turn(@seating.workers)
   for round in 0..rounds_per_person * sharers.size {
+    before = Cost(@seating.score, out_of_turn)
     if stage is :finding_rides {
       waiting = sharers.filter(id => @may_yet_ride(id))
       if waiting.is_empty() { return }
@@ -199,10 +202,12 @@ fn Search.improve(edit self, sharers: [PersonId], stage: Stage) {
       @reseat(@pick_around(sharers[round % sharers.size]))
     }
 
-    after = @cost()
-    if stage.accepts(before, after) {
+    // Finding who's out of turn can be slow, and only the last stage goes by it.
+    now_out_of_turn: List<PersonId> =
+      if stage is :evening_out { @seating.drivers_out_of_turn(out_of_turn) } else { [] }
+    if stage.accepts(before, Cost(@seating.score, now_out_of_turn)) {
       @seating.keep()
-      before = after
+      out_of_turn = now_out_of_turn
     } else {
       @seating.undo()
     }

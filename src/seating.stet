@@ -65,6 +65,17 @@ fn Change.inverse(self) -> Change {
   }
 }
 
+// Whether it names only people in a group of this size.
+spec fn Change.is_among(self, size: Int) -> Bool {
+  match self {
+    :start_car(driver) | :park_car(driver) => driver < size
+    :board(rider, offer) | :alight(rider, offer) => max(rider, offer.driver) < size
+  }
+}
+
+// Someone who's owed a turn at driving, and the like neighbors who owe it.
+data TurnOwed { to: PersonId, by: List<PersonId> }
+
 pub type Seating {
   group: read Group,
   day: Weekday,
@@ -76,8 +87,7 @@ pub type Seating {
   standings: List<Int>,
   rides_shared: List<Int>,
   net_given: List<Int>,
-  // For each person, the like neighbors who owe them a turn at driving.
-  turns_owed: List<List<PersonId>>,
+  turns_owed: List<TurnOwed>,
   changes: List<Change> = [],
   // The halves as they were at the last `keep`.
   kept: ProofOnly<Halves>,
@@ -85,10 +95,10 @@ pub type Seating {
   claim Terms { group: @group, day: @day, morning: @morning }.are_the_workers(@workers)
   claim @halves.size == @group.people.size, @standings.size == @group.people.size
   claim @rides_shared.size == @group.people.size, @net_given.size == @group.people.size
-  claim @turns_owed.size == @group.people.size,
-    every ids in @turns_owed {
-      every id in ids { id < @group.people.size }
-    }
+  claim every change in @changes { change.is_among(@group.people.size) }
+  claim every turn in @turns_owed {
+    turn.to < @group.people.size and every id in turn.by { id < @group.people.size }
+  }
 
 pub spec fn Seating.terms(self) -> Terms { Terms { group: @group, day: @day, morning: @morning } }
 
@@ -166,8 +176,25 @@ pub fn Seating.new(group: Group, day: Weekday, morning: Tally, monday: Tally) ->
     standings: ids.map(id => morning.rows[id].standing(monday.rows[id])),
     rides_shared: ids.map(id => morning.rows[id].rides_shared()),
     net_given: ids.map(id => morning.rows[id].net_given()),
-    turns_owed: ids.map(her => ids.filter(him => turns.owes_a_turn(group, morning, him, her))),
+    turns_owed: turns_owed_among(group, morning, workers),
   }
+}
+
+fn turns_owed_among(group: Group, morning: Tally, ids: [PersonId]) -> List<TurnOwed> {
+  proved require group.people.size <= morning.rows.size, every id in ids { id < group.people.size }
+  claim every turn in result {
+    turn.to < group.people.size and every id in turn.by { id < group.people.size }
+  }
+
+  claim never panics
+
+  var owed = List<TurnOwed>()
+  for her in ids {
+    neighbors = ids.filter(him => turns.owes_a_turn(group, morning, him, her))
+    if not neighbors.is_empty() { owed.push(TurnOwed { to: her, by: neighbors }) }
+  }
+
+  owed
 }
 
 fn halves_of(group: Group, day: Weekday, id: PersonId) -> [Half; 2] {
@@ -334,21 +361,56 @@ fn Seating.is_riders_turn(self, driver: PersonId, rider: PersonId) -> Bool {
   @has_car(rider) and lead > @group.people[driver].lead
 }
 
-// How many drivers `turns.take_turns` could swap with a passenger, in the plan as it is.
-pub fn Seating.drivers_out_of_turn(self) -> Int {
+// The drivers whom `turns.take_turns` could swap with a passenger, in the plan as it is.
+// `suspects` has to include all who were out of turn at the last `keep`.
+pub fn Seating.drivers_out_of_turn(self, suspects: [PersonId]) -> List<PersonId> {
   proved require @is_sound()
   claim never panics
 
-  @workers.count(her => {
-    @is_driving(her) and @turns_owed[her].any(him => not @is_driving(him) and @could_swap(her, him))
+  if @turns_owed.is_empty() { return [] }
+
+  // There can be too many pairs to try in every round. If a driver was in turn at the last `keep`,
+  // and her car hasn't changed since, only a passenger who has moved can put her out of turn.
+  moved = @people_moved()
+  @turns_owed.filter_map(turn => {
+    her = turn.to
+    if not @is_driving(her) { return none }
+    is_out_of_turn = if moved.has(her) or suspects.has(her) {
+      turn.by.any(him => @could_swap(her, him))
+    } else {
+      moved.any(him => @could_swap(her, him) and turns.owes_a_turn(@group, @morning, him, her))
+    }
+
+    if is_out_of_turn { some(her) } else { none }
   })
 }
 
-// Whether everyone would be within their `lead` if this driver and this passenger swapped parts.
-fn Seating.could_swap(self, her: PersonId, him: PersonId) -> Bool {
-  proved require @is_sound(), @terms().works(her), him < @halves.size
+// Those whose seats or passengers may have changed since the last `keep`.
+fn Seating.people_moved(self) -> List<PersonId> {
+  claim every id in result { id < @group.people.size }
   claim never panics
 
+  var moved = List<PersonId>()
+  for change in @changes {
+    match change {
+      :start_car(driver) | :park_car(driver) => moved.extend([driver])
+      :board(rider, offer) | :alight(rider, offer) => moved.extend([rider, offer.driver])
+    }
+  }
+
+  moved.sort()
+  moved.dedup()
+  moved
+}
+
+// Whether he's a passenger, and nobody would pass their `lead` if he swapped parts with this driver.
+fn Seating.could_swap(self, her: PersonId, him: PersonId) -> Bool {
+  proved require @is_sound(), max(her, him) < @halves.size, @is_driving(her)
+  claim never panics
+
+  if @is_driving(him) { return false }
+
+  proof look_at(@terms(), @halves, her, :to_work)
   for way in Way.all {
     his_driver = @driver_of(him, way) else return false
     if @is_riders_turn(in_place_of(his_driver, her, him), her) { return false }

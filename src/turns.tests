@@ -1,4 +1,6 @@
+import random
 import ./group_file { read_group }
+import ./seating { Seating }
 import ./tally { Row }
 
 const ann = 0
@@ -15,12 +17,17 @@ fn neighbors(lines: [Str; 3]) -> Group {
   read_group(text)
 }
 
-// Each person's rides given and taken. Someone who has left makes up the totals.
+// Each person's rides given and taken.
 fn tally_of(group: Group, counts: [(Int, Int); 3]) -> Tally {
   rows = List.filled_by(3, id => {
     Row { name: group.people[id].name, given: counts[id].0, taken: counts[id].1 }
   })
 
+  with_totals_made_up(group, rows)
+}
+
+// Adds someone who has left, so that the totals match.
+fn with_totals_made_up(group: Group, rows: [Row]) -> Tally {
   zed = Row { name: "Zed", given: rows.sum(row => row.taken), taken: rows.sum(row => row.given) }
   Tally.resume(group, rows + [zed])
 }
@@ -78,4 +85,45 @@ test "so can the new driver's `lead` over another passenger" {
   (taken, driver) = each((26, bob), (27, ann))
   car: List<PersonId> = [ann, bob, cy]
   expect drivers(neighbors(["", "", ""]), [(0, 0), (8, 4), (0, taken)], [(car, car)]) == [driver]
+}
+
+// Has someone ride with any drivers who have a seat, or else drive.
+fn seat_anywhere(edit plan: Seating, id: PersonId, edit rng: random.Rng) {
+  there = plan.workers.filter_map(driver => plan.offer(driver, id, :to_work))
+  back = plan.workers.filter_map(driver => plan.offer(driver, id, :home))
+  if rng.choice(there) is some(first) and rng.choice(back) is some(second) {
+    plan.ride(id, first, second)
+  } else {
+    plan.drive(id)
+  }
+}
+
+test "the search knows who's out of turn as people are reseated and rounds are undone" (seed: u32) {
+  var rng = random.new(seed), text = "travel Elm work 20\n", rows = List<Row>()
+  for id in 0..16 {
+    text.add("person P{id}\nhome Elm\nhours mon 9:00-17:00\ncar mon 3\nlead {2 + id % 2}\n")
+    rows.push(Row { name: "P{id}", given: rng.below(8), taken: rng.below(6) })
+  }
+
+  group = read_group(text)
+  morning = with_totals_made_up(group, rows)
+  var plan = Seating(group, :mon, morning, monday: morning)
+  for id in 0..16 { seat_anywhere(edit plan, id, edit rng) }
+  plan.keep()
+
+  for _ in 0..50 {
+    suspects = plan.drivers_out_of_turn(plan.workers)
+    var freed = List<PersonId>()
+    plan.unseat(rng.below(16), edit freed)
+    for id in freed { seat_anywhere(edit plan, id, edit rng) }
+
+    cars = plan.cars()
+    passengers = plan.workers.filter(id => not plan.is_driving(id))
+    expect plan.drivers_out_of_turn(suspects)
+      == cars.map(car => car.to_work.driver()).filter(her => {
+        passengers.any(him => needs_swap(group, :mon, morning, cars, her, him))
+      })
+
+    if rng.below(2) == 0 { plan.keep() } else { plan.undo() }
+  }
 }
