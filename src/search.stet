@@ -203,8 +203,12 @@ fn Search.improve(edit self, sharers: [PersonId], stage: Stage) {
     }
 
     // Finding who's out of turn can be slow, and only the last stage goes by it.
-    now_out_of_turn: List<PersonId> =
-      if stage is :evening_out { @seating.drivers_out_of_turn(out_of_turn) } else { [] }
+    now_out_of_turn: List<PersonId> = if stage is :evening_out {
+      @seating.drivers_out_of_turn(out_of_turn)
+    } else {
+      []
+    }
+
     if stage.accepts(before, Cost(@seating.score, now_out_of_turn)) {
       @seating.keep()
       out_of_turn = now_out_of_turn

@@ -403,7 +403,8 @@ fn Seating.people_moved(self) -> List<PersonId> {
   moved
 }
 
-// Whether he's a passenger, and nobody would pass their `lead` if he swapped parts with this driver.
+// Whether he's a passenger, and nobody would pass their `lead` if he swapped parts with this
+// driver.
 fn Seating.could_swap(self, her: PersonId, him: PersonId) -> Bool {
   proved require @is_sound(), max(her, him) < @halves.size, @is_driving(her)
   claim never panics
