@@ -99,7 +99,8 @@ then served in the tally's order, and the rest go on owing more than their `owe`
 sells is ahead again.
 
 The printed tally gains a `Bought/sold` column, with the counts to date. With a `fare`, the plan
-ends with this week's payments, in which nobody both pays and is paid:
+ends with this week's payments, in which nobody both pays and is paid. A `fare` by itself changes no
+trip.
 
     Payments, at 2.50 a ride
       Bob pays Ann 12.50 for 5 rides
@@ -134,6 +135,11 @@ an empty tally, stay within two driving days of each other. It has two limits:
 - Other pairs go by standings. Those include people who differ in any of those settings, and like
   neighbors who are five or more rides apart, such as a newcomer and an old hand, or two whom a
   `lead` has kept from swapping.
+
+The default `lead` is low enough to cause that. Say that two like neighbors work Monday to Thursday,
+with five-seat cars, and three passengers join them on Mondays. One of them gets most of the Mondays
+and reaches his `lead` in the seventh week, and in a year they drive 109 and 99 days. Raising both
+neighbors' `lead` beforehand avoids it. With `lead 1000` they drive 105 and 103.
 
 The search isn't exhaustive, so it can miss the best plan, and even a ride that was possible. The
 same files always give the same plan. A week takes a second or two for 200 people, and up to a
