@@ -7,7 +7,8 @@ import ./clock { Weekday }
 import ./group { Group, PersonId }
 import ./lineup { Terms, has_no_repeats }
 import ./rules
-import ./seating { Offer, Score, Seating }
+import ./score { Counts, Score, Scoreboard }
+import ./seating { Offer, Seating }
 import ./tally { Tally }
 import ./trips { Car, Way }
 import ./turns
@@ -29,18 +30,9 @@ const max_car_load = 9
 // those who are still left out.
 type Stage = saving_cars | finding_rides | evening_out
 
-// Lower is better. Taking turns comes after rides and cars, and before the rest of the score.
-data Cost { left_out: Int, cars: Int, out_of_turn: Int, score: Score }
-
-Cost is Ordered
-
-fn Cost.new(score: Score, out_of_turn: [PersonId]) -> Cost {
-  Cost { left_out: score.left_out, cars: score.cars, out_of_turn: out_of_turn.size, score }
-}
-
-fn Stage.accepts(self, before: Cost, after: Cost) -> Bool {
+fn Stage.accepts(self, before: Score, after: Score) -> Bool {
   match self {
-    :saving_cars | :finding_rides => (after.left_out, after.cars) <= (before.left_out, before.cars)
+    :saving_cars | :finding_rides => after.headcount <= before.headcount
     :evening_out => after <= before
   }
 }
@@ -97,13 +89,13 @@ pub fn choose_cars(group: Group, day: Weekday, counts: Tally, monday: Tally) -> 
   claim rules.keeps_every_rule(group, day, counts, result)
   claim turns.takes_turns(group, day, counts, result)
 
-  // Those two keep the running sums of the score, which aren't proved to fit in 64 bits.
-  claim never panics except [Seating.count_car, Seating.count_ride]
+  // Those three keep the running sums of the score, which aren't proved to fit in 64 bits.
+  claim never panics except [Scoreboard.count_car, Scoreboard.count_ride, score.shift]
   claim terminates
 
   var search = Search(group, day, counts, monday)
   search.seat_everyone()
-  var best_cost = search.cost(), best = search.seating.cars()
+  var best_score = search.score(), best = search.seating.cars()
 
   sharers = search.sharers()
   attempts = if sharers.is_empty() { 0 } else { people_per_budget.ceil_div(sharers.size) }
@@ -116,7 +108,7 @@ pub fn choose_cars(group: Group, day: Weekday, counts: Tally, monday: Tally) -> 
     }
 
     for stage in Stage.all { search.improve(sharers, stage) }
-    if search.cost() < best_cost { (best_cost, best) = (search.cost(), search.seating.cars()) }
+    if search.score() < best_score { (best_score, best) = (search.score(), search.seating.cars()) }
   }
 
   // The search looks for the best plan with nobody out of turn, but only this makes sure of one.
@@ -161,19 +153,21 @@ fn partners_of(seating: Seating, id: PersonId) -> List<PersonId> {
 
 fn Search.carriers_of(self, rider: PersonId, way: Way) -> [PersonId] { @carriers[rider][Int(way)] }
 
-fn Search.cost(self) -> Cost {
+fn Search.score(self) -> Score {
   claim never panics
 
-  Cost(@seating.score, @seating.drivers_out_of_turn(@seating.workers))
+  @seating.scoreboard.score(@seating.drivers_out_of_turn(@seating.workers).size)
 }
 
 // Those without a car go first. The others then drive if there's no seat left for them, which falls
 // to those with the lowest standings, since they come next.
 fn Search.seat_everyone(edit self) {
   claim @seating.is_complete(), @seating.was_complete()
-  claim never panics except [Seating.count_car, Seating.count_ride]
+  claim never panics except [Scoreboard.count_car, Scoreboard.count_ride, score.shift]
 
-  @seat_each(@seating.workers.sorted_by(id => (@seating.has_car(id), @seating.standing(id))))
+  @seat_each(
+    @seating.workers.sorted_by(id => (@seating.has_car(id), @seating.counts_of(id).standing))
+  )
   @seating.keep()
 }
 
@@ -189,11 +183,11 @@ fn Search.improve(edit self, sharers: [PersonId], stage: Stage) {
   proved require @all_have_partners(sharers)
   proved require @seating.is_complete(), @seating.was_complete()
   claim @seating.is_complete(), @seating.was_complete()
-  claim never panics except [Seating.count_car, Seating.count_ride]
+  claim never panics except [Scoreboard.count_car, Scoreboard.count_ride, score.shift]
 
   var out_of_turn = @seating.drivers_out_of_turn(@seating.workers)
   for round in 0..rounds_per_person * sharers.size {
-    before = Cost(@seating.score, out_of_turn)
+    before = @seating.scoreboard.score(out_of_turn.size)
     if stage is :finding_rides {
       waiting = sharers.filter(id => @may_yet_ride(id))
       if waiting.is_empty() { return }
@@ -209,7 +203,7 @@ fn Search.improve(edit self, sharers: [PersonId], stage: Stage) {
       []
     }
 
-    if stage.accepts(before, Cost(@seating.score, now_out_of_turn)) {
+    if stage.accepts(before, @seating.scoreboard.score(now_out_of_turn.size)) {
       @seating.keep()
       out_of_turn = now_out_of_turn
     } else {
@@ -227,7 +221,7 @@ fn Search.may_yet_ride(self, id: PersonId) -> Bool {
 fn Search.push_in(edit self, take waiting: List<PersonId>) {
   proved require waiting.size > 0, @seating.terms().all_work(waiting), @seating.is_complete()
   claim @seating.is_complete(), @seating.was_complete() == old @seating.was_complete()
-  claim never panics except [Seating.count_car, Seating.count_ride]
+  claim never panics except [Scoreboard.count_car, Scoreboard.count_ride, score.shift]
 
   @rng.shuffle(edit waiting)
   var freed = List<PersonId>()
@@ -247,7 +241,7 @@ fn Search.push_in(edit self, take waiting: List<PersonId>) {
 fn Search.make_room(edit self, rider: PersonId, way: Way, edit freed: List<PersonId>) {
   proved require @seating.terms().works(rider), @seating.is_waiting_for(freed)
   claim @seating.is_waiting_for(freed), @seating.was_complete() == old @seating.was_complete()
-  claim never panics except [Seating.count_car, Seating.count_ride]
+  claim never panics except [Scoreboard.count_car, Scoreboard.count_ride, score.shift]
 
   driver = @rng.choice(@carriers[rider][Int(way)]) else return
   while @seating.offer(driver, rider, way) is none {
@@ -298,7 +292,7 @@ fn Search.spare_coaches(edit self, edit picked: List<PersonId>) {
 fn Search.reseat(edit self, picked: [PersonId]) {
   proved require @seating.terms().all_work(picked), has_no_repeats(picked), @seating.is_complete()
   claim @seating.is_complete(), @seating.was_complete() == old @seating.was_complete()
-  claim never panics except [Seating.count_car, Seating.count_ride]
+  claim never panics except [Scoreboard.count_car, Scoreboard.count_ride, score.shift]
 
   var freed = picked.filter(id => not @seating.is_seated(id)), cars_parked = 0
   for at, id in picked {
@@ -321,7 +315,7 @@ fn Search.reseat(edit self, picked: [PersonId]) {
 fn Search.start_cars(edit self, ids: [PersonId], count: Size) {
   proved require @seating.is_waiting_for(ids)
   claim @seating.is_complete_but_for(ids)
-  claim never panics except [Seating.count_car, Seating.count_ride]
+  claim never panics except [Scoreboard.count_car, Scoreboard.count_ride, score.shift]
 
   var started = 0
   for at, id in ids {
@@ -338,7 +332,7 @@ fn Search.start_cars(edit self, ids: [PersonId], count: Size) {
 fn Search.seat_each(edit self, ids: [PersonId]) {
   proved require @seating.terms().all_work(ids), @seating.is_complete_but_for(ids)
   claim @seating.is_complete()
-  claim never panics except [Seating.count_car, Seating.count_ride]
+  claim never panics except [Scoreboard.count_car, Scoreboard.count_ride, score.shift]
 
   for at, id in ids {
     invariant @seating.is_complete_but_for(ids[at..])
@@ -355,7 +349,7 @@ fn Search.seat(edit self, id: PersonId) {
     if (old @seating).has_seat(other) { @seating.has_seat(other) }
   }
 
-  claim never panics except [Seating.count_car, Seating.count_ride]
+  claim never panics except [Scoreboard.count_car, Scoreboard.count_ride, score.shift]
 
   if @seating.is_seated(id) { return }
   if not @seating.has_car(id) { @recruit_drivers(id) }
@@ -389,8 +383,7 @@ fn Search.best_offer(edit self, rider: PersonId, way: Way) -> Offer? {
 
 // The seat with the lowest rank is preferred. This is none if any seat will do.
 fn Search.rank(self, driver: PersonId, added_minutes: Int) -> (Int, Int, Int, Int)? {
-  (standing, rides) = (@seating.standing(driver), @seating.rides_shared_by(driver))
-  net_given = @seating.net_given_by(driver)
+  Counts { standing, rides_shared: rides, net_given } = @seating.counts_of(driver)
   match @preference {
     :furthest_behind => (standing, rides, net_given, added_minutes)
     :shortest_detour => (added_minutes, standing, rides, net_given)
@@ -407,7 +400,7 @@ fn Search.recruit_drivers(edit self, rider: PersonId) {
   }
 
   claim not @seating.has_seat(rider)
-  claim never panics except [Seating.count_car, Seating.count_ride]
+  claim never panics except [Scoreboard.count_car, Scoreboard.count_ride, score.shift]
 
   if Way.all.any(way => not @has_offer(rider, way) and @idle_carriers(rider, way).is_empty()) {
     return
@@ -431,7 +424,7 @@ fn Search.recruit_driver(edit self, rider: PersonId, way: Way) {
     if (old @seating).has_seat(id) { @seating.has_seat(id) }
   }
 
-  claim never panics except [Seating.count_car, Seating.count_ride]
+  claim never panics except [Scoreboard.count_car, Scoreboard.count_ride, score.shift]
 
   if @has_offer(rider, way) { return }
 

@@ -155,15 +155,15 @@ test "the score stays true as people are reseated and rounds are undone" (
   for id in search.sharers() {
     search.reseat(search.pick_around(id))
     if rng.below(2) == 0 { search.seating.keep() } else { search.seating.undo() }
-    score = search.seating.score
+    Score { headcount, unevenness, minutes, .. } = search.score()
     expect cost_of(group, :mon, town, search.seating.cars())
       == (
-        score.left_out,
-        score.cars,
-        squares + score.unevenness,
-        shared_squares + score.uneven_sharing,
-        net_squares + score.uneven_giving,
-        score.minutes,
+        headcount.left_out,
+        headcount.cars,
+        squares + unevenness.standing,
+        shared_squares + unevenness.rides_shared,
+        net_squares + unevenness.net_given,
+        minutes,
       )
   }
 }

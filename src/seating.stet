@@ -1,32 +1,17 @@
-// A day's plan while it's being worked out: who sits where, and how good that is. It only offers
-// seats that keep the rules, and every change can be undone, so a search can try things cheaply.
+// A day's plan while it's being worked out: who sits where. It only offers seats that keep the
+// rules, and every change can be undone, so a search can try things cheaply.
 import ./breaks { Leeway }
 import ./clock { Time, Weekday }
 import ./group { Group, PersonId }
 import ./lineup { Terms, has_no_repeats, with_stop }
 import ./rules
+import ./score { Counts, Scoreboard }
 import ./tally { Tally }
 import ./travel { Place }
 import ./trips { Car, Stop, Way }
 import ./turns { in_place_of }
 
 part proofs/seating
-
-// Lower is better, and each field only breaks a tie in those before it.
-pub data Score {
-  left_out: Int,
-  cars: Int = 0,
-  // How much the day adds to the sum of everyone's squared standing.
-  unevenness: Int = 0,
-  // The same for the rides that each has shared. Driving alone changes no standing, so without this
-  // it could fall to the same person every day.
-  uneven_sharing: Int = 0,
-  // The same for given - taken, which still shows the rides that have been paid for.
-  uneven_giving: Int = 0,
-  minutes: Int = 0,
-}
-
-pub Score is Ordered
 
 // A place in a driver's car, which would be stop number `at` on one of their trips.
 pub data Offer { way: Way, driver: PersonId, at: Size, added_minutes: Int }
@@ -81,20 +66,16 @@ pub type Seating {
   day: Weekday,
   morning: read Tally,
   pub readonly workers: List<PersonId>,
-  pub readonly score: Score,
-  // These four have an item for each person. The counts include the rides that are planned so far.
+  pub readonly scoreboard: Scoreboard,
+  // This has an item for each person.
   halves: List<[Half; 2]>,
-  standings: List<Int>,
-  rides_shared: List<Int>,
-  net_given: List<Int>,
   turns_owed: List<TurnOwed>,
   changes: List<Change> = [],
   // The halves as they were at the last `keep`.
   kept: ProofOnly<Halves>,
 }
   claim Terms { group: @group, day: @day, morning: @morning }.are_the_workers(@workers)
-  claim @halves.size == @group.people.size, @standings.size == @group.people.size
-  claim @rides_shared.size == @group.people.size, @net_given.size == @group.people.size
+  claim @halves.size == @group.people.size, @scoreboard.counts.size == @group.people.size
   claim every change in @changes { change.is_among(@group.people.size) }
   claim every turn in @turns_owed {
     turn.to < @group.people.size and every id in turn.by { id < @group.people.size }
@@ -165,17 +146,15 @@ pub fn Seating.new(group: Group, day: Weekday, morning: Tally, monday: Tally) ->
   ids = List.filled_by(group.people.size, id => PersonId(id))
   workers = ids.filter(id => group.people[id].works_on(day))
   halves = ids.map(id => halves_of(group, day, id))
+  counts = ids.map(id => Counts.of(morning.rows[id], monday.rows[id]))
   Seating {
     group,
     day,
     morning,
     workers,
-    score: Score { left_out: workers.size },
+    scoreboard: Scoreboard(workers.size, counts),
     kept: proof_only(halves),
     halves,
-    standings: ids.map(id => morning.rows[id].standing(monday.rows[id])),
-    rides_shared: ids.map(id => morning.rows[id].rides_shared()),
-    net_given: ids.map(id => morning.rows[id].net_given()),
     turns_owed: turns_owed_among(group, morning, workers),
   }
 }
@@ -236,11 +215,7 @@ pub fn Seating.load(self, id: PersonId) -> Size {
 
 pub fn Seating.has_car(self, id: PersonId) -> Bool { @group.people[id].has_car_on(@day) }
 
-pub fn Seating.standing(self, id: PersonId) -> Int { @standings[id] }
-
-pub fn Seating.rides_shared_by(self, id: PersonId) -> Int { @rides_shared[id] }
-
-pub fn Seating.net_given_by(self, id: PersonId) -> Int { @net_given[id] }
+pub fn Seating.counts_of(self, id: PersonId) -> Counts { @scoreboard.counts[id] }
 
 // Whether `driver` could take `rider` this way in an otherwise empty car.
 pub fn Seating.could_carry(self, driver: PersonId, rider: PersonId, way: Way) -> Bool {
@@ -451,7 +426,7 @@ pub fn Seating.drive(edit self, driver: PersonId) {
   claim @is_sound()
   claim every id: PersonId { @has_seat(id) == (id == driver or (old self).has_seat(id)) }
   claim @is_as_open_as(old self)
-  claim never panics except [Seating.count_car, Seating.count_ride]
+  claim never panics except [Scoreboard.count_car, Scoreboard.count_ride, score.shift]
 
   @make(:start_car(driver))
 }
@@ -462,7 +437,7 @@ pub fn Seating.ride(edit self, rider: PersonId, there: Offer, back: Offer) {
   proved require @is_sound(), @terms().works(rider), @is_open(there, rider), @is_open(back, rider)
   claim @is_sound()
   claim every id: PersonId { @has_seat(id) == (id == rider or (old self).has_seat(id)) }
-  claim never panics except [Seating.count_car, Seating.count_ride]
+  claim never panics except [Scoreboard.count_car, Scoreboard.count_ride, score.shift]
 
   proof {
     look_at(@terms(), @halves, there.driver, :to_work)
@@ -478,7 +453,7 @@ pub fn Seating.unseat(edit self, id: PersonId, edit freed: List<PersonId>) {
   require @is_seated(id)
   proved require @is_sound(), @is_waiting_for(freed)
   claim @is_sound(), @is_waiting_for(freed), freed.has(id)
-  claim never panics except [Seating.count_car, Seating.count_ride]
+  claim never panics except [Scoreboard.count_car, Scoreboard.count_ride, score.shift]
 
   if @is_driving(id) {
     @empty_trip(id, :to_work, edit freed)
@@ -523,7 +498,7 @@ pub fn Seating.cancel_rides(edit self, rider: PersonId) {
     }
   }
 
-  claim never panics except [Seating.count_car, Seating.count_ride]
+  claim never panics except [Scoreboard.count_car, Scoreboard.count_ride, score.shift]
 
   @make(:alight(rider, @seat_held(rider, :to_work)))
   @make(:alight(rider, @seat_held(rider, :home)))
@@ -556,7 +531,7 @@ pub fn Seating.keep(edit self) {
 pub fn Seating.undo(edit self) {
   proved require @is_sound()
   claim @is_sound(), @halves == @kept
-  claim never panics except [Seating.count_car, Seating.count_ride]
+  claim never panics except [Scoreboard.count_car, Scoreboard.count_ride, score.shift]
 
   while @changes.pop() is some(change) {
     invariant rewinds_to(@halves, @changes, @kept)
@@ -571,7 +546,7 @@ fn Seating.make(edit self, change: Change) {
   claim is_consistent(@terms(), @halves), rewinds_to(@halves, @changes, @kept)
   claim is_step(old @halves, change, @halves)
   claim if change is :start_car(_) | :alight(_, _) { @is_as_open_as(old self) }
-  claim never panics except [Seating.count_car, Seating.count_ride]
+  claim never panics except [Scoreboard.count_car, Scoreboard.count_ride, score.shift]
 
   @apply(change)
   proof if change is :start_car(_) | :alight(_, _) {
@@ -586,7 +561,7 @@ fn Seating.make(edit self, change: Change) {
 fn Seating.apply(edit self, change: Change) {
   proved require can_apply(@halves, change)
   claim is_step(old @halves, change, @halves)
-  claim never panics except [Seating.count_car, Seating.count_ride]
+  claim never panics except [Scoreboard.count_car, Scoreboard.count_ride, score.shift]
 
   match change {
     :start_car(driver) => {
@@ -595,7 +570,7 @@ fn Seating.apply(edit self, change: Change) {
         @half(driver, way).riders.push(driver)
       }
 
-      @count_car(driver, 1)
+      @scoreboard.count_car(@minutes_alone(driver), 1)
     }
     :park_car(driver) => {
       for way in Way.all {
@@ -603,51 +578,27 @@ fn Seating.apply(edit self, change: Change) {
         @half(driver, way).riders.clear()
       }
 
-      @count_car(driver, -1)
+      @scoreboard.count_car(@minutes_alone(driver), -1)
     }
     :board(rider, offer) => {
       @half(rider, offer.way).driver = offer.driver
       @half(offer.driver, offer.way).riders.insert(offer.at, rider)
-      @count_ride(rider, offer, 1)
+      @half(offer.driver, offer.way).detour += offer.added_minutes
+      @scoreboard.count_ride(offer.driver, rider, offer.way, offer.added_minutes, 1)
     }
     :alight(rider, offer) => {
       @half(rider, offer.way).driver = none
       _ = @half(offer.driver, offer.way).riders.remove(offer.at)
-      @count_ride(rider, offer, -1)
+      @half(offer.driver, offer.way).detour -= offer.added_minutes
+      @scoreboard.count_ride(offer.driver, rider, offer.way, offer.added_minutes, -1)
     }
   }
 }
 
-// In these two, `sign` is 1 for something that's added to the plan, and -1 for something taken out.
-fn Seating.count_car(edit self, driver: PersonId, sign: Int) {
-  proved require driver < @group.people.size
-  claim never panics except [Seating.count_car]
-
+// How long it takes someone to drive straight to work and back.
+fn Seating.minutes_alone(self, driver: PersonId) -> Int {
   home = @group.people[driver].home
-  @score.left_out -= sign
-  @score.cars += sign
-  @score.minutes += sign * (@leg(:to_work, home, travel.work) + @leg(:home, home, travel.work))
-}
-
-fn Seating.count_ride(edit self, rider: PersonId, offer: Offer, sign: Int) {
-  proved require max(rider, offer.driver) < min(@halves.size, @standings.size)
-
-  if offer.way is :to_work { @score.left_out -= sign }
-  @half(offer.driver, offer.way).detour += sign * offer.added_minutes
-  @score.minutes += sign * offer.added_minutes
-
-  // This is the change in the sum of the two squares, which could themselves overflow.
-  @score.unevenness += 2 * sign * (@standings[offer.driver] - @standings[rider]) + 2
-  @standings[offer.driver] += sign
-  @standings[rider] -= sign
-
-  @score.uneven_sharing += 2 * sign * (@rides_shared[offer.driver] + @rides_shared[rider]) + 2
-  @rides_shared[offer.driver] += sign
-  @rides_shared[rider] += sign
-
-  @score.uneven_giving += 2 * sign * (@net_given[offer.driver] - @net_given[rider]) + 2
-  @net_given[offer.driver] += sign
-  @net_given[rider] -= sign
+  @leg(:to_work, home, travel.work) + @leg(:home, home, travel.work)
 }
 
 pub fn Seating.cars(self) -> List<Car> {

@@ -1,4 +1,5 @@
 import ./group_file { read_group }
+import ./score { Headcount, Score }
 
 // Ann passes Oak and then Ash. Di lives off that road, and Ed leaves work too late for the others.
 const along_a_road = """
@@ -33,6 +34,9 @@ const cy = 2
 const di = 3
 const ed = 4
 
+// None of these people are alike, so nobody is ever out of turn.
+fn Seating.score(self) -> Score { @scoreboard.score(drivers_out_of_turn: 0) }
+
 fn Seating.ride_with(edit self, rider: PersonId, driver: PersonId) {
   there = @offer(driver, rider, :to_work) else panic("there's a seat to work")
   back = @offer(driver, rider, :home) else panic("there's a seat home")
@@ -58,12 +62,10 @@ test "stops go where they add least, until the car is full" {
   seating.ride_with(di, ann)
   seating.ride_with(bob, ann)
   expect seating.cars()[0].home.stops.map(stop => stop.person) == [ann, bob, di]
-  expect seating.score == Score {
-    left_out: 2,
-    cars: 1,
-    unevenness: 24,
-    uneven_sharing: 24,
-    uneven_giving: 24,
+  expect seating.score() == Score {
+    headcount: Headcount { left_out: 2, cars: 1 },
+    drivers_out_of_turn: 0,
+    unevenness: Counts { standing: 24, rides_shared: 24, net_given: 24 },
     minutes: 52,
   }
 
@@ -78,13 +80,19 @@ test "unseating a driver frees their passengers, and undo puts them back" {
   seating.ride_with(di, ann)
   seating.ride_with(bob, ann)
   seating.keep()
-  (cars, score) = (seating.cars(), seating.score)
+  (cars, kept_score) = (seating.cars(), seating.score())
 
   seating.unseat(ann, edit freed)
-  expect freed == [bob, di, ann] and seating.score == Score { left_out: 5 }
+  expect freed == [bob, di, ann]
+  expect seating.score() == Score {
+    headcount: Headcount { left_out: 5 },
+    drivers_out_of_turn: 0,
+    unevenness: Counts {},
+    minutes: 0,
+  }
 
   seating.drive(bob)
   seating.ride_with(cy, bob)
   seating.undo()
-  expect seating.cars() == cars and seating.score == score
+  expect seating.cars() == cars and seating.score() == kept_score
 }

@@ -110,14 +110,18 @@ spec fn can_apply(halves: Halves, change: Change) -> Bool {
       and rider != offer.driver
       and halves[rider][Int(offer.way)].driver is none
       and 1 <= offer.at <= halves[offer.driver][Int(offer.way)].riders.size
+      and fits_an_int(halves[offer.driver][Int(offer.way)].detour + offer.added_minutes)
     :alight(rider, offer) => rider < halves.size
       and offer.driver < halves.size
       and rider != offer.driver
       and halves[rider][Int(offer.way)].driver == offer.driver
       and offer.at >= 1
       and halves[offer.driver][Int(offer.way)].riders.get(offer.at) == rider
+      and fits_an_int(halves[offer.driver][Int(offer.way)].detour - offer.added_minutes)
   }
 }
+
+spec fn fits_an_int(minutes: Int) -> Bool { Int.min_value() <= minutes <= Int.max_value() }
 
 spec fn is_allowed(terms: Terms, halves: Halves, change: Change) -> Bool {
   can_apply(halves, change) and match change {
