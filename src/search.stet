@@ -1,13 +1,16 @@
 // Chooses one day's drivers, passengers and pickup order.
 //
 // It seats everyone once, and then keeps unseating a few people who could share and seating them
-// again in another order. A round that makes the plan worse is undone.
+// again in another order. A round that makes the plan worse is undone. There are three stages,
+// which save cars, find rides for those who are still left out, and then even out the driving, with
+// like neighbors taking turns. Last of all, any like neighbors who are still out of turn swap
+// parts.
 import random
 import ./clock { Weekday }
 import ./group { Group, PersonId }
 import ./lineup { Terms, has_no_repeats }
 import ./rules
-import ./score { Counts, Score, Scoreboard }
+import ./score { Counts, Headcount, Score, Scoreboard }
 import ./seating { Offer, Seating }
 import ./tally { Tally }
 import ./trips { Car, Way }
@@ -24,18 +27,6 @@ const max_picked = 7
 
 // A vehicle with more people in it than this is a coach, whose driver is picked less often.
 const max_car_load = 9
-
-// While it's saving cars, the search lets the tally and the minutes get worse, since the way to a
-// plan with one car fewer often leads through less even ones. The same goes for finding rides for
-// those who are still left out.
-type Stage = saving_cars | finding_rides | evening_out
-
-fn Stage.accepts(self, before: Score, after: Score) -> Bool {
-  match self {
-    :saving_cars | :finding_rides => after.headcount <= before.headcount
-    :evening_out => after <= before
-  }
-}
 
 // How a round chooses among the seats that someone is offered.
 type Preference = furthest_behind | shortest_detour | any_seat
@@ -107,7 +98,9 @@ pub fn choose_cars(group: Group, day: Weekday, counts: Tally, monday: Tally) -> 
       search.seating.keep()
     }
 
-    for stage in Stage.all { search.improve(sharers, stage) }
+    search.save_cars(sharers)
+    search.find_rides(sharers)
+    search.even_out(sharers)
     if search.score() < best_score { (best_score, best) = (search.score(), search.seating.cars()) }
   }
 
@@ -179,7 +172,47 @@ fn Search.sharers(self) -> List<PersonId> {
   @seating.workers.filter(id => not @partners[id].is_empty())
 }
 
-fn Search.improve(edit self, sharers: [PersonId], stage: Stage) {
+fn Search.save_cars(edit self, sharers: [PersonId]) {
+  proved require @all_have_partners(sharers)
+  proved require @seating.is_complete(), @seating.was_complete()
+  claim @seating.is_complete(), @seating.was_complete()
+  claim never panics except [Scoreboard.count_car, Scoreboard.count_ride, score.shift]
+
+  for round in 0..rounds_per_person * sharers.size {
+    before = @seating.scoreboard.headcount
+    @reseat(@pick_around(sharers[round % sharers.size]))
+    @judge_by_headcount(before)
+  }
+}
+
+fn Search.find_rides(edit self, sharers: [PersonId]) {
+  proved require @all_have_partners(sharers)
+  proved require @seating.is_complete(), @seating.was_complete()
+  claim @seating.is_complete(), @seating.was_complete()
+  claim never panics except [Scoreboard.count_car, Scoreboard.count_ride, score.shift]
+
+  for _ in 0..rounds_per_person * sharers.size {
+    waiting = sharers.filter(id => @may_yet_ride(id))
+    if waiting.is_empty() { return }
+
+    before = @seating.scoreboard.headcount
+    @push_in(waiting)
+    @judge_by_headcount(before)
+  }
+}
+
+// Keeps a round unless it made the headcount worse. The rest of the score may get worse, since the
+// way to a plan with one car fewer, or one more ride, often leads through less even ones.
+fn Search.judge_by_headcount(edit self, before: Headcount) {
+  proved require @seating.is_complete(), @seating.was_complete()
+  claim @seating.is_complete(), @seating.was_complete()
+  claim never panics except [Scoreboard.count_car, Scoreboard.count_ride, score.shift]
+
+  if @seating.scoreboard.headcount <= before { @seating.keep() } else { @seating.undo() }
+}
+
+// Only this stage goes by the whole score, so only it has to know who's out of turn.
+fn Search.even_out(edit self, sharers: [PersonId]) {
   proved require @all_have_partners(sharers)
   proved require @seating.is_complete(), @seating.was_complete()
   claim @seating.is_complete(), @seating.was_complete()
@@ -188,22 +221,9 @@ fn Search.improve(edit self, sharers: [PersonId], stage: Stage) {
   var out_of_turn = @seating.drivers_out_of_turn(@seating.workers)
   for round in 0..rounds_per_person * sharers.size {
     before = @seating.scoreboard.score(out_of_turn.size)
-    if stage is :finding_rides {
-      waiting = sharers.filter(id => @may_yet_ride(id))
-      if waiting.is_empty() { return }
-      @push_in(waiting)
-    } else {
-      @reseat(@pick_around(sharers[round % sharers.size]))
-    }
-
-    // Finding who's out of turn can be slow, and only the last stage goes by it.
-    now_out_of_turn: List<PersonId> = if stage is :evening_out {
-      @seating.drivers_out_of_turn(out_of_turn)
-    } else {
-      []
-    }
-
-    if stage.accepts(before, @seating.scoreboard.score(now_out_of_turn.size)) {
+    @reseat(@pick_around(sharers[round % sharers.size]))
+    now_out_of_turn = @seating.drivers_out_of_turn(out_of_turn)
+    if @seating.scoreboard.score(now_out_of_turn.size) <= before {
       @seating.keep()
       out_of_turn = now_out_of_turn
     } else {
