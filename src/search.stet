@@ -14,6 +14,7 @@ import ./score { Counts, Headcount, Score, Scoreboard }
 import ./seating { Offer, Seating }
 import ./tally { Tally }
 import ./trips { Car, Way }
+import ./turn_tracker { TurnTracker }
 import ./turns
 
 // Each stage of the search has this many rounds for each person.
@@ -33,6 +34,7 @@ type Preference = furthest_behind | shortest_detour | any_seat
 
 type Search {
   seating: Seating,
+  tracker: TurnTracker,
   // For each person and each way, the people who could carry them.
   carriers: List<[List<PersonId>; 2]>,
   // For each person, those who could carry them or be carried by them, either way.
@@ -41,7 +43,7 @@ type Search {
   // The seed is fixed, so that the same files always give the same plan.
   rng: random.Rng = random.new(1),
 }
-  claim @seating.is_sound()
+  claim @seating.is_sound(), @tracker.is_for(@seating.terms())
   claim lists_carriers(@seating.terms(), @carriers)
   claim lists_partners(@seating.terms(), @partners)
   claim every method { @seating.terms() == old @seating.terms() }
@@ -131,7 +133,7 @@ fn Search.new(group: Group, day: Weekday, counts: Tally, monday: Tally) -> Searc
     partners[id] = partners_of(seating, id)
   }
 
-  Search { seating, carriers, partners }
+  Search { tracker: TurnTracker(seating), seating, carriers, partners }
 }
 
 fn partners_of(seating: Seating, id: PersonId) -> List<PersonId> {
@@ -149,7 +151,7 @@ fn Search.carriers_of(self, rider: PersonId, way: Way) -> [PersonId] { @carriers
 fn Search.score(self) -> Score {
   claim never panics
 
-  @seating.scoreboard.score(@seating.drivers_out_of_turn(@seating.workers).size)
+  @seating.scoreboard.score(@tracker.recount(@seating).size)
 }
 
 // Those without a car go first. The others then drive if there's no seat left for them, which falls
@@ -218,17 +220,11 @@ fn Search.even_out(edit self, sharers: [PersonId]) {
   claim @seating.is_complete(), @seating.was_complete()
   claim never panics except [Scoreboard.count_car, Scoreboard.count_ride, score.shift]
 
-  var out_of_turn = @seating.drivers_out_of_turn(@seating.workers)
+  @tracker.follow(edit @seating)
   for round in 0..rounds_per_person * sharers.size {
-    before = @seating.scoreboard.score(out_of_turn.size)
+    before = @seating.scoreboard.score(@tracker.out_of_turn.size)
     @reseat(@pick_around(sharers[round % sharers.size]))
-    now_out_of_turn = @seating.drivers_out_of_turn(out_of_turn)
-    if @seating.scoreboard.score(now_out_of_turn.size) <= before {
-      @seating.keep()
-      out_of_turn = now_out_of_turn
-    } else {
-      @seating.undo()
-    }
+    @tracker.keep_if(edit @seating, after => after <= before)
   }
 }
 
@@ -311,7 +307,7 @@ fn Search.spare_coaches(edit self, edit picked: List<PersonId>) {
 
 fn Search.reseat(edit self, picked: [PersonId]) {
   proved require @seating.terms().all_work(picked), has_no_repeats(picked), @seating.is_complete()
-  claim @seating.is_complete(), @seating.was_complete() == old @seating.was_complete()
+  claim @seating.is_complete(), @seating.kept == old @seating.kept
   claim never panics except [Scoreboard.count_car, Scoreboard.count_ride, score.shift]
 
   var freed = picked.filter(id => not @seating.is_seated(id)), cars_parked = 0

@@ -9,7 +9,6 @@ import ./score { Counts, Scoreboard }
 import ./tally { Tally }
 import ./travel { Place }
 import ./trips { Car, Stop, Way }
-import ./turns { in_place_of }
 
 part proofs/seating
 
@@ -58,28 +57,21 @@ spec fn Change.is_among(self, size: Int) -> Bool {
   }
 }
 
-// Someone who's owed a turn at driving, and the like neighbors who owe it.
-data TurnOwed { to: PersonId, by: List<PersonId> }
-
 pub type Seating {
-  group: read Group,
+  pub readonly group: read Group,
   day: Weekday,
-  morning: read Tally,
+  pub readonly morning: read Tally,
   pub readonly workers: List<PersonId>,
   pub readonly scoreboard: Scoreboard,
   // This has an item for each person.
   halves: List<[Half; 2]>,
-  turns_owed: List<TurnOwed>,
   changes: List<Change> = [],
   // The halves as they were at the last `keep`.
-  kept: ProofOnly<Halves>,
+  pub readonly kept: ProofOnly<Halves>,
 }
   claim Terms { group: @group, day: @day, morning: @morning }.are_the_workers(@workers)
   claim @halves.size == @group.people.size, @scoreboard.counts.size == @group.people.size
   claim every change in @changes { change.is_among(@group.people.size) }
-  claim every turn in @turns_owed {
-    turn.to < @group.people.size and every id in turn.by { id < @group.people.size }
-  }
 
 pub spec fn Seating.terms(self) -> Terms { Terms { group: @group, day: @day, morning: @morning } }
 
@@ -155,25 +147,7 @@ pub fn Seating.new(group: Group, day: Weekday, morning: Tally, monday: Tally) ->
     scoreboard: Scoreboard(workers.size, counts),
     kept: proof_only(halves),
     halves,
-    turns_owed: turns_owed_among(group, morning, workers),
   }
-}
-
-fn turns_owed_among(group: Group, morning: Tally, ids: [PersonId]) -> List<TurnOwed> {
-  proved require group.people.size <= morning.rows.size, every id in ids { id < group.people.size }
-  claim every turn in result {
-    turn.to < group.people.size and every id in turn.by { id < group.people.size }
-  }
-
-  claim never panics
-
-  var owed = List<TurnOwed>()
-  for her in ids {
-    neighbors = ids.filter(him => turns.owes_a_turn(group, morning, him, her))
-    if not neighbors.is_empty() { owed.push(TurnOwed { to: her, by: neighbors }) }
-  }
-
-  owed
 }
 
 fn halves_of(group: Group, day: Weekday, id: PersonId) -> [Half; 2] {
@@ -251,7 +225,7 @@ fn Seating.fit(self, rider: PersonId, way: Way, riders: [PersonId], detour: Int)
   driver = riders[0]
   owner = @group.people[driver]
   if riders.size >= try owner.seats_on(@day) { return none }
-  if @is_riders_turn(driver, rider) { return none }
+  if @is_past_lead(driver, rider) { return none }
 
   // Ranges of times that overlap in pairs all share some time.
   mine = @half(rider, way)
@@ -330,72 +304,10 @@ fn Seating.deadline(self, id: PersonId, way: Way) -> Int {
   @due(id, way) + @half(id, way).leeway
 }
 
-// Whether `rider` could drive today, and is so far behind that `driver` has done enough for them.
-fn Seating.is_riders_turn(self, driver: PersonId, rider: PersonId) -> Bool {
+// Whether `driver` is more than their `lead` ahead of `rider`, who has a car today.
+pub fn Seating.is_past_lead(self, driver: PersonId, rider: PersonId) -> Bool {
   lead = @morning.rows[driver].balance() - @morning.rows[rider].balance()
   @has_car(rider) and lead > @group.people[driver].lead
-}
-
-// The drivers whom `turns.take_turns` could swap with a passenger, in the plan as it is.
-// `suspects` has to include all who were out of turn at the last `keep`.
-pub fn Seating.drivers_out_of_turn(self, suspects: [PersonId]) -> List<PersonId> {
-  proved require @is_sound()
-  claim never panics
-
-  if @turns_owed.is_empty() { return [] }
-
-  // There can be too many pairs to try in every round. If a driver was in turn at the last `keep`,
-  // and her car hasn't changed since, only a passenger who has moved can put her out of turn.
-  moved = @people_moved()
-  @turns_owed.filter_map(turn => {
-    her = turn.to
-    if not @is_driving(her) { return none }
-    is_out_of_turn = if moved.has(her) or suspects.has(her) {
-      turn.by.any(him => @could_swap(her, him))
-    } else {
-      moved.any(him => @could_swap(her, him) and turns.owes_a_turn(@group, @morning, him, her))
-    }
-
-    if is_out_of_turn { some(her) } else { none }
-  })
-}
-
-// Those whose seats or passengers may have changed since the last `keep`.
-fn Seating.people_moved(self) -> List<PersonId> {
-  claim every id in result { id < @group.people.size }
-  claim never panics
-
-  var moved = List<PersonId>()
-  for change in @changes {
-    match change {
-      :start_car(driver) | :park_car(driver) => moved.extend([driver])
-      :board(rider, offer) | :alight(rider, offer) => moved.extend([rider, offer.driver])
-    }
-  }
-
-  moved.sort()
-  moved.dedup()
-  moved
-}
-
-// Whether he's a passenger, and nobody would pass their `lead` if he swapped parts with this
-// driver.
-fn Seating.could_swap(self, her: PersonId, him: PersonId) -> Bool {
-  proved require @is_sound(), max(her, him) < @halves.size, @is_driving(her)
-  claim never panics
-
-  if @is_driving(him) { return false }
-
-  proof look_at(@terms(), @halves, her, :to_work)
-  for way in Way.all {
-    his_driver = @driver_of(him, way) else return false
-    if @is_riders_turn(in_place_of(his_driver, her, him), her) { return false }
-    for rider in @passengers_of(her, way) {
-      if @is_riders_turn(him, in_place_of(rider, her, him)) { return false }
-    }
-  }
-
-  true
 }
 
 // What it adds to stop for `rider` between two other stops. If `inner` is none, that one is work.
@@ -516,6 +428,24 @@ fn Seating.seat_held(self, rider: PersonId, way: Way) -> Offer {
   at = riders.find(rider) else panic("a passenger is among their driver's riders")
   added_minutes = @minutes_for_stop(way, riders[at - 1], rider, riders.get(at + 1))
   Offer { way, driver, at, added_minutes }
+}
+
+// Those whose seats or passengers may have changed since the last `keep`.
+pub fn Seating.people_moved(self) -> List<PersonId> {
+  claim every id in result { id < @group.people.size }
+  claim never panics
+
+  var moved = List<PersonId>()
+  for change in @changes {
+    match change {
+      :start_car(driver) | :park_car(driver) => moved.extend([driver])
+      :board(rider, offer) | :alight(rider, offer) => moved.extend([rider, offer.driver])
+    }
+  }
+
+  moved.sort()
+  moved.dedup()
+  moved
 }
 
 // Makes the changes so far final.

@@ -164,13 +164,14 @@ fn needs_swap(
   claim result == should_swap(group, day, morning, cars, her, him)
   claim never panics
 
-  owes_a_turn(group, morning, him, her) and cars.all(car => {
+  is_a_turn_ahead(group, morning, her, him) and cars.all(car => {
     not rules.exceeds_lead(group, day, morning, swapped(car.to_work, her, him))
       and not rules.exceeds_lead(group, day, morning, swapped(car.home, her, him))
   })
 }
 
-pub fn owes_a_turn(group: Group, morning: Tally, him: PersonId, her: PersonId) -> Bool {
+// The test for `is_owed_a_turn`.
+pub fn is_a_turn_ahead(group: Group, morning: Tally, her: PersonId, him: PersonId) -> Bool {
   proved require max(her, him) < group.people.size <= morning.rows.size
   claim result == is_owed_a_turn(group, morning, her, him)
   claim never panics

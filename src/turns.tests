@@ -2,6 +2,7 @@ import random
 import ./group_file { read_group }
 import ./seating { Seating }
 import ./tally { Row }
+import ./turn_tracker { TurnTracker }
 
 const ann = 0
 const bob = 1
@@ -98,7 +99,7 @@ fn seat_anywhere(edit plan: Seating, id: PersonId, edit rng: random.Rng) {
   }
 }
 
-test "the search knows who's out of turn as people are reseated and rounds are undone" (seed: u32) {
+test "a tracker knows who's out of turn as people are reseated and rounds are undone" (seed: u32) {
   var rng = random.new(seed), text = "travel Elm work 20\n", rows = List<Row>()
   for id in 0..16 {
     text.add("person P{id}\nhome Elm\nhours mon 9:00-17:00\ncar mon 3\nlead {2 + id % 2}\n")
@@ -109,21 +110,21 @@ test "the search knows who's out of turn as people are reseated and rounds are u
   morning = with_totals_made_up(group, rows)
   var plan = Seating(group, :mon, morning, monday: morning)
   for id in 0..16 { seat_anywhere(edit plan, id, edit rng) }
-  plan.keep()
+  var tracker = TurnTracker(plan)
+  tracker.follow(edit plan)
 
   for _ in 0..50 {
-    suspects = plan.drivers_out_of_turn(plan.workers)
     var freed = List<PersonId>()
     plan.unseat(rng.below(16), edit freed)
     for id in freed { seat_anywhere(edit plan, id, edit rng) }
 
     cars = plan.cars()
     passengers = plan.workers.filter(id => not plan.is_driving(id))
-    expect plan.drivers_out_of_turn(suspects)
-      == cars.map(car => car.to_work.driver()).filter(her => {
-        passengers.any(him => needs_swap(group, :mon, morning, cars, her, him))
-      })
+    expected = cars.map(car => car.to_work.driver()).filter(her => {
+      passengers.any(him => needs_swap(group, :mon, morning, cars, her, him))
+    })
 
-    if rng.below(2) == 0 { plan.keep() } else { plan.undo() }
+    expect tracker.drivers_out_of_turn(plan) == expected and tracker.recount(plan) == expected
+    tracker.keep_if(edit plan, _ => rng.below(2) == 0)
   }
 }

@@ -1,7 +1,7 @@
 // What a Seating's halves always satisfy, and why each change keeps that true.
 part of seating
 
-type Halves = List<[Half; 2]>
+pub type Halves = List<[Half; 2]>
 
 // Everyone drives both ways, rides both ways or isn't seated, and every trip is allowed.
 spec fn is_lawful(terms: Terms, halves: Halves) -> Bool {
@@ -62,6 +62,13 @@ spec fn is_linked(halves: Halves, id: Int, way: Way) -> Bool {
 proof fn look_at(terms: Terms, halves: Halves, id: Int, way: Way) {
   require is_consistent(terms, halves), 0 <= id < halves.size
   claim is_valid_half(terms, halves[id][Int(way)], id, way), is_linked(halves, id, way)
+}
+
+pub proof fn Seating.driver_is_in_the_group(self, id: PersonId, way: Way) {
+  require @is_sound(), id < @group.people.size
+  claim if @driver_of(id, way) is some(driver) { driver < @group.people.size }
+
+  look_at(@terms(), @halves, id, way)
 }
 
 // Whether `after` is `before` with just this change made.
