@@ -20,8 +20,9 @@ import ./turns
 // Each stage of the search has this many rounds for each person.
 const rounds_per_person = 100
 
-// A smaller group than this is searched several times over, for about the same amount of work.
-const people_per_budget = 100
+// A smaller group is searched afresh until this many people have been searched in all, so it gets
+// about as much work as a group of this size.
+const min_people_searched = 100
 
 // How many people a round picks to unseat, at most. A driver's passengers come too.
 const max_picked = 7
@@ -31,6 +32,17 @@ const max_car_load = 9
 
 // How a round chooses among the seats that someone is offered.
 type Preference = furthest_behind | shortest_detour | any_seat
+
+// What seats are compared by: the driver's rides so far, and the minutes that the stop would add.
+data Merits { driver: Counts, added_minutes: Int }
+
+fn is_further_behind(a: Merits, b: Merits) -> Bool {
+  (a.driver, a.added_minutes) < (b.driver, b.added_minutes)
+}
+
+fn is_shorter_detour(a: Merits, b: Merits) -> Bool {
+  (a.added_minutes, a.driver) < (b.added_minutes, b.driver)
+}
 
 type Search {
   seating: Seating,
@@ -91,7 +103,7 @@ pub fn choose_cars(group: Group, day: Weekday, counts: Tally, monday: Tally) -> 
   var best_score = search.score(), best = search.seating.cars()
 
   sharers = search.sharers()
-  attempts = if sharers.is_empty() { 0 } else { people_per_budget.ceil_div(sharers.size) }
+  attempts = if sharers.is_empty() { 0 } else { min_people_searched.ceil_div(sharers.size) }
   for attempt in 0..attempts {
     invariant search.seating.is_complete(), search.seating.was_complete()
 
@@ -300,7 +312,12 @@ fn Search.spare_coaches(edit self, edit picked: List<PersonId>) {
   claim never panics
 
   load = picked.map(id => @seating.load(id)).max() else return
-  if load > max_car_load and max(@rng.below(load), @rng.below(load)) >= max_car_load {
+  if load <= max_car_load { return }
+
+  // One draw is below `max_car_load` with a chance of max_car_load / load. Asking that of two draws
+  // squares the chance.
+  keeps_coaches = max(@rng.below(load), @rng.below(load)) < max_car_load
+  if not keeps_coaches {
     picked = picked.filter(id => @seating.load(id) <= max_car_load)
   }
 }
@@ -370,41 +387,67 @@ fn Search.seat(edit self, id: PersonId) {
   if @seating.is_seated(id) { return }
   if not @seating.has_car(id) { @recruit_drivers(id) }
 
-  if @best_offer(id, :to_work) is some(there) and @best_offer(id, :home) is some(back) {
+  if @choose_offer(id, :to_work) is some(there) and @choose_offer(id, :home) is some(back) {
     @seating.ride(id, there, back)
   } else if @seating.has_car(id) {
     @seating.drive(id)
   }
 }
 
-fn Search.best_offer(edit self, rider: PersonId, way: Way) -> Offer? {
+fn Search.choose_offer(edit self, rider: PersonId, way: Way) -> Offer? {
   proved require @seating.terms().works(rider)
   claim if result is some(offer) { offer.way == way and @seating.is_open(offer, rider) }
   claim never panics
 
-  var best: Offer? = none, best_rank = (0, 0, 0, 0)
+  match @preference {
+    :furthest_behind => @best_offer(rider, way, is_further_behind)
+    :shortest_detour => @best_offer(rider, way, is_shorter_detour)
+    :any_seat => @random_offer(rider, way)
+  }
+}
+
+// The first of the offers that no other is better than.
+fn Search.best_offer(
+  self,
+  rider: PersonId,
+  way: Way,
+  is_better: fn(Merits, Merits) -> Bool,
+) -> Offer? {
+  proved require @seating.terms().works(rider)
+  claim if result is some(offer) { offer.way == way and @seating.is_open(offer, rider) }
+
+  var best: Offer? = none, best_merits = Merits { driver: Counts {}, added_minutes: 0 }
   for driver in @carriers[rider][Int(way)] {
     if not @seating.is_driving(driver) { continue }
 
     // Finding a place in a coach is slow, so don't if it would lose even by adding no minutes.
-    if best is not none and @rank(driver, 0) is some(at_best) and at_best >= best_rank { continue }
+    at_best = Merits { driver: @seating.counts_of(driver), added_minutes: 0 }
+    if best is not none and not is_better(at_best, best_merits) { continue }
 
     offer = @seating.offer(driver, rider, way) else continue
-    rank = @rank(driver, offer.added_minutes) else (@rng.below(1 << 30), 0, 0, 0)
-    if best is none or rank < best_rank { (best, best_rank) = (offer, rank) }
+    merits = Merits { ..at_best, added_minutes: offer.added_minutes }
+    if best is none or is_better(merits, best_merits) { (best, best_merits) = (offer, merits) }
   }
 
   best
 }
 
-// The seat with the lowest rank is preferred. This is none if any seat will do.
-fn Search.rank(self, driver: PersonId, added_minutes: Int) -> (Int, Int, Int, Int)? {
-  Counts { standing, rides_shared: rides, net_given } = @seating.counts_of(driver)
-  match @preference {
-    :furthest_behind => (standing, rides, net_given, added_minutes)
-    :shortest_detour => (added_minutes, standing, rides, net_given)
-    :any_seat => none
+// Draws a number for each offer, and takes the one with the lowest.
+fn Search.random_offer(edit self, rider: PersonId, way: Way) -> Offer? {
+  proved require @seating.terms().works(rider)
+  claim if result is some(offer) { offer.way == way and @seating.is_open(offer, rider) }
+  claim never panics
+
+  var chosen: Offer? = none, lowest_draw = 0
+  for driver in @carriers[rider][Int(way)] {
+    if not @seating.is_driving(driver) { continue }
+
+    offer = @seating.offer(driver, rider, way) else continue
+    draw = @rng.below(1 << 30)
+    if chosen is none or draw < lowest_draw { (chosen, lowest_draw) = (offer, draw) }
   }
+
+  chosen
 }
 
 // Puts more cars on the road, if that's what it takes for `rider` to have a seat both ways.
