@@ -1,13 +1,10 @@
 // Reads the file in which a group describes itself. README.md has the format.
-import unicode
 import ./clock { Weekday }
 import ./group { Budget, Fare, Group, Money, Person, RideLimit, Seats }
-import ./spelling { name_key, place_key, plain_name }
+import ./mistake { Mistake }
+import ./spelling { is_printable, name_key, place_key, single_spaced }
 import ./tally
 import ./travel { Minutes, Place, Road, Travel }
-
-// Something that's wrong in an input file. `line` is none if no one line is at fault.
-pub data Mistake { line: Int?, message: Text }
 
 // A place as it was first spelled, and the line where that was.
 data Mention { name: Text, line: Int }
@@ -47,11 +44,6 @@ pub fn read_group(text: Str) -> Group {
   reader.finish()
 }
 
-// Names are printed as they are, so they mustn't be able to move a terminal's cursor.
-pub fn is_printable(name: Str) -> Bool {
-  not plain_name(name).is_empty() and not name.char_list().any(c => c.is_unsafe_to_print())
-}
-
 fn Reader.read_line(edit self, words: [Str]) {
   keyword = words.first() else return
   values = words[1..]
@@ -67,19 +59,19 @@ fn Reader.read_line(edit self, words: [Str]) {
     "hours" => @read_hours(values)
     "car" => @read_car(values)
     "detour" => {
-      minutes = @read_limit("detour", values)
+      minutes = @read_minutes("detour", values)
       @draft().person.detour = minutes
     }
     "wait" => {
-      minutes = @read_limit("wait", values)
+      minutes = @read_minutes("wait", values)
       @draft().person.wait = minutes
     }
     "lead" => {
-      rides = @read_ride_limit("lead", values)
+      rides = @read_rides("lead", values)
       @draft().person.lead = rides
     }
     "owe" => {
-      rides = @read_ride_limit("owe", values)
+      rides = @read_rides("owe", values)
       @draft().person.owe = rides
     }
     "budget" => @read_budget(values)
@@ -109,7 +101,7 @@ fn Reader.read_road(edit self, values: [Str]) {
 }
 
 fn Reader.start_person(edit self, typed: Str) {
-  name = unicode.words(typed).join(" ")
+  name = single_spaced(typed)
   if not is_printable(name) { fail @expected("person NAME") }
   key = name_key(name)
   if @names.has(key) { fail @mistake("there's already a person called {name}") }
@@ -130,30 +122,30 @@ fn Reader.read_hours(edit self, values: [Str]) {
 
 fn Reader.read_car(edit self, values: [Str]) {
   [days, count] = values else fail @expected("car DAYS SEATS")
-  seats =
-    read_seats(count) else fail @mistake("`{count}` isn't a number of seats, counting the driver's")
+  seats = parse_seats(count)
+    else fail @mistake("`{count}` isn't a number of seats, counting the driver's")
   for day in @days(days) {
     @set_once("car for {day.title}")
     @draft().person.seats[Int(day)] = seats
   }
 }
 
-fn Reader.read_limit(edit self, setting: Str, values: [Str]) -> Minutes {
+fn Reader.read_minutes(edit self, setting: Str, values: [Str]) -> Minutes {
   [word] = values else fail @expected("{setting} MINUTES")
   @set_once(setting)
   @minutes(word)
 }
 
-fn Reader.read_ride_limit(edit self, setting: Str, values: [Str]) -> RideLimit {
+fn Reader.read_rides(edit self, setting: Str, values: [Str]) -> RideLimit {
   [word] = values else fail @expected("{setting} RIDES")
-  rides = read_rides(word) else fail @mistake("`{word}` isn't a number of rides")
+  rides = parse_rides(word) else fail @mistake("`{word}` isn't a number of rides")
   @set_once(setting)
   rides
 }
 
 fn Reader.read_budget(edit self, values: [Str]) {
   [word] = values else fail @expected("budget AMOUNT")
-  budget = read_budget(word)
+  budget = parse_budget(word)
     else fail @mistake("`{word}` isn't an amount from 0 to 1000000, such as 12.50")
   @set_once("budget")
   @draft().person.budget = budget
@@ -174,7 +166,7 @@ fn Reader.read_sell(edit self, values: [Str]) {
 fn Reader.read_fare(edit self, values: [Str]) {
   [word] = values else fail @expected("fare AMOUNT")
   fare =
-    read_fare(word) else fail @mistake("`{word}` isn't an amount from 0.01 to 1000, such as 2.50")
+    parse_fare(word) else fail @mistake("`{word}` isn't an amount from 0.01 to 1000, such as 2.50")
   if @fare is not none { fail @mistake("there's already a fare") }
   @fare = fare
 }
@@ -237,21 +229,21 @@ fn Reader.days(self, word: Str) -> List<Weekday> {
 }
 
 fn Reader.minutes(self, word: Str) -> Minutes {
-  read_minutes(word) else fail @mistake("`{word}` isn't a whole number of minutes from 0 to 1440")
+  parse_minutes(word) else fail @mistake("`{word}` isn't a whole number of minutes from 0 to 1440")
 }
 
-fn read_minutes(word: Str) -> Minutes? { Minutes.of(try word.to_int()) }
+fn parse_minutes(word: Str) -> Minutes? { Minutes.of(try word.to_int()) }
 
-fn read_rides(word: Str) -> RideLimit? { RideLimit.of(try word.to_int()) }
+fn parse_rides(word: Str) -> RideLimit? { RideLimit.of(try word.to_int()) }
 
-fn read_seats(word: Str) -> Seats? { Seats.of(try word.to_int()) }
+fn parse_seats(word: Str) -> Seats? { Seats.of(try word.to_int()) }
 
-fn read_fare(word: Str) -> Fare? { Fare.of(try read_amount(word)) }
+fn parse_fare(word: Str) -> Fare? { Fare.of(try parse_amount(word)) }
 
-fn read_budget(word: Str) -> Budget? { Budget.of(try read_amount(word)) }
+fn parse_budget(word: Str) -> Budget? { Budget.of(try parse_amount(word)) }
 
 // Money.read alone would also take +5, .5, 5., 5.000 and 5e2.
-fn read_amount(word: Str) -> Money? {
+fn parse_amount(word: Str) -> Money? {
   (whole, after_point) = word.cut('.')
   decimals = after_point else "00"
   if is_digits(whole) and is_digits(decimals) and decimals.size <= 2 {

@@ -130,7 +130,7 @@ test sells_with {
   "SELL No  # not insured" => false
 }
 
-test read_amount {
+test parse_amount {
   "7"                           => 7.00
   "2.5"                         => 2.50
   "0.05"                        => 0.05
@@ -140,8 +140,8 @@ test read_amount {
 test "an amount is just digits, with up to two decimals" {
   word =
     each("+5", "-0", ".5", "5.", "5.000", "5e2", "5.e1", "5.+1", "1.2.3", "2,50", "1_0", "$5", "٥")
-  expect read_amount(word) is none
-  expect read_amount("9".repeat(30)) is none
+  expect parse_amount(word) is none
+  expect parse_amount("9".repeat(30)) is none
 }
 
 test "a file needs a person, and a setting needs one above it" {

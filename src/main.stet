@@ -3,7 +3,8 @@ import cli
 import io
 import system
 import ./breaks
-import ./group_file { Mistake }
+import ./group_file
+import ./mistake { Mistake }
 import ./report
 import ./tally { Tally }
 import ./tally_file

@@ -1,9 +1,8 @@
 // The CSV file that carries a tally from one week to the next.
 import csv
-import unicode
 import ./group { Group }
-import ./group_file { Mistake, is_printable }
-import ./spelling { heading_key, name_key }
+import ./mistake { Mistake }
+import ./spelling { heading_key, is_printable, name_key, single_spaced }
 import ./tally { Row, Tally }
 
 // Far more than anyone can give, and small enough that no total overflows.
@@ -63,40 +62,23 @@ fn read_name(members: Set<Text>, cell: Str) -> Text {
     if members.has(name_key(unescaped)) { return unescaped }
   }
 
-  unicode.words(cell).join(" ")
+  single_spaced(cell)
 }
 
 // This rewrites the header, since `csv.Reader.rename_columns` can't be used with `csv.decode`, and
 // only that skips a spreadsheet's blank rows and checks the header of a file with no rows.
 fn read_records(text: Str) -> List<Record> {
   options = csv.RecordOptions { trim_cells: true, unescape_formulas: true }
-  changes = header_changes(text)
+  var header = csv.reader(text, ',')
+  if not header.next() { return csv.decode<Record>(text, ',', options) }
+
+  check_trade_columns(header.row)
+  check_repeated_columns(header.row)
+  changes = respell_headings(header.row, header.row_number)
   if changes.is_empty() { return csv.decode<Record>(text, ',', options) }
 
   rewritten = csv.with_changes(text, csv.Writer.for_programs(','), changes)
   csv.decode<Record>(rewritten, ',', options)
-}
-
-// Spells the headings of Record's columns as it does. Any other heading is blanked if it's a
-// repeat, so that `note,note` is ignored just as `note,Note` is.
-fn header_changes(text: Str) -> List<csv.Change> {
-  columns = csv.column_names<Record>()
-  var header = csv.reader(text, ','), seen = Set<Text>(), changes = List<csv.Change>()
-  if not header.next() { return changes }
-
-  check_trade_columns(header.row)
-  for at, heading in header.row {
-    name = heading_key(heading)
-    is_repeat = not seen.add(name)
-    if columns.has(name) {
-      if is_repeat { fail BadHeader.repeated(name) }
-      if name != heading { changes.push(:set(header.row_number, at, name)) }
-    } else if is_repeat and not heading.is_empty() {
-      changes.push(:set(header.row_number, at, ""))
-    }
-  }
-
-  changes
 }
 
 // A missing column means zeros, so ignoring one such as `Bought/sold` would charge its rides again.
@@ -109,6 +91,32 @@ fn check_trade_columns(headings: [Text]) {
     key = heading_key(heading)
     if words.any(word => key.contains(word)) { fail BadHeader.unread_trades(heading) }
   }
+}
+
+fn check_repeated_columns(headings: [Text]) {
+  columns = csv.column_names<Record>()
+  var seen = Set<Text>()
+  for heading in headings {
+    name = heading_key(heading)
+    if columns.has(name) and not seen.add(name) { fail BadHeader.repeated(name) }
+  }
+}
+
+// Spells the headings of Record's columns as it does. Any other heading is blanked if it's a
+// repeat, so that `note,note` is ignored just as `note,Note` is.
+fn respell_headings(headings: [Text], row_number: Int) -> List<csv.Change> {
+  columns = csv.column_names<Record>()
+  var seen = Set<Text>(), changes = List<csv.Change>()
+  for at, heading in headings {
+    name = heading_key(heading)
+    if columns.has(name) {
+      if name != heading { changes.push(:set(row_number, at, name)) }
+    } else if not seen.add(name) and not heading.is_empty() {
+      changes.push(:set(row_number, at, ""))
+    }
+  }
+
+  changes
 }
 
 // Leaves out the last two columns until someone has bought or sold.
