@@ -3,7 +3,7 @@ import unicode
 import ./clock { Weekday, time_text }
 import ./group { Fare, Group, PersonId }
 import ./payments
-import ./tally { Tally }
+import ./tally { Row, Tally }
 import ./trips { Stop, Way }
 import ./week { Day, Seat, Week }
 
@@ -93,12 +93,16 @@ fn row_names(group: Group, counts: Tally) -> List<Text> {
 
 fn running_tally(group: Group, plan: Week) -> Text {
   var columns: List<List<Text>> = [[""] + row_names(group, plan.closing) + ["Total"]]
-  columns.push(tally_column("Before", plan.opening))
+  columns.push(pair_column("Before", plan.opening, given_and_taken))
   for day in plan.days {
-    if is_workday(group, day.weekday) { columns.push(tally_column(day.weekday.title, day.tally)) }
+    if is_workday(group, day.weekday) {
+      columns.push(pair_column(day.weekday.title, day.evening, given_and_taken))
+    }
   }
 
-  if plan.closing.has_trades() { columns.push(trades_column(plan.closing)) }
+  if plan.closing.has_trades() {
+    columns.push(pair_column("Bought/sold", plan.closing, bought_and_sold))
+  }
 
   balances = plan.closing.rows.map(row => row.balance())
   columns.push(["Balance"] + balances.map(signed) + [signed(balances.sum())])
@@ -108,19 +112,19 @@ fn running_tally(group: Group, plan: Week) -> Text {
   section("Running tally of rides, as given/taken", rows, alignments)
 }
 
-fn tally_column(title: Str, counts: Tally) -> List<Text> {
+// A column with two counts for each row, and then their totals.
+fn pair_column(title: Str, counts: Tally, pair_of: fn(Row) -> (Int, Int)) -> List<Text> {
+  var pairs = counts.rows.map(pair_of)
+  pairs.push((pairs.sum(pair => pair.0), pairs.sum(pair => pair.1)))
+
   var cells: List<Text> = [title]
-  for row in counts.rows { cells.push("{row.given}/{row.taken}") }
-  cells.push("{counts.rows.sum(row => row.given)}/{counts.rows.sum(row => row.taken)}")
+  for (first, second) in pairs { cells.push("{first}/{second}") }
   cells
 }
 
-fn trades_column(counts: Tally) -> List<Text> {
-  var cells: List<Text> = ["Bought/sold"]
-  for row in counts.rows { cells.push("{row.bought}/{row.sold}") }
-  cells.push("{counts.rows.sum(row => row.bought)}/{counts.rows.sum(row => row.sold)}")
-  cells
-}
+fn given_and_taken(row: Row) -> (Int, Int) { (row.given, row.taken) }
+
+fn bought_and_sold(row: Row) -> (Int, Int) { (row.bought, row.sold) }
 
 fn signed(number: Int) -> Text {
   if number > 0 { "+{number}" } else { "{number}" }

@@ -119,7 +119,7 @@ test "a small group that pays for rides gets the best plan each day" (
 
   for day in week.plan_week(group, tally_of(town, group)).days {
     for id, edit worker in town.workers {
-      Row { bought, sold, .. } = day.tally.rows[id]
+      Row { bought, sold, .. } = day.evening.rows[id]
       worker.balance = worker.given - worker.taken + bought - sold
       if day.weekday is :mon { worker.standing = worker.balance }
     }

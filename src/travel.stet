@@ -109,7 +109,7 @@ pub fn Travel.new(place_count: Size, roads: [Road]) -> Travel {
       edge_is_no_help(network, paths, costs, edge.0, edge.1, at)
     }
 
-    prove is_settled(roads, paths)
+    prove no_road_helps(roads, paths)
     prove follows_roads(roads, paths, start)
     proof no_route_helps(roads, paths, start)
 

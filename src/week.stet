@@ -13,8 +13,8 @@ import ./turns
 
 part proofs/week
 
-// `morning` is the tally after settling, and `tally` is as it stands at the end of the day.
-pub data Day { weekday: Weekday, morning: ProofOnly<Tally>, cars: List<Car>, tally: Tally }
+// `morning` is the tally after settling, and `evening` has the day's rides added to it.
+pub data Day { weekday: Weekday, morning: ProofOnly<Tally>, cars: List<Car>, evening: Tally }
 
 // `days` runs from Monday to Sunday, and `closing` is Sunday's tally after settling once more.
 pub data Week { opening: Tally, days: List<Day>, closing: Tally }
@@ -22,14 +22,14 @@ pub data Week { opening: Tally, days: List<Day>, closing: Tally }
 // Each day starts settled, keeps the rules, and adds just its own rides to the tally.
 pub spec fn Week.keeps_every_rule(self, group: Group) -> Bool {
   @days.size == 7
-    and settling.is_settled(group, @opening, @days[6].tally, @closing)
+    and settling.is_settled(group, @opening, @days[6].evening, @closing)
     and every at, day in @days {
-      night_before = if at == 0 { @opening } else { @days[at - 1].tally }
+      night_before = if at == 0 { @opening } else { @days[at - 1].evening }
       Int(day.weekday) == at
         and settling.is_settled(group, @opening, night_before, day.morning)
         and rules.keeps_every_rule(group, day.weekday, day.morning, day.cars)
         and turns.takes_turns(group, day.weekday, day.morning, day.cars)
-        and tally.counts_rides(day.morning, day.cars, day.tally)
+        and tally.counts_rides(day.morning, day.cars, day.evening)
     }
 }
 
@@ -57,7 +57,7 @@ pub fn plan_week(group: Group, opening: Tally) -> Week {
     }
 
     running.record(cars)
-    days.push(Day { weekday, morning: proof_only(morning), cars, tally: running })
+    days.push(Day { weekday, morning: proof_only(morning), cars, evening: running })
     settling.settle(group, opening, edit running)
   }
 

@@ -202,7 +202,7 @@ test "the week is settled before Monday and after Sunday, and selling doesn't re
   )
   opening = Tally.resume(group, [Row { name: "Ann", given: 1 }, Row { name: "Bob", taken: 1 }])
   plan = plan_week(group, opening)
-  expect plan.days.map(day => day.tally.rows[1].bought) == [1, 3, 3, 3, 3, 3, 3]
+  expect plan.days.map(day => day.evening.rows[1].bought) == [1, 3, 3, 3, 3, 3, 3]
   expect plan.closing.rows[1] == Row { name: "Bob", given: 2, taken: 5, bought: 4, sold: 2 }
 }
 
@@ -218,7 +218,7 @@ test "a debt that finds no seller is bought off once someone who sells is ahead"
       + neighbor("Cy", "wed 9:00-17:00", "wed 2")
   )
   plan = plan_week(group, Tally(group))
-  expect plan.days.map(day => day.tally.rows[1].bought) == [0, 0, 0, 2, 2, 2, 2]
+  expect plan.days.map(day => day.evening.rows[1].bought) == [0, 0, 0, 2, 2, 2, 2]
   expect plan.closing.rows.map(row => row.sold) == [0, 0, 2]
 }
 

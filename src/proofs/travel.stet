@@ -58,7 +58,7 @@ proof fn edge_is_no_help(
   claim is_no_help(paths, from, to, costs[edge])
 }
 
-spec fn is_settled(roads: [Road], paths: graph.ShortestPaths) -> Bool {
+spec fn no_road_helps(roads: [Road], paths: graph.ShortestPaths) -> Bool {
   every road in roads {
     is_no_help(paths, road.start, road.end, road.there)
       and is_no_help(paths, road.end, road.start, road.back)
@@ -133,7 +133,7 @@ proof fn legs_are_no_help(
   start: Int,
   end: Int,
 ) {
-  require is_settled(roads, paths), joins(roads, legs, start, end)
+  require no_road_helps(roads, paths), joins(roads, legs, start, end)
   claim is_no_help(paths, start, end, legs.sum(leg => leg.minutes))
 
   if legs.last() is some(last) {
@@ -142,7 +142,7 @@ proof fn legs_are_no_help(
 }
 
 proof fn no_route_helps(roads: [Road], paths: graph.ShortestPaths, start: Int) {
-  require is_settled(roads, paths)
+  require no_road_helps(roads, paths)
   claim every end in 0..paths.node_count {
     every route: Route {
       if joins(roads, route.legs, start, end) { is_no_help(paths, start, end, route.minutes()) }

@@ -96,9 +96,9 @@ pub proof fn decliners_are_never_paid(week: Week, group: Group, fare: Fare, id: 
 proof fn decliners_only_buy(week: Week, group: Group, id: PersonId, at: Int) {
   require week.keeps_every_rule(group), id < week.opening.rows.size, 0 <= at < 7
   require settling.declines(group, id)
-  claim week.days[at].tally.rows.size == week.opening.rows.size
-  claim week.days[at].tally.rows[id].sold == week.opening.rows[id].sold
-  claim week.days[at].tally.rows[id].bought >= week.opening.rows[id].bought
+  claim week.days[at].evening.rows.size == week.opening.rows.size
+  claim week.days[at].evening.rows[id].sold == week.opening.rows[id].sold
+  claim week.days[at].evening.rows[id].bought >= week.opening.rows[id].bought
 
   if at > 0 { decliners_only_buy(week, group, id, at - 1) }
 }
@@ -149,7 +149,7 @@ proof fn stay_close_until(
   require not week.lead_prevents_turns(group, a, b), 0 <= at < 7
   decreases at
   claim turns.shows_close_days(
-    week.days[at].tally,
+    week.days[at].evening,
     a,
     b,
     earlier + extra_days(week.days[..at + 1], a, b),
@@ -158,5 +158,5 @@ proof fn stay_close_until(
   if at > 0 { stay_close_until(week, group, a, b, earlier, at - 1) }
   day = week.days[at]
   so_far = earlier + extra_days(week.days[..at], a, b)
-  turns.day_keeps_them_close(group, day.weekday, day.morning, day.cars, day.tally, a, b, so_far)
+  turns.day_keeps_them_close(group, day.weekday, day.morning, day.cars, day.evening, a, b, so_far)
 }
