@@ -236,7 +236,7 @@ fn Search.even_out(edit self, sharers: [PersonId]) {
   for round in 0..rounds_per_person * sharers.size {
     before = @seating.scoreboard.score(@tracker.out_of_turn.size)
     @reseat(@pick_around(sharers[round % sharers.size]))
-    @tracker.keep_if(edit @seating, after => after <= before)
+    @tracker.keep_unless_worse(edit @seating, before)
   }
 }
 

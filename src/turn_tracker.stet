@@ -68,14 +68,14 @@ pub fn TurnTracker.follow(edit self, edit seating: Seating) {
   @plan = proof_only(seating.kept)
 }
 
-// Ends a round, by keeping its changes if the score that they give is wanted, or else undoing them.
-pub fn TurnTracker.keep_if(edit self, edit seating: Seating, is_wanted: fn(Score) -> Bool) {
+// Ends a round. Its changes are kept if the plan's score is at most `limit`, and otherwise undone.
+pub fn TurnTracker.keep_unless_worse(edit self, edit seating: Seating, limit: Score) {
   proved require seating.is_sound(), @is_following(seating)
   proved require seating.is_complete(), seating.was_complete()
   claim seating.is_sound(), @is_following(seating), seating.is_complete(), seating.was_complete()
 
   drivers = @drivers_out_of_turn(seating)
-  if is_wanted(seating.scoreboard.score(drivers.size)) {
+  if seating.scoreboard.score(drivers.size) <= limit {
     @out_of_turn = drivers
     seating.keep()
     @plan = proof_only(seating.kept)

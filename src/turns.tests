@@ -125,6 +125,10 @@ test "a tracker knows who's out of turn as people are reseated and rounds are un
     })
 
     expect tracker.drivers_out_of_turn(plan) == expected and tracker.recount(plan) == expected
-    tracker.keep_if(edit plan, _ => rng.below(2) == 0)
+
+    // Half of the rounds miss their limit by a minute, and are undone.
+    var limit = plan.scoreboard.score(expected.size)
+    limit.minutes -= rng.below(2)
+    tracker.keep_unless_worse(edit plan, limit)
   }
 }
