@@ -1,6 +1,7 @@
 import ./group_file { read_group }
 import ./model { Cost, Town, Worker, lowest_cost, random_town }
 import ./rules
+import ./samples { person }
 import ./tally { Row }
 import ./week
 
@@ -17,7 +18,7 @@ fn group_of(town: Town, days: Str = "mon") -> Group {
   }
 
   for id, worker in town.workers {
-    text.add("person P{id}\nhome {place_name(worker.home)}\n")
+    text.add(person("P{id}", home: place_name(worker.home)))
     text.add(
       "hours {days} {clock.time_text(:mon, worker.start)}-{clock.time_text(:mon, worker.end)}\n"
     )
@@ -178,7 +179,7 @@ fn shift_worker(start: Int, end: Int, will_wait: Bool) -> Text {
 // How many of these people get to work on Monday, if they all live in one place.
 fn people_carried(people: [Text]) -> Int {
   var text = "travel Town work 30\n"
-  for id, lines in people { text.add("person P{id}\nhome Town\n{lines}") }
+  for id, lines in people { text.add(person("P{id}", lines, home: "Town")) }
 
   group = read_group(text)
   counts = Tally(group)

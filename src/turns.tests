@@ -1,5 +1,6 @@
 import random
 import ./group_file { read_group }
+import ./samples { car_owner, elm, fare }
 import ./seating { Seating }
 import ./tally { Row }
 import ./turn_tracker { TurnTracker }
@@ -8,14 +9,11 @@ const ann = 0
 const bob = 1
 const cy = 2
 
-// Ann, Bob and Cy, who are alike but for these lines.
-fn neighbors(lines: [Str; 3]) -> Group {
-  var text = "fare 1\ntravel Elm work 20\n"
-  for id, name in ["Ann", "Bob", "Cy"] {
-    text.add("person {name}\nhome Elm\nhours mon 9:00-17:00\ncar mon 4\n{lines[id]}\n")
-  }
-
-  read_group(text)
+// Ann, Bob and Cy, who are alike but for these terms.
+fn neighbors(bob_terms: Str = "", cy_terms: Str = "") -> Group {
+  people =
+    car_owner("Ann", "mon") + car_owner("Bob", "mon", bob_terms) + car_owner("Cy", "mon", cy_terms)
+  read_group(elm + fare("1") + people)
 }
 
 // Each person's rides given and taken.
@@ -54,11 +52,12 @@ fn driver_if_bob_took(rides: Int, group: Group) -> PersonId {
 
 test "only a gap of three or four rides passes the turn" {
   gap = each(-4..=8)
-  expect driver_if_bob_took(10 + gap, neighbors(["", "", ""]))
-    == if gap is 3 | 4 { bob } else { ann }
+  expect driver_if_bob_took(10 + gap, neighbors()) == if gap is 3 | 4 { bob } else { ann }
 }
 
-fn driver_if_bob_says(lines: Str) -> PersonId { driver_if_bob_took(14, neighbors(["", lines, ""])) }
+fn driver_if_bob_says(lines: Str) -> PersonId {
+  driver_if_bob_took(14, neighbors(bob_terms: lines))
+}
 
 test driver_if_bob_says {
   "owe 0\nbudget 5\nsell no"    => bob
@@ -72,12 +71,12 @@ test driver_if_bob_says {
 
 test "the turn is passed on again if the new driver is owed one too" {
   car: List<PersonId> = [ann, bob, cy]
-  expect drivers(neighbors(["", "", ""]), [(0, 0), (0, 4), (0, 7)], [(car, car)]) == [cy]
+  expect drivers(neighbors(), [(0, 0), (0, 4), (0, 7)], [(car, car)]) == [cy]
 }
 
 test "a third person's `lead` can stop a swap, even on the way home" {
   (lead, driver) = each((6, bob), (5, ann))
-  group = neighbors(["", "", "lead {lead}"])
+  group = neighbors(cy_terms: "lead {lead}")
   expect drivers(group, [(0, 0), (8, 4), (6, 0)], [([ann, bob], [ann]), ([cy], [cy, bob])])
     == [driver, cy]
 }
@@ -85,7 +84,7 @@ test "a third person's `lead` can stop a swap, even on the way home" {
 test "so can the new driver's `lead` over another passenger" {
   (taken, driver) = each((26, bob), (27, ann))
   car: List<PersonId> = [ann, bob, cy]
-  expect drivers(neighbors(["", "", ""]), [(0, 0), (8, 4), (0, taken)], [(car, car)]) == [driver]
+  expect drivers(neighbors(), [(0, 0), (8, 4), (0, taken)], [(car, car)]) == [driver]
 }
 
 // Has someone ride with any drivers who have a seat, or else drive.
@@ -100,9 +99,9 @@ fn seat_anywhere(edit plan: Seating, id: PersonId, edit rng: random.Rng) {
 }
 
 test "a tracker knows who's out of turn as people are reseated and rounds are undone" (seed: u32) {
-  var rng = random.new(seed), text = "travel Elm work 20\n", rows = List<Row>()
+  var rng = random.new(seed), text: Text = elm, rows = List<Row>()
   for id in 0..16 {
-    text.add("person P{id}\nhome Elm\nhours mon 9:00-17:00\ncar mon 3\nlead {2 + id % 2}\n")
+    text.add(car_owner("P{id}", "mon", "lead {2 + id % 2}", seats: 3))
     rows.push(Row { name: "P{id}", given: rng.below(8), taken: rng.below(6) })
   }
 

@@ -1,6 +1,7 @@
 import random
 import ./breaks { Clash }
 import ./group_file { read_group }
+import ./samples { car_owner, elm, fare, farm, numbered, person, worker }
 import ./tally { Row }
 
 // Returns each day's cars, as their riders to work and their riders home, driver first.
@@ -16,51 +17,48 @@ fn names(group: Group, trip: Trip) -> Text {
   trip.stops.map(stop => group.people[stop.person].name).join(" ")
 }
 
-// The lines for someone who lives at Elm.
-fn neighbor(name: Str, hours: Str, car: Str = "") -> Text {
-  "person {name}\nhome Elm\nhours {hours}\n{if car == "" { "" } else { "car {car}" }}\n"
-}
-
-const elm = "travel Elm work 20\n"
-
 test "someone who leaves later gets a different ride home" {
   text = elm
-    + neighbor("Ann", "mon 8:00-16:00", "mon 4")
-    + neighbor("Bob", "mon 10:00-18:00", "mon 4")
-    + neighbor("Cy", "mon 8:00-18:00")
+    + car_owner("Ann", "mon", hours: "8:00-16:00")
+    + car_owner("Bob", "mon", hours: "10:00-18:00")
+    + worker("Cy", "mon", hours: "8:00-18:00")
   expect cars_by_day(text) == ["Ann Cy / Ann, Bob / Bob Cy"]
 }
 
 test "with no ride home, there's no ride to work" {
-  text = elm + neighbor("Ann", "mon 8:00-16:00", "mon 4") + neighbor("Cy", "mon 8:00-18:00")
+  text =
+    elm + car_owner("Ann", "mon", hours: "8:00-16:00") + worker("Cy", "mon", hours: "8:00-18:00")
   expect cars_by_day(text) == ["Ann / Ann"]
 }
 
 test "a car owner with no ride home drives" {
-  text =
-    elm + neighbor("Ann", "mon 8:00-16:00", "mon 4") + neighbor("Bob", "mon 8:00-18:00", "mon 4")
+  text = elm
+    + car_owner("Ann", "mon", hours: "8:00-16:00")
+    + car_owner("Bob", "mon", hours: "8:00-18:00")
   expect cars_by_day(text) == ["Ann / Ann, Bob / Bob"]
 }
 
+fn are_within_two_days(driven: [Int]) -> Bool {
+  driven.all(mine => driven.all(other => mine - other <= 2))
+}
+
 test "three neighbors with the same hours each drive twice in six days" {
-  people = ["Ann", "Bob", "Cy"].map(name => neighbor(name, "mon-sat 9:00-17:00", "mon-sat 4"))
-  group = read_group(elm + people.join(""))
+  group = read_group(elm + numbered(3, name => car_owner(name, "mon-sat")))
   plan = plan_week(group, Tally(group))
   expect plan.days[..6].all(day => day.cars.size == 1)
   expect plan.closing.rows.all(row => row.given == 8 and row.taken == 8)
 }
 
 test "three neighbors with two-seat cars take turns to be the one who drives alone" {
-  people = ["Ann", "Bob", "Cy"].map(name => neighbor(name, "mon-sat 9:00-17:00", "mon-sat 2"))
-  expect days_driven(elm + people.join(""), weeks: 1) == [4, 4, 4]
+  people = numbered(3, name => car_owner(name, "mon-sat", seats: 2))
+  expect days_driven(elm + people, weeks: 1) == [4, 4, 4]
 }
 
 test "neighbors who are alike drive about as often as each other" {
   set_time_limit(120s)
   (size, seats) = (each(2..=9), each(2..=5))
-  people = List.filled_by(size, id => neighbor("P{id}", "mon-sun 9:00-17:00", "mon-sun {seats}"))
-  driven = days_driven(elm + people.join(""), weeks: 4)
-  expect driven.all(days => driven.all(other => days - other <= 2))
+  people = numbered(size, name => car_owner(name, "mon-sun", seats: seats))
+  expect are_within_two_days(days_driven(elm + people, weeks: 4))
 }
 
 type Neighbors = Int where 2 <= it <= 9
@@ -75,12 +73,8 @@ test "neighbors who are alike take turns, however soon they pay up" (
 ) {
   set_time_limit(120s)
   days = "{first.title}-{first.plus(4).title}"
-  people = List.filled_by(size, id => {
-    neighbor("P{id}", "{days} 9:00-17:00", "{days} {seats}") + "owe {owe}\n"
-  })
-
-  driven = days_driven(elm + "fare 2.50\n" + people.join(""), weeks: 4)
-  expect driven.all(mine => driven.all(other => mine - other <= 2))
+  people = numbered(size, name => car_owner(name, days, "owe {owe}", seats: seats))
+  expect are_within_two_days(days_driven(elm + fare("2.50") + people, weeks: 4))
 }
 
 test "neighbors who all decline to sell take the same turns as with no fare" (
@@ -89,42 +83,43 @@ test "neighbors who all decline to sell take the same turns as with no fare" (
   owe: SmallDebt,
 ) {
   set_time_limit(120s)
-  people = List.filled_by(size, id => neighbor("P{id}", "mon-tue 9:00-17:00", "mon-tue {seats}"))
-  declining = people.map(lines => lines + "owe {owe}\nsell no\n")
-  expect cars_by_day(elm + "fare 2.50\n" + declining.join("")) == cars_by_day(elm + people.join(""))
+  people = numbered(size, name => car_owner(name, "mon-tue", seats: seats))
+  declining = numbered(size, name => car_owner(name, "mon-tue", "owe {owe}\nsell no", seats: seats))
+  expect cars_by_day(elm + fare("2.50") + declining) == cars_by_day(elm + people)
 }
 
 test "three neighbors with no `owe`, `owe 0` and `owe 2` drive 20 days each in twelve weeks" {
-  terms = [("Ann", ""), ("Bob", "owe 0\n"), ("Cy", "owe 2\n")]
-  people = terms.map(((name, owe)) => neighbor(name, "mon-fri 9:00-17:00", "mon-fri 4") + owe)
-  expect days_driven(elm + "fare 2.50\n" + people.join(""), weeks: 12) == [20, 20, 20]
+  people = car_owner("Ann", "mon-fri")
+    + car_owner("Bob", "mon-fri", "owe 0")
+    + car_owner("Cy", "mon-fri", "owe 2")
+  expect days_driven(elm + fare("2.50") + people, weeks: 12) == [20, 20, 20]
 }
 
 test "two like neighbors share the driving, though a passenger only comes on two days" {
   set_time_limit(120s)
-  owners = ["Ann", "Bob"].map(name => neighbor(name, "mon-fri 9:00-17:00", "mon-fri 4"))
-  driven = days_driven(elm + owners.join("") + neighbor("Cy", "mon,wed 9:00-17:00"), weeks: 12)
-  expect driven.sum() == 60 and (driven[0] - driven[1]).abs() <= 2
+  people = car_owner("Ann", "mon-fri") + car_owner("Bob", "mon-fri") + worker("Cy", "mon,wed")
+  driven = days_driven(elm + people, weeks: 12)
+  expect driven.sum() == 60 and are_within_two_days(driven[..2])
 }
 
 test "like neighbors keep taking turns, with larger cars on Fridays or with `owe 0`" {
   set_time_limit(120s)
-  (size, car) = each((5, "mon-thu 4\ncar fri 5"), (7, "mon-fri 5\nowe 0"))
-  people = List.filled_by(size, id => neighbor("P{id}", "mon-fri 9:00-17:00", car))
-  driven = days_driven(elm + "fare 2\n" + people.join(""), weeks: 12)
-  expect driven.all(mine => driven.all(other => mine - other <= 2))
+  (size, terms) = each((5, "car mon-thu 4\ncar fri 5"), (7, "car mon-fri 5\nowe 0"))
+  people = numbered(size, name => worker(name, "mon-fri", terms))
+  expect are_within_two_days(days_driven(elm + fare("2") + people, weeks: 12))
 }
 
-// The lines for someone who works on some of `days`, with a car whose size varies if `has_car`.
-fn random_week(days: [Weekday], has_car: Bool, edit rng: random.Rng) -> Text {
-  var text = "home {["Elm", "Oak"][rng.below(2)]}\nlead 1000\n"
+// A home, and the lines for working on some of `days`, with a car whose size varies if `has_car`.
+fn random_week(days: [Weekday], has_car: Bool, edit rng: random.Rng) -> (Text, Text) {
+  home = ["Elm", "Oak"][rng.below(2)]
+  var lines = "lead 1000\n"
   for day in days {
     if rng.below(4) == 0 { continue }
-    text.add("hours {day.title} 9:00-17:00\n")
-    if has_car { text.add("car {day.title} {rng.between(2, 5)}\n") }
+    lines.add("hours {day.title} 9:00-17:00\n")
+    if has_car { lines.add("car {day.title} {rng.between(2, 5)}\n") }
   }
 
-  text
+  (home, lines)
 }
 
 type FewNeighbors = Int where 2 <= it <= 4
@@ -134,17 +129,21 @@ test "like neighbors stay within two days of each other, whoever else is in the 
   size: FewNeighbors,
 ) {
   set_time_limit(120s)
-  var rng = random.new(seed), text = elm + "travel Oak Elm 3\nfare 1\n"
+  var rng = random.new(seed), text = elm + "travel Oak Elm 3\n" + fare("1")
   days = Weekday.all[..4]
   shared_week = random_week(days, has_car: true, edit rng)
   for id in 0..size + rng.below(4) {
-    lines = if id < size { shared_week } else { random_week(days, rng.below(3) == 0, edit rng) }
+    (home, lines) = if id < size {
+      shared_week
+    } else {
+      random_week(days, rng.below(3) == 0, edit rng)
+    }
+
     terms = ["", "", "owe 0\n", "owe 2\nbudget 3\n", "sell no\n"][rng.below(5)]
-    text.add("person P{id}\n{lines}{terms}")
+    text.add(person("P{id}", lines + terms, home))
   }
 
-  driven = days_driven(text, weeks: 5)[..size]
-  expect driven.all(mine => driven.all(other => mine - other <= 2))
+  expect are_within_two_days(days_driven(text, weeks: 5)[..size])
 }
 
 // How many days each person drives, when the tally is carried from week to week.
@@ -164,22 +163,19 @@ fn days_driven(text: Str, weeks: Int) -> List<Int> {
 }
 
 test "a driver who's past their lead limit only carries those without a car" {
-  // Ann passes the others' home, and is too far out for Bob to fetch.
   text = elm
-    + "travel Farm Elm 30\nperson Ann\nhome Farm\nhours mon-wed 9:00-17:00\ncar mon-wed 4\nlead 6\n"
-    + neighbor("Bob", "mon-wed 9:00-17:00", "mon-wed 1")
-    + neighbor("Cy", "mon-wed 9:00-17:00")
+    + farm
+    + car_owner("Ann", "mon-wed", "lead 6", home: "Farm")
+    + car_owner("Bob", "mon-wed", seats: 1)
+    + worker("Cy", "mon-wed")
   expect cars_by_day(text)
     == ["Ann Cy Bob / Ann Cy Bob", "Ann Cy Bob / Ann Cy Bob", "Ann Cy / Ann Cy, Bob / Bob"]
 }
 
 // Only Ann can fetch Bob, and she stops once she's more than 6 rides ahead. `terms` are his.
 fn days_shared(terms: Str) -> Int {
-  text = elm
-    + "fare 2.50\ntravel Farm Elm 30\n"
-    + "person Ann\nhome Farm\nhours mon-sun 9:00-17:00\ncar mon-sun 4\nlead 6\n"
-    + neighbor("Bob", "mon-sun 9:00-17:00", "mon-sun 4")
-  cars_by_day(text + terms).count(cars => cars == "Ann Bob / Ann Bob")
+  people = car_owner("Ann", "mon-sun", "lead 6", home: "Farm") + car_owner("Bob", "mon-sun", terms)
+  cars_by_day(elm + farm + fare("2.50") + people).count(cars => cars == "Ann Bob / Ann Bob")
 }
 
 test days_shared {
@@ -192,14 +188,9 @@ test days_shared {
 
 test "the week is settled before Monday and after Sunday, and selling doesn't refill a budget" {
   // Bob rides on Monday and Sunday, and drives on Tuesday.
-  group = read_group(
-    elm
-      + "fare 1\n"
-      + neighbor("Ann", "sun-tue 9:00-17:00", "sun-mon 2")
-      + "owe 0\n"
-      + neighbor("Bob", "sun-tue 9:00-17:00", "tue 2")
-      + "owe 0\nbudget 4"
-  )
+  people = worker("Ann", "sun-tue", "car sun-mon 2\nowe 0")
+    + worker("Bob", "sun-tue", "car tue 2\nowe 0\nbudget 4")
+  group = read_group(elm + fare("1") + people)
   opening = Tally.resume(group, [Row { name: "Ann", given: 1 }, Row { name: "Bob", taken: 1 }])
   plan = plan_week(group, opening)
   expect plan.days.map(day => day.evening.rows[1].bought) == [1, 3, 3, 3, 3, 3, 3]
@@ -208,15 +199,10 @@ test "the week is settled before Monday and after Sunday, and selling doesn't re
 
 test "a debt that finds no seller is bought off once someone who sells is ahead" {
   // Ann carries Bob on Monday, and Cy carries her on Wednesday.
-  group = read_group(
-    elm
-      + "fare 1\n"
-      + neighbor("Ann", "mon,wed 9:00-17:00", "mon 2")
-      + "sell no\n"
-      + neighbor("Bob", "mon 9:00-17:00")
-      + "owe 0\n"
-      + neighbor("Cy", "wed 9:00-17:00", "wed 2")
-  )
+  people = worker("Ann", "mon,wed", "car mon 2\nsell no")
+    + worker("Bob", "mon", "owe 0")
+    + car_owner("Cy", "wed", seats: 2)
+  group = read_group(elm + fare("1") + people)
   plan = plan_week(group, Tally(group))
   expect plan.days.map(day => day.evening.rows[1].bought) == [0, 0, 0, 2, 2, 2, 2]
   expect plan.closing.rows.map(row => row.sold) == [0, 0, 2]
@@ -224,7 +210,7 @@ test "a debt that finds no seller is bought off once someone who sells is ahead"
 
 // Ann's drive takes 20 minutes each way.
 fn clash_of(first: Str, second: Str) -> (Weekday, Weekday)? {
-  group = read_group(elm + neighbor("Ann", first, "mon-sun 4") + "hours {second}")
+  group = read_group(elm + person("Ann", "hours {first}\nhours {second}\ncar mon-sun 4"))
   clash = try breaks.find_clash(group)
   (clash.first, clash.second)
 }
@@ -240,13 +226,9 @@ test clash_of {
 // Cy's night shift ends at 6:00 on Tuesday, with no ride, so he can't be home before 6:20. Ann
 // would call 20 minutes before `start`.
 fn passenger_clash(start: Str) -> Clash? {
-  group = read_group(
-    elm
-      + neighbor("Ann", "tue {start}-12:00", "tue 4")
-      + neighbor("Cy", "mon 22:00-6:00")
-      + "hours tue {start}-12:00"
-  )
-  breaks.find_clash(group)
+  ann = car_owner("Ann", "tue", hours: "{start}-12:00")
+  cy = person("Cy", "hours mon 22:00-6:00\nhours tue {start}-12:00")
+  breaks.find_clash(read_group(elm + ann + cy))
 }
 
 test passenger_clash {
@@ -259,8 +241,8 @@ test passenger_clash {
 
 // Ann would wait 15 minutes for Bob after Monday's night shift, and is due back at `start`.
 fn night_before(start: Str) -> Text {
-  bob = neighbor("Bob", "mon 22:00-6:15")
-  ann = neighbor("Ann", "mon 22:00-6:00", "mon-tue 4") + "hours tue {start}-12:00"
+  bob = worker("Bob", "mon", hours: "22:00-6:15")
+  ann = person("Ann", "hours mon 22:00-6:00\nhours tue {start}-12:00\ncar mon-tue 4")
   cars_by_day(elm + bob + ann)[0]
 }
 
@@ -275,7 +257,7 @@ fn night_workers(night: Weekday, spare: [Int], edit rng: random.Rng) -> Group {
   var text = "travel Elm work 20 25\ntravel Oak work 22 23\ntravel Elm Oak 4\n"
   for id, minutes in spare {
     end = 360 + rng.below(15)
-    text.add("person P{id}\nhome {["Elm", "Oak"][rng.below(2)]}\n")
+    text.add(person("P{id}", home: ["Elm", "Oak"][rng.below(2)]))
     text.add("hours {night.title} 22:00-{clock.time_text(night, end)}\n")
     text.add("hours {night.plus(1).title} {clock.time_text(night, end + 45 + minutes)}-12:00\n")
     if rng.below(3) > 0 { text.add("car mon-sun {2 + rng.below(3)}\n") }

@@ -1,0 +1,41 @@
+// The pieces of a group file, which tests join with +. Unless a test says otherwise, people live at
+// Elm and work from 9:00 to 17:00. `terms` are any more lines of theirs.
+
+pub const elm = "travel Elm work 20\n"
+
+// The way from Farm to work passes Elm, but Farm is too far out for anyone at Elm to fetch from.
+pub const farm = "travel Farm Elm 30\n"
+
+pub fn fare(amount: Str) -> Text { "fare {amount}\n" }
+
+// Someone who has no working hours and no car, unless `terms` give them.
+pub fn person(name: Str, terms: Str = "", home: Str = "Elm") -> Text {
+  "person {name}\nhome {home}\n{terms}\n"
+}
+
+pub fn worker(
+  name: Str,
+  days: Str,
+  terms: Str = "",
+  home: Str = "Elm",
+  hours: Str = "9:00-17:00",
+) -> Text {
+  person(name, "hours {days} {hours}\n{terms}", home)
+}
+
+// A worker who has a car on the days that they work.
+pub fn car_owner(
+  name: Str,
+  days: Str,
+  terms: Str = "",
+  home: Str = "Elm",
+  hours: Str = "9:00-17:00",
+  seats: Int = 4,
+) -> Text {
+  worker(name, days, "car {days} {seats}\n{terms}", home, hours)
+}
+
+// This many people, whose names are P0, P1 and so on.
+pub fn numbered(size: Size, lines_for: fn(Str) -> Text) -> Text {
+  List.filled_by(size, id => lines_for("P{id}")).join("")
+}
