@@ -1,9 +1,12 @@
 import random
 import ./group { Money }
 import ./group_file { read_group }
+import ./samples { car_owner, elm, fare, farm, person, worker }
 import ./trips
+import ./week { cars_by_day, plan_week }
 
-// The ticket's rule, one ride at a time. `spent` has what each person has spent this week.
+// A slow model of settling, in which buyers take one ride at a time from the highest balance among
+// those who sell. `spent` has what each person has spent this week.
 fn settle_slowly(group: Group, edit rows: List<Row>, edit spent: List<Money>) {
   fare = group.fare else return
   for id, person in group.people {
@@ -140,4 +143,42 @@ test "the largest `owe` buys nothing, whether its owner is ahead or behind" {
   var counts = copy opening
   settle(group, opening, edit counts)
   expect counts.rows == opening.rows
+}
+
+// The rest of these tests settle in the course of a planned week.
+
+// Only Ann can fetch Bob, and she stops once she's more than 6 rides ahead. `terms` are his.
+fn days_shared(terms: Str) -> Int {
+  people = car_owner("Ann", "mon-sun", "lead 6", home: "Farm") + car_owner("Bob", "mon-sun", terms)
+  cars_by_day(elm + farm + fare("2.50") + people).count(cars => cars == "Ann Bob / Ann Bob")
+}
+
+test days_shared {
+  ""                   => 2
+  "owe 4"              => 2
+  "owe 3"              => 7
+  "owe 3\nbudget 7.49" => 3
+  "owe 3\nbudget 7.50" => 4
+}
+
+test "the week is settled before Monday and after Sunday, and selling doesn't refill a budget" {
+  // Bob rides on Monday and Sunday, and drives on Tuesday.
+  people = worker("Ann", "sun-tue", "car sun-mon 2\nowe 0")
+    + worker("Bob", "sun-tue", "car tue 2\nowe 0\nbudget 4")
+  group = read_group(elm + fare("1") + people)
+  opening = Tally.resume(group, [Row { name: "Ann", given: 1 }, Row { name: "Bob", taken: 1 }])
+  plan = plan_week(group, opening)
+  expect plan.days.map(day => day.evening.rows[1].bought) == [1, 3, 3, 3, 3, 3, 3]
+  expect plan.closing.rows[1] == Row { name: "Bob", given: 2, taken: 5, bought: 4, sold: 2 }
+}
+
+test "a debt that finds no seller is bought off once someone who sells is ahead" {
+  // Ann carries Bob on Monday, and Cy carries her on Wednesday.
+  people = worker("Ann", "mon,wed", "car mon 2\nsell no")
+    + worker("Bob", "mon", "owe 0")
+    + car_owner("Cy", "wed", seats: 2)
+  group = read_group(elm + fare("1") + people)
+  plan = plan_week(group, Tally(group))
+  expect plan.days.map(day => day.evening.rows[1].bought) == [0, 0, 0, 2, 2, 2, 2]
+  expect plan.closing.rows.map(row => row.sold) == [0, 0, 2]
 }
