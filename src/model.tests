@@ -20,17 +20,26 @@ pub data Worker {
   id: Int = 0,
 }
 
-// `given` has the time that the group gave from each place to each other.
-pub data Town { given: List<List<Int>>, workers: List<Worker> }
+// `travel_times` has the time that the group gave from each place to each other.
+pub data Town { travel_times: List<List<Int>>, workers: List<Worker> }
 
-// People left out, cars, the sum of the squared standings afterward, the same for given + taken,
-// the same for given - taken, and minutes driven.
-pub type Cost = (Int, Int, Int, Int, Int, Int)
+// Lower is better, and each field only breaks a tie in those before it. The squares are summed over
+// everyone, at the end of the day.
+pub data Cost {
+  left_out: Int,
+  cars: Int,
+  squared_standings: Int,
+  squared_rides_shared: Int,
+  squared_net_given: Int,
+  minutes: Int,
+}
+
+pub Cost is Ordered
 
 // Homes are close together and hours are alike, so that most people have several choices.
 pub fn random_town(seed: Int, size: Size) -> Town {
   var rng = random.new(seed)
-  given = List.filled_by(size + 1, start => List.filled_by(size + 1, end => {
+  travel_times = List.filled_by(size + 1, start => List.filled_by(size + 1, end => {
     if start == end {
       0
     } else {
@@ -59,7 +68,7 @@ pub fn random_town(seed: Int, size: Size) -> Town {
     worker.standing = worker.balance
   }
 
-  Town { given, workers }
+  Town { travel_times, workers }
 }
 
 // Rewrites the past so that some rides were paid for. Only given - taken changes, so people still
@@ -93,7 +102,7 @@ pub fn Town.add_like_neighbors(edit self, edit rng: random.Rng) {
 type Model { workers: List<Worker>, minutes: List<List<Int>> }
 
 fn Model.new(town: Town) -> Model {
-  var minutes = town.given
+  var minutes = town.travel_times
   for via in 0..minutes.size {
     for start in 0..minutes.size {
       for end in 0..minutes.size {
@@ -199,9 +208,11 @@ pub fn lowest_cost(town: Town) -> Cost {
     for riding in 0..1 << others.size {
       (passengers, left_out) = split(others, riding)
       if left_out.any(worker => worker.seats > 0) { continue }
-      if best is some(known) and (left_out.size, drivers.size) > (known.0, known.1) { continue }
+      if best is some(known) and (left_out.size, drivers.size) > (known.left_out, known.cars) {
+        continue
+      }
 
-      others_squares = left_out.sum(worker => worker.standing.pow(2))
+      others_standings = left_out.sum(worker => worker.standing.pow(2))
         + passengers.sum(worker => (worker.standing - 2).pow(2))
       others_shared = left_out.sum(worker => (worker.given + worker.taken).pow(2))
         + passengers.sum(worker => (worker.given + worker.taken + 2).pow(2))
@@ -210,15 +221,22 @@ pub fn lowest_cost(town: Town) -> Cost {
       evenings = model.shares(drivers, passengers, false)
       for (loads_there, there) in model.shares(drivers, passengers, true) {
         for (loads_back, back) in evenings {
-          var squares = others_squares, shared_squares = others_shared, net_squares = others_net
-          for at, driver in drivers {
-            load = loads_there[at].size + loads_back[at].size
-            squares += (driver.standing + load).pow(2)
-            shared_squares += (driver.given + driver.taken + load).pow(2)
-            net_squares += (driver.given - driver.taken + load).pow(2)
+          var cost = Cost {
+            left_out: left_out.size,
+            cars: drivers.size,
+            squared_standings: others_standings,
+            squared_rides_shared: others_shared,
+            squared_net_given: others_net,
+            minutes: there + back,
           }
 
-          cost = (left_out.size, drivers.size, squares, shared_squares, net_squares, there + back)
+          for at, driver in drivers {
+            load = loads_there[at].size + loads_back[at].size
+            cost.squared_standings += (driver.standing + load).pow(2)
+            cost.squared_rides_shared += (driver.given + driver.taken + load).pow(2)
+            cost.squared_net_given += (driver.given - driver.taken + load).pow(2)
+          }
+
           if best is some(known) and known <= cost { continue }
           if not is_out_of_turn(drivers, loads_there, loads_back) { best = cost }
         }

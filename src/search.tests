@@ -11,9 +11,11 @@ fn place_name(place: Int) -> Text {
 
 fn group_of(town: Town, days: Str = "mon") -> Group {
   var text = ""
-  for start, row in town.given {
+  for start, row in town.travel_times {
     for end in 0..start {
-      text.add("travel {place_name(start)} {place_name(end)} {row[end]} {town.given[end][start]}\n")
+      text.add(
+        "travel {place_name(start)} {place_name(end)} {row[end]} {town.travel_times[end][start]}\n"
+      )
     }
   }
 
@@ -62,16 +64,16 @@ fn cost_of(group: Group, day: Weekday, take town: Town, cars: [Car]) -> Cost {
   expect rules.broken_rule(group, day, tally_of(town, group), cars) is none
 
   town.count_rides(cars)
-  (
-    group.people.size - cars.sum(car => car.to_work.stops.size),
-    cars.size,
-    town.workers.sum(worker => worker.standing.pow(2)),
-    town.workers.sum(worker => (worker.given + worker.taken).pow(2)),
-    town.workers.sum(worker => (worker.given - worker.taken).pow(2)),
-    cars.sum(car => {
+  Cost {
+    left_out: group.people.size - cars.sum(car => car.to_work.stops.size),
+    cars: cars.size,
+    squared_standings: town.workers.sum(worker => worker.standing.pow(2)),
+    squared_rides_shared: town.workers.sum(worker => (worker.given + worker.taken).pow(2)),
+    squared_net_given: town.workers.sum(worker => (worker.given - worker.taken).pow(2)),
+    minutes: cars.sum(car => {
       car.to_work.at_work - car.to_work.stops[0].time + car.home.stops[0].time - car.home.at_work
     }),
-  )
+  }
 }
 
 type FewPeople = Int where 1 <= it <= 6
@@ -90,9 +92,8 @@ test "a small group with like neighbors gets the best plan in which they take tu
   expect planned_cost(town) == lowest_cost(town)
 }
 
-// The best plan for each of these needs two new drivers at once, though one could ride with the
-// other.
-test "towns that an earlier search got wrong" {
+test "two new drivers are tried at once, though one could ride with the other" {
+  // The best plan for each of these towns needs that.
   town = random_town(each(604, 813, 2059, 2708), 4)
   expect planned_cost(town) == lowest_cost(town)
 }
@@ -157,15 +158,14 @@ test "the score stays true as people are reseated and rounds are undone" (
     search.reseat(search.pick_around(id))
     if rng.below(2) == 0 { search.seating.keep() } else { search.seating.undo() }
     Score { headcount, unevenness, minutes, .. } = search.score()
-    expect cost_of(group, :mon, town, search.seating.cars())
-      == (
-        headcount.left_out,
-        headcount.cars,
-        squares + unevenness.standing,
-        shared_squares + unevenness.rides_shared,
-        net_squares + unevenness.net_given,
-        minutes,
-      )
+    expect cost_of(group, :mon, town, search.seating.cars()) == Cost {
+      left_out: headcount.left_out,
+      cars: headcount.cars,
+      squared_standings: squares + unevenness.standing,
+      squared_rides_shared: shared_squares + unevenness.rides_shared,
+      squared_net_given: net_squares + unevenness.net_given,
+      minutes,
+    }
   }
 }
 
