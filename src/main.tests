@@ -1,65 +1,11 @@
-// These tests run the real main on a simulated machine.
+// These tests run the real main on a simulated machine. This file has those of the command itself,
+// and command/ has the rest, in a file for each subject.
 import server/scenarios { CommandResult, check_all_or_nothing, read_file, run_command, write_file }
+import ./command/printout { printed, refusal }
 
 // Runs a test's commands on a machine that has this text in the file `group`.
-fn with_group(text: Str, scene: fn()) {
+pub fn with_group(text: Str, scene: fn()) {
   scenarios.run(main, autostart: false, files: [("group", text)], scene)
-}
-
-const apart = """
-  travel Elm work 25 30
-  person Ann
-    home Elm
-    hours mon 9:00-17:00
-    hours sun 22:00-6:00
-    car sun-mon 4
-  person Bob
-    home Elm
-    hours tue 9:00-17:00
-  person Cy
-    home Elm
-  """
-
-test "a lone driver, a night shift, someone with no ride and someone on leave" with scenarios {
-  expected = """
-    This week
-      Mon  1 person in 1 car
-      Tue  0 people in 0 cars  NO RIDE for Bob
-      Sun  1 person in 1 car
-
-    Ann
-      Mon  to work  08:35 - 09:00          drive alone
-           home     17:00 - 17:30          drive alone
-      Sun  to work  21:35 - 22:00          drive alone
-           home     Mon 06:00 - Mon 06:30  drive alone
-
-    Bob
-      Tue  NO RIDE    make your own way there and back
-
-    Cy
-      no working hours
-
-    Running tally of rides, as given/taken
-             Before  Mon  Tue  Sun  Balance
-      Ann       0/0  0/0  0/0  0/0        0
-      Bob       0/0  0/0  0/0  0/0        0
-      Cy        0/0  0/0  0/0  0/0        0
-      Total     0/0  0/0  0/0  0/0        0
-
-    """
-  with_group(apart, () => {
-    expect run_command("group") == CommandResult { stdout: expected }
-  })
-}
-
-test "a week in which nobody works" with scenarios {
-  with_group("person Ann\nhome work", () => {
-    expect run_command("group").stdout.starts_with("This week\n  nobody works\n")
-  })
-}
-
-fn refusal(message: Str) -> CommandResult {
-  CommandResult { exit_code: 2, stderr: "carpool: {message}\n" }
 }
 
 test "bad input is refused with its file and line" with scenarios {
@@ -84,28 +30,6 @@ test "a tally whose trades don't match is refused, and so is `owe` with no fare"
     write_file("free", people)
     expect run_command("free")
       == refusal("free:6: Bob has an `owe` line, but there's no `fare` line")
-  })
-}
-
-// Ann has five minutes at home if she drives alone, and none if she waits for Bob.
-const short_break = """
-  travel Elm work 20
-  person Ann
-    home Elm
-    hours mon 22:00-6:00
-    hours tue 6:45-12:00
-    car mon-tue 4
-  person Bob
-    home Elm
-    hours mon 22:00-6:15
-    car mon 4
-  """
-
-test "someone who has no time to share drives alone" with scenarios {
-  with_group(short_break, () => {
-    outcome = run_command("group")
-    expect (outcome.exit_code, outcome.stderr) == (0, "")
-    expect outcome.stdout.contains("Tue 06:00 - Tue 06:20  drive alone")
   })
 }
 
@@ -476,10 +400,6 @@ test "a fare alone only adds the payments" with scenarios {
   })
 }
 
-fn printed(trips: Str, totals: Str) -> CommandResult {
-  CommandResult { stdout: "{trips}\n\n{totals}" }
-}
-
 const paying_pair = """
   fare 2.50
   travel Elm work 20
@@ -586,8 +506,8 @@ test "two neighbors who pay up each day take turns, and swap the next week" with
 
     """
   with_group(paying_pair, () => {
-    expect run_command("group --save-tally week1") == printed(ann_drives_first, first)
-    expect run_command("group --tally week1") == printed(bob_drives_first, second)
+    expect run_command("group --save-tally week1") == printed([ann_drives_first], first)
+    expect run_command("group --tally week1") == printed([bob_drives_first], second)
   })
 }
 
@@ -605,7 +525,7 @@ test "rides that were paid for in earlier weeks only break a tie" with scenarios
     """
   with_group(paying_pair, () => {
     write_file("tally", "name,given,taken,bought,sold\nAnn,500,0,0,500\nBob,0,500,500,0\n")
-    expect run_command("group --tally tally") == printed(bob_drives_first, totals)
+    expect run_command("group --tally tally") == printed([bob_drives_first], totals)
   })
 }
 
@@ -623,7 +543,7 @@ test "a debt that's paid on Monday isn't repaid by driving too" with scenarios {
     """
   with_group(paying_pair, () => {
     write_file("tally", "name,given,taken,bought,sold\nAnn,20,0,0,0\nBob,0,20,0,0\n")
-    expect run_command("group --tally tally") == printed(bob_drives_first, totals)
+    expect run_command("group --tally tally") == printed([bob_drives_first], totals)
   })
 }
 
@@ -777,7 +697,7 @@ test "`lead` goes by each day's settled balances, and not by standings" with sce
 
     """
   with_group(one_way_pair("lead 0"), () => {
-    expect run_command("group") == printed(ann_drives_all_week, totals)
+    expect run_command("group") == printed([ann_drives_all_week], totals)
   })
 }
 
@@ -795,7 +715,7 @@ test "rides aren't charged again if the tally's headings have capitals" with sce
     """
   with_group(one_way_pair(""), () => {
     write_file("tally", "name,given,taken,Bought,Sold\nAnn,20,0,0,20\nBob,0,20,20,0\n")
-    expect run_command("group --tally tally") == printed(ann_drives_all_week, totals)
+    expect run_command("group --tally tally") == printed([ann_drives_all_week], totals)
   })
 }
 
@@ -876,11 +796,11 @@ test "a driver declines to sell one week, and sells the next" with scenarios {
     """
   with_group(text, () => {
     write_file("tally", "name,given,taken\nAnn,10,0\nCy,0,16\nDi,6,0\n")
-    expect run_command("group --tally tally --save-tally week1") == printed(trips, first)
+    expect run_command("group --tally tally --save-tally week1") == printed([trips], first)
     expect read_file("week1")
       == "name,given,taken,bought,sold\nAnn,14,0,0,0\nBob,0,4,4,0\nCy,0,16,0,0\nDi,6,0,0,4\n"
     write_file("next", text.replace("sell no", "sell yes"))
-    expect run_command("next --tally week1") == printed(trips, second)
+    expect run_command("next --tally week1") == printed([trips], second)
   })
 }
 
@@ -1167,7 +1087,7 @@ test "nobody pays if the only one who's ahead declines to sell" with scenarios {
 
     """
   with_group(one_way_pair("sell no"), () => {
-    expect run_command("group") == printed(ann_drives_all_week, totals)
+    expect run_command("group") == printed([ann_drives_all_week], totals)
   })
 }
 
