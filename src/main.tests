@@ -45,42 +45,6 @@ const pair = """
     car mon 4
   """
 
-test "the tally decides who drives, and carries over from week to week" with scenarios {
-  with_group(pair, () => {
-    write_file("week0", "name,given,taken\nann,3,0\nZed,0,3\n")
-    first = run_command("group --tally week0 --save-tally week1")
-    expect first.stdout.contains("Bob picks you up at 08:40")
-    expect first.stdout.contains("Zed (not in the group)     0/3  0/3       -3")
-    expect read_file("week1") == "name,given,taken\nAnn,3,2\nBob,2,0\nZed,0,3\n"
-
-    second = run_command("group --tally week1 --save-tally week2")
-    expect second.stdout.contains("Ann picks you up at 08:40")
-    expect read_file("week2") == "name,given,taken\nAnn,5,2\nBob,2,2\nZed,0,3\n"
-  })
-}
-
-test "a tally isn't saved over an input, and one that can't be saved is reported" with scenarios {
-  with_group(pair, () => {
-    write_file("week0", "name,given,taken\n")
-    expect run_command("group --tally week0 --save-tally ./week0")
-      == refusal("./week0 is an input, so save the tally under a new name")
-    expect run_command("group --save-tally group")
-      == refusal("group is an input, so save the tally under a new name")
-    expect read_file("group") == pair and read_file("week0") == "name,given,taken\n"
-    expect run_command("group --save-tally nowhere/week1") == CommandResult {
-      exit_code: 3,
-      stderr: "carpool: the tally wasn't saved: nowhere/week1: no such file or folder\n",
-    }
-  })
-}
-
-test "whatever fails, the saved tally is the old one or the new one" with scenarios {
-  with_group(pair, () => {
-    write_file("week1", "name,given,taken\n")
-    check_all_or_nothing("group --save-tally week1")
-  })
-}
-
 test "rides that were bought count toward who gets the last seat, even with no fare"
     with scenarios {
   text = """
@@ -378,16 +342,6 @@ test "a debt of a billion rides is settled to the cent" with scenarios {
   with_group(text, () => {
     write_file("tally", "name,given,taken\nAnn,600000000,0\nBob,400000000,0\nCy,0,1000000000\n")
     expect run_command("group --tally tally") == CommandResult { stdout: expected }
-  })
-}
-
-test "a count that passes a billion is saved, and refused when it's next read" with scenarios {
-  with_group(pair, () => {
-    write_file("week0", "name,given,taken\nAnn,1000000000,999999999\nBob,0,1\n")
-    expect run_command("group --tally week0 --save-tally week1").exit_code == 0
-    expect read_file("week1") == "name,given,taken\nAnn,1000000000,1000000001\nBob,2,1\n"
-    expect run_command("group --tally week1")
-      == refusal("week1: taken: must be 0 to 1000000000, on line 2")
   })
 }
 
@@ -698,32 +652,6 @@ test "`lead` goes by each day's settled balances, and not by standings" with sce
     """
   with_group(one_way_pair("lead 0"), () => {
     expect run_command("group") == printed([ann_drives_all_week], totals)
-  })
-}
-
-test "rides aren't charged again if the tally's headings have capitals" with scenarios {
-  totals = """
-    Running tally of rides, as given/taken
-             Before    Mon    Tue    Wed    Thu    Fri  Bought/sold  Balance
-      Ann      20/0   22/0   24/0   26/0   28/0   30/0         0/30        0
-      Bob      0/20   0/22   0/24   0/26   0/28   0/30         30/0        0
-      Total   20/20  22/22  24/24  26/26  28/28  30/30        30/30        0
-
-    Payments, at 2.50 a ride
-      Bob pays Ann 25.00 for 10 rides
-
-    """
-  with_group(one_way_pair(""), () => {
-    write_file("tally", "name,given,taken,Bought,Sold\nAnn,20,0,0,20\nBob,0,20,20,0\n")
-    expect run_command("group --tally tally") == printed([ann_drives_all_week], totals)
-  })
-}
-
-test "a tally with two columns for one count is refused" with scenarios {
-  with_group(one_way_pair(""), () => {
-    write_file("tally.csv", "name,given,taken,bought,sold,Sold\nAnn,20,0,0,20,0\nBob,0,20,20,0,0\n")
-    expect run_command("group --tally tally.csv")
-      == refusal("tally.csv: more than one column is named `sold`")
   })
 }
 
@@ -1088,117 +1016,6 @@ test "nobody pays if the only one who's ahead declines to sell" with scenarios {
     """
   with_group(one_way_pair("sell no"), () => {
     expect run_command("group") == printed([ann_drives_all_week], totals)
-  })
-}
-
-// Ann carries Bob, who has no car and pays for every ride. `terms` are hers.
-fn paying_passenger(days: Str, terms: Str = "") -> Text {
-  """
-    fare 2.50
-    travel Elm work 20
-    person Ann
-      home Elm
-      hours {days} 9:00-17:00
-      car {days} 4
-      {terms}
-    person Bob
-      home Elm
-      hours {days} 9:00-17:00
-      owe 0
-    """
-}
-
-test "rides aren't charged again if the tally's headings end in a no-break space" with scenarios {
-  expected = """
-    This week
-      Mon  2 people in 1 car
-      Tue  2 people in 1 car
-      Wed  2 people in 1 car
-      Thu  2 people in 1 car
-      Fri  2 people in 1 car
-
-    Ann
-      Mon  to work  08:40 - 09:00  drive, and pick up Bob at 08:40
-           home     17:00 - 17:20  drive, and drop off Bob at 17:20
-      Tue  to work  08:40 - 09:00  drive, and pick up Bob at 08:40
-           home     17:00 - 17:20  drive, and drop off Bob at 17:20
-      Wed  to work  08:40 - 09:00  drive, and pick up Bob at 08:40
-           home     17:00 - 17:20  drive, and drop off Bob at 17:20
-      Thu  to work  08:40 - 09:00  drive, and pick up Bob at 08:40
-           home     17:00 - 17:20  drive, and drop off Bob at 17:20
-      Fri  to work  08:40 - 09:00  drive, and pick up Bob at 08:40
-           home     17:00 - 17:20  drive, and drop off Bob at 17:20
-
-    Bob
-      Mon  to work  08:40 - 09:00  Ann picks you up at 08:40
-           home     17:00 - 17:20  Ann takes you home
-      Tue  to work  08:40 - 09:00  Ann picks you up at 08:40
-           home     17:00 - 17:20  Ann takes you home
-      Wed  to work  08:40 - 09:00  Ann picks you up at 08:40
-           home     17:00 - 17:20  Ann takes you home
-      Thu  to work  08:40 - 09:00  Ann picks you up at 08:40
-           home     17:00 - 17:20  Ann takes you home
-      Fri  to work  08:40 - 09:00  Ann picks you up at 08:40
-           home     17:00 - 17:20  Ann takes you home
-
-    Running tally of rides, as given/taken
-             Before    Mon    Tue    Wed    Thu    Fri  Bought/sold  Balance
-      Ann      10/0   12/0   14/0   16/0   18/0   20/0         0/20        0
-      Bob      0/10   0/12   0/14   0/16   0/18   0/20         20/0        0
-      Total   10/10  12/12  14/14  16/16  18/18  20/20        20/20        0
-
-    Payments, at 2.50 a ride
-      Bob pays Ann 25.00 for 10 rides
-
-    """
-  with_group(paying_passenger("mon-fri"), () => {
-    write_file("tally", "name,given,taken,bought\u{a0},sold\u{a0}\nAnn,10,0,0,10\nBob,0,10,10,0\n")
-    expect run_command("group --tally tally") == CommandResult { stdout: expected }
-  })
-}
-
-test "a tally with the printed table's `Bought/sold` column is refused" with scenarios {
-  with_group(paying_passenger("mon-fri"), () => {
-    write_file("tally.csv", "name,given,taken,Bought/sold\nAnn,10,0,0/10\nBob,0,10,10/0\n")
-    expect run_command("group --tally tally.csv")
-      == refusal("tally.csv: there's a column `Bought/sold`, but none named `bought` or `sold`")
-  })
-}
-
-test "an invisible character in a tally's name doesn't make another person" with scenarios {
-  expected = """
-    This week
-      Mon  2 people in 1 car
-
-    Ann
-      Mon  to work  08:40 - 09:00  drive, and pick up Bob at 08:40
-           home     17:00 - 17:20  drive, and drop off Bob at 17:20
-
-    Bob
-      Mon  to work  08:40 - 09:00  Ann picks you up at 08:40
-           home     17:00 - 17:20  Ann takes you home
-
-    Running tally of rides, as given/taken
-             Before    Mon  Balance
-      Ann      10/0   12/0      +12
-      Bob      0/10   0/12      -12
-      Total   10/10  12/12        0
-
-    Payments, at 2.50 a ride
-      nobody pays
-
-    """
-  with_group(paying_passenger("mon", "sell no"), () => {
-    write_file("tally", "name,given,taken\nAnn\u{200b},10,0\nBob,0,10\n")
-    expect run_command("group --tally tally") == CommandResult { stdout: expected }
-  })
-}
-
-test "two rows whose names differ only by an invisible character are refused" with scenarios {
-  with_group(paying_passenger("mon", "sell no"), () => {
-    write_file("tally.csv", "name,given,taken\nAnn,6,0\nAn\u{ad}n,4,0\nBob,0,10\n")
-    expect run_command("group --tally tally.csv")
-      == refusal("tally.csv: An\u{ad}n has more than one row")
   })
 }
 

@@ -39,3 +39,14 @@ pub fn car_owner(
 pub fn numbered(size: Size, lines_for: fn(Str) -> Text) -> Text {
   List.filled_by(size, id => lines_for("P{id}")).join("")
 }
+
+// Ann and Bob, who are alike.
+pub fn like_neighbors(days: Str, terms: Str = "") -> Text {
+  car_owner("Ann", days, terms) + car_owner("Bob", days, terms)
+}
+
+// A whole group, in which only Ann can fetch Bob, and he pays for every ride.
+pub fn one_way_pair(days: Str, ann_terms: Str = "") -> Text {
+  people = car_owner("Ann", days, ann_terms, home: "Farm") + car_owner("Bob", days, "owe 0")
+  elm + farm + fare("2.50") + people
+}
