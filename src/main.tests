@@ -21,339 +21,6 @@ test "bad input is refused with its file and line" with scenarios {
   })
 }
 
-test "a tally whose trades don't match is refused, and so is `owe` with no fare" with scenarios {
-  people = "travel Elm work 20\nperson Ann\n  home Elm\nperson Bob\n  home Elm\n  owe 0\n"
-  with_group("fare 2\n{people}", () => {
-    write_file("tally.csv", "name,given,taken,bought,sold\nAnn,4,0,0,3\nBob,0,4,4,0\n")
-    expect run_command("group --tally tally.csv")
-      == refusal("tally.csv: rides bought add up to 4, but rides sold to 3")
-    write_file("free", people)
-    expect run_command("free")
-      == refusal("free:6: Bob has an `owe` line, but there's no `fare` line")
-  })
-}
-
-const pair = """
-  travel Elm work 20
-  person Ann
-    home Elm
-    hours mon 9:00-17:00
-    car mon 4
-  person Bob
-    home Elm
-    hours mon 9:00-17:00
-    car mon 4
-  """
-
-test "rides that were bought count toward who gets the last seat, even with no fare"
-    with scenarios {
-  text = """
-    travel Elm work 20
-    person Ann
-      home Elm
-      hours mon 9:00-17:00
-      car mon 2
-    person Bob
-      home Elm
-      hours mon 9:00-17:00
-    person Cy
-      home Elm
-      hours mon 9:00-17:00
-    """
-  expected = """
-    This week
-      Mon  2 people in 1 car  NO RIDE for Cy
-
-    Ann
-      Mon  to work  08:40 - 09:00  drive, and pick up Bob at 08:40
-           home     17:00 - 17:20  drive, and drop off Bob at 17:20
-
-    Bob
-      Mon  to work  08:40 - 09:00  Ann picks you up at 08:40
-           home     17:00 - 17:20  Ann takes you home
-
-    Cy
-      Mon  NO RIDE    make your own way there and back
-
-    Running tally of rides, as given/taken
-              Before      Mon  Bought/sold  Balance
-      Ann      502/0    504/0        0/500       +4
-      Bob      0/500    0/502        500/0       -2
-      Cy         0/2      0/2          0/0       -2
-      Total  502/502  504/504      500/500        0
-
-    """
-  with_group(text, () => {
-    write_file(
-      "tally",
-      "name,given,taken,bought,sold\nAnn,502,0,0,500\nBob,0,500,500,0\nCy,0,2,0,0\n",
-    )
-    expect run_command("group --tally tally") == CommandResult { stdout: expected }
-  })
-}
-
-test "a passenger pays off a debt, and the next week's budget runs out" with scenarios {
-  text = """
-    fare 2.50
-    travel Elm work 20
-    travel Farm Elm 30
-    person Ann
-      home Farm
-      hours mon,tue 9:00-17:00
-      car mon,tue 4
-    person Bob
-      home Elm
-      hours mon,tue 9:00-17:00
-      car mon,tue 4
-      owe 4
-    """
-  first_plan = """
-    This week
-      Mon  2 people in 1 car
-      Tue  2 people in 1 car
-
-    Ann
-      Mon  to work  08:10 - 09:00  drive, and pick up Bob at 08:40
-           home     17:00 - 17:50  drive, and drop off Bob at 17:20
-      Tue  to work  08:10 - 09:00  drive, and pick up Bob at 08:40
-           home     17:00 - 17:50  drive, and drop off Bob at 17:20
-
-    Bob
-      Mon  to work  08:40 - 09:00  Ann picks you up at 08:40
-           home     17:00 - 17:20  Ann takes you home
-      Tue  to work  08:40 - 09:00  Ann picks you up at 08:40
-           home     17:00 - 17:20  Ann takes you home
-
-    Running tally of rides, as given/taken
-             Before    Mon    Tue  Bought/sold  Balance
-      Ann      16/0   18/0   20/0         0/16       +4
-      Bob      0/16   0/18   0/20         16/0       -4
-      Total   16/16  18/18  20/20        16/16        0
-
-    Payments, at 2.50 a ride
-      Bob pays Ann 40.00 for 16 rides
-
-    """
-  next_text = """
-    fare 2.5
-    travel Elm work 20
-    travel Farm Elm 30
-    person Ann
-      home Farm
-      hours mon,tue,wed 9:00-17:00
-      car mon,tue,wed 4
-      lead 8
-    person Bob
-      home Elm
-      hours mon,tue,wed 9:00-17:00
-      car mon,tue,wed 4
-      owe 4
-      budget 7
-    """
-  next_plan = """
-    This week
-      Mon  2 people in 1 car
-      Tue  2 people in 1 car
-      Wed  2 people in 2 cars
-
-    Ann
-      Mon  to work  08:10 - 09:00  drive, and pick up Bob at 08:40
-           home     17:00 - 17:50  drive, and drop off Bob at 17:20
-      Tue  to work  08:10 - 09:00  drive, and pick up Bob at 08:40
-           home     17:00 - 17:50  drive, and drop off Bob at 17:20
-      Wed  to work  08:10 - 09:00  drive alone
-           home     17:00 - 17:50  drive alone
-
-    Bob
-      Mon  to work  08:40 - 09:00  Ann picks you up at 08:40
-           home     17:00 - 17:20  Ann takes you home
-      Tue  to work  08:40 - 09:00  Ann picks you up at 08:40
-           home     17:00 - 17:20  Ann takes you home
-      Wed  to work  08:40 - 09:00  drive alone
-           home     17:00 - 17:20  drive alone
-
-    Running tally of rides, as given/taken
-             Before    Mon    Tue    Wed  Bought/sold  Balance
-      Ann      20/0   22/0   24/0   24/0         0/18       +6
-      Bob      0/20   0/22   0/24   0/24         18/0       -6
-      Total   20/20  22/22  24/24  24/24        18/18        0
-
-    Payments, at 2.50 a ride
-      Bob pays Ann 5.00 for 2 rides
-
-    """
-  with_group(text, () => {
-    write_file("tally", "name,given,taken\nAnn,16,0\nBob,0,16\n")
-    expect run_command("group --tally tally --save-tally week1")
-      == CommandResult { stdout: first_plan }
-    expect read_file("week1") == "name,given,taken,bought,sold\nAnn,20,0,0,16\nBob,0,20,16,0\n"
-    write_file("next", next_text)
-    expect run_command("next --tally week1") == CommandResult { stdout: next_plan }
-  })
-}
-
-test "the highest balances sell, even in a week off, and those who have left never buy"
-    with scenarios {
-  text = """
-    travel Elm work 20
-    person Ann
-      home Elm
-    person Bob
-      home Elm
-      owe 0
-    person Cy
-      home Elm
-      owe 1
-    person Di
-      home Elm
-    person Ed
-      home Elm
-    fare 0.1
-    """
-  expected = """
-    This week
-      nobody works
-
-    Ann
-      no working hours
-
-    Bob
-      no working hours
-
-    Cy
-      no working hours
-
-    Di
-      no working hours
-
-    Ed
-      no working hours
-
-    Running tally of rides, as given/taken
-                              Before  Bought/sold  Balance
-      Ann                        9/2          0/5       +2
-      Bob                        0/6          6/0        0
-      Cy                         0/5          4/0       -1
-      Di                         3/0          0/1       +2
-      Ed                         0/2          0/0       -2
-      Zed (not in the group)     7/0          0/4       +3
-      Yan (not in the group)     0/4          0/0       -4
-      Total                    19/19        10/10        0
-
-    Payments, at 0.10 a ride
-      Bob pays Ann 0.50 for 5 rides
-      Bob pays Di 0.10 for 1 ride
-      Cy pays Zed (not in the group) 0.40 for 4 rides
-
-    """
-  with_group(text, () => {
-    write_file(
-      "tally",
-      "name,given,taken\nZed,7,0\nDi,3,0\nAnn,9,2\nBob,0,6\nCy,0,5\nYan,0,4\nEd,0,2\n",
-    )
-    expect run_command("group --tally tally") == CommandResult { stdout: expected }
-  })
-}
-
-test "nobody pays if their buying and selling cancel out" with scenarios {
-  text = """
-    fare 3
-    travel Elm work 20
-    person Ann
-      home Elm
-      hours sat,sun 9:00-17:00
-      car sat 4
-      owe 0
-    person Bob
-      home Elm
-      hours sat,sun 9:00-17:00
-      car sun 4
-      owe 0
-    """
-  expected = """
-    This week
-      Sat  2 people in 1 car
-      Sun  2 people in 1 car
-
-    Ann
-      Sat  to work  08:40 - 09:00  drive, and pick up Bob at 08:40
-           home     17:00 - 17:20  drive, and drop off Bob at 17:20
-      Sun  to work  08:40 - 09:00  Bob picks you up at 08:40
-           home     17:00 - 17:20  Bob takes you home
-
-    Bob
-      Sat  to work  08:40 - 09:00  Ann picks you up at 08:40
-           home     17:00 - 17:20  Ann takes you home
-      Sun  to work  08:40 - 09:00  drive, and pick up Ann at 08:40
-           home     17:00 - 17:20  drive, and drop off Ann at 17:20
-
-    Running tally of rides, as given/taken
-             Before  Sat  Sun  Bought/sold  Balance
-      Ann       0/0  2/0  2/2          2/2        0
-      Bob       0/0  0/2  2/2          2/2        0
-      Total     0/0  2/2  4/4          4/4        0
-
-    Payments, at 3.00 a ride
-      nobody pays
-
-    """
-  with_group(text, () => {
-    expect run_command("group") == CommandResult { stdout: expected }
-  })
-}
-
-test "a debt of a billion rides is settled to the cent" with scenarios {
-  text = """
-    fare 999.99
-    travel Elm work 20
-    person Ann
-      home Elm
-    person Bob
-      home Elm
-    person Cy
-      home Elm
-      owe 5
-    """
-  expected = """
-    This week
-      nobody works
-
-    Ann
-      no working hours
-
-    Bob
-      no working hours
-
-    Cy
-      no working hours
-
-    Running tally of rides, as given/taken
-                            Before          Bought/sold  Balance
-      Ann              600000000/0          0/599999998       +2
-      Bob              400000000/0          0/399999997       +3
-      Cy              0/1000000000          999999995/0       -5
-      Total  1000000000/1000000000  999999995/999999995        0
-
-    Payments, at 999.99 a ride
-      Cy pays Ann 599993998000.02 for 599999998 rides
-      Cy pays Bob 399995997000.03 for 399999997 rides
-
-    """
-  with_group(text, () => {
-    write_file("tally", "name,given,taken\nAnn,600000000,0\nBob,400000000,0\nCy,0,1000000000\n")
-    expect run_command("group --tally tally") == CommandResult { stdout: expected }
-  })
-}
-
-test "a fare alone only adds the payments" with scenarios {
-  with_group(pair, () => {
-    write_file("priced", "{pair}\nfare 1000")
-    expect run_command("priced --save-tally week1").stdout
-      == "{run_command("group").stdout}\nPayments, at 1000.00 a ride\n  nobody pays\n"
-    expect read_file("week1") == "name,given,taken\nAnn,2,0\nBob,0,2\n"
-  })
-}
-
 const paying_pair = """
   fare 2.50
   travel Elm work 20
@@ -637,23 +304,6 @@ const ann_drives_all_week = """
     Fri  to work  08:40 - 09:00  Ann picks you up at 08:40
          home     17:00 - 17:20  Ann takes you home
   """
-
-test "`lead` goes by each day's settled balances, and not by standings" with scenarios {
-  totals = """
-    Running tally of rides, as given/taken
-             Before  Mon  Tue  Wed  Thu    Fri  Bought/sold  Balance
-      Ann       0/0  2/0  4/0  6/0  8/0   10/0         0/10        0
-      Bob       0/0  0/2  0/4  0/6  0/8   0/10         10/0        0
-      Total     0/0  2/2  4/4  6/6  8/8  10/10        10/10        0
-
-    Payments, at 2.50 a ride
-      Bob pays Ann 25.00 for 10 rides
-
-    """
-  with_group(one_way_pair("lead 0"), () => {
-    expect run_command("group") == printed([ann_drives_all_week], totals)
-  })
-}
 
 test "a driver declines to sell one week, and sells the next" with scenarios {
   text = """

@@ -96,3 +96,12 @@ pub fn bob_carries_ann(days: Str) -> List<Text> {
     week_of("Bob", [(days, carries("Ann"))]),
   ]
 }
+
+// The same, when Ann carries Bob from Farm on Monday and Tuesday, and is then past her `lead`.
+pub fn pool_ends_on_wednesday() -> List<Text> {
+  [
+    this_week([("Mon Tue", "2 people in 1 car"), ("Wed", "2 people in 2 cars")]),
+    week_of("Ann", [("Mon Tue", carries("Bob", from: :farm)), ("Wed", drives_alone(from: :farm))]),
+    week_of("Bob", [("Mon Tue", rides_with("Ann")), ("Wed", drives_alone())]),
+  ]
+}
