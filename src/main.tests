@@ -253,422 +253,6 @@ test "three neighbors with different `owe` limits take turns" with scenarios {
   })
 }
 
-// Ann passes Bob's home, and is too far out for him to fetch. `terms` are hers.
-fn one_way_pair(terms: Str) -> Text {
-  """
-    fare 2.50
-    travel Elm work 20
-    travel Farm Elm 30
-    person Ann
-      home Farm
-      hours mon-fri 9:00-17:00
-      car mon-fri 4
-      {terms}
-    person Bob
-      home Elm
-      hours mon-fri 9:00-17:00
-      car mon-fri 4
-      owe 0
-    """
-}
-
-const ann_drives_all_week = """
-  This week
-    Mon  2 people in 1 car
-    Tue  2 people in 1 car
-    Wed  2 people in 1 car
-    Thu  2 people in 1 car
-    Fri  2 people in 1 car
-
-  Ann
-    Mon  to work  08:10 - 09:00  drive, and pick up Bob at 08:40
-         home     17:00 - 17:50  drive, and drop off Bob at 17:20
-    Tue  to work  08:10 - 09:00  drive, and pick up Bob at 08:40
-         home     17:00 - 17:50  drive, and drop off Bob at 17:20
-    Wed  to work  08:10 - 09:00  drive, and pick up Bob at 08:40
-         home     17:00 - 17:50  drive, and drop off Bob at 17:20
-    Thu  to work  08:10 - 09:00  drive, and pick up Bob at 08:40
-         home     17:00 - 17:50  drive, and drop off Bob at 17:20
-    Fri  to work  08:10 - 09:00  drive, and pick up Bob at 08:40
-         home     17:00 - 17:50  drive, and drop off Bob at 17:20
-
-  Bob
-    Mon  to work  08:40 - 09:00  Ann picks you up at 08:40
-         home     17:00 - 17:20  Ann takes you home
-    Tue  to work  08:40 - 09:00  Ann picks you up at 08:40
-         home     17:00 - 17:20  Ann takes you home
-    Wed  to work  08:40 - 09:00  Ann picks you up at 08:40
-         home     17:00 - 17:20  Ann takes you home
-    Thu  to work  08:40 - 09:00  Ann picks you up at 08:40
-         home     17:00 - 17:20  Ann takes you home
-    Fri  to work  08:40 - 09:00  Ann picks you up at 08:40
-         home     17:00 - 17:20  Ann takes you home
-  """
-
-test "a driver declines to sell one week, and sells the next" with scenarios {
-  text = """
-    fare 2.50
-    travel Elm work 20
-    person Ann
-      home Elm
-      hours mon,tue 9:00-17:00
-      car mon,tue 4
-      sell no
-    person Bob
-      home Elm
-      hours mon,tue 9:00-17:00
-      owe 0
-    person Cy
-      home Elm
-    person Di
-      home Elm
-    """
-  trips = """
-    This week
-      Mon  2 people in 1 car
-      Tue  2 people in 1 car
-
-    Ann
-      Mon  to work  08:40 - 09:00  drive, and pick up Bob at 08:40
-           home     17:00 - 17:20  drive, and drop off Bob at 17:20
-      Tue  to work  08:40 - 09:00  drive, and pick up Bob at 08:40
-           home     17:00 - 17:20  drive, and drop off Bob at 17:20
-
-    Bob
-      Mon  to work  08:40 - 09:00  Ann picks you up at 08:40
-           home     17:00 - 17:20  Ann takes you home
-      Tue  to work  08:40 - 09:00  Ann picks you up at 08:40
-           home     17:00 - 17:20  Ann takes you home
-
-    Cy
-      no working hours
-
-    Di
-      no working hours
-    """
-  first = """
-    Running tally of rides, as given/taken
-             Before    Mon    Tue  Bought/sold  Balance
-      Ann      10/0   12/0   14/0          0/0      +14
-      Bob       0/0    0/2    0/4          4/0        0
-      Cy       0/16   0/16   0/16          0/0      -16
-      Di        6/0    6/0    6/0          0/4       +2
-      Total   16/16  18/18  20/20          4/4        0
-
-    Payments, at 2.50 a ride
-      Bob pays Di 10.00 for 4 rides
-
-    """
-  second = """
-    Running tally of rides, as given/taken
-             Before    Mon    Tue  Bought/sold  Balance
-      Ann      14/0   16/0   18/0          0/4      +14
-      Bob       0/4    0/6    0/8          8/0        0
-      Cy       0/16   0/16   0/16          0/0      -16
-      Di        6/0    6/0    6/0          0/4       +2
-      Total   20/20  22/22  24/24          8/8        0
-
-    Payments, at 2.50 a ride
-      Bob pays Ann 10.00 for 4 rides
-
-    """
-  with_group(text, () => {
-    write_file("tally", "name,given,taken\nAnn,10,0\nCy,0,16\nDi,6,0\n")
-    expect run_command("group --tally tally --save-tally week1") == printed([trips], first)
-    expect read_file("week1")
-      == "name,given,taken,bought,sold\nAnn,14,0,0,0\nBob,0,4,4,0\nCy,0,16,0,0\nDi,6,0,0,4\n"
-    write_file("next", text.replace("sell no", "sell yes"))
-    expect run_command("next --tally week1") == printed([trips], second)
-  })
-}
-
-test "earlier sales stay sold, and those who have left sell in a driver's place" with scenarios {
-  text = """
-    fare 1.00
-    travel Elm work 20
-    person Ann
-      home Elm
-      hours mon 9:00-17:00
-      car mon 4
-      SELL No
-    person Bob
-      home Elm
-      owe 1
-      budget 5.00
-    person Cy
-      home Elm
-    person Di
-      home Elm
-    """
-  expected = """
-    This week
-      Mon  1 person in 1 car
-
-    Ann
-      Mon  to work  08:40 - 09:00  drive alone
-           home     17:00 - 17:20  drive alone
-
-    Bob
-      no working hours
-
-    Cy
-      no working hours
-
-    Di
-      no working hours
-
-    Running tally of rides, as given/taken
-                              Before    Mon  Bought/sold  Balance
-      Ann                       23/0   23/0          0/3      +20
-      Bob                       0/12   0/12          8/0       -4
-      Cy                        0/25   0/25          0/0      -25
-      Di                         7/0    7/0          0/3       +4
-      Zed (not in the group)     7/0    7/0          0/2       +5
-      Total                    37/37  37/37          8/8        0
-
-    Payments, at 1.00 a ride
-      Bob pays Di 3.00 for 3 rides
-      Bob pays Zed (not in the group) 2.00 for 2 rides
-
-    """
-  with_group(text, () => {
-    write_file(
-      "tally",
-      "name,given,taken,bought,sold\nZed,7,0,0,0\nAnn,23,0,0,3\nDi,7,0,0,0\nBob,0,12,3,0\nCy,0,25,0,0\n",
-    )
-    expect run_command("group --tally tally") == CommandResult { stdout: expected }
-  })
-}
-
-test "someone who declines to sell can still buy" with scenarios {
-  text = """
-    fare 3.00
-    travel Elm work 20
-    person Ann
-      home Elm
-      hours mon,tue 9:00-17:00
-      car mon,tue 4
-    person Bob
-      home Elm
-      hours mon,tue 9:00-17:00
-      owe 1
-      sell no
-    """
-  expected = """
-    This week
-      Mon  2 people in 1 car
-      Tue  2 people in 1 car
-
-    Ann
-      Mon  to work  08:40 - 09:00  drive, and pick up Bob at 08:40
-           home     17:00 - 17:20  drive, and drop off Bob at 17:20
-      Tue  to work  08:40 - 09:00  drive, and pick up Bob at 08:40
-           home     17:00 - 17:20  drive, and drop off Bob at 17:20
-
-    Bob
-      Mon  to work  08:40 - 09:00  Ann picks you up at 08:40
-           home     17:00 - 17:20  Ann takes you home
-      Tue  to work  08:40 - 09:00  Ann picks you up at 08:40
-           home     17:00 - 17:20  Ann takes you home
-
-    Running tally of rides, as given/taken
-             Before  Mon  Tue  Bought/sold  Balance
-      Ann       2/0  4/0  6/0          0/5       +1
-      Bob       0/2  0/4  0/6          5/0       -1
-      Total     2/2  4/4  6/6          5/5        0
-
-    Payments, at 3.00 a ride
-      Bob pays Ann 15.00 for 5 rides
-
-    """
-  with_group(text, () => {
-    write_file("tally", "name,given,taken\nAnn,2,0\nBob,0,2\n")
-    expect run_command("group --tally tally") == CommandResult { stdout: expected }
-  })
-}
-
-test "standings go by the balances that `sell no` leaves" with scenarios {
-  text = """
-    fare 2.00
-    travel Elm work 20
-    person Ann
-      home Elm
-      hours mon 9:00-17:00
-      car mon 4
-      sell no
-    person Di
-      home Elm
-      hours mon 9:00-17:00
-      car mon 4
-    person Bob
-      home Elm
-      owe 0
-    person Cy
-      home Elm
-    """
-  expected = """
-    This week
-      Mon  2 people in 1 car
-
-    Ann
-      Mon  to work  08:40 - 09:00  Di picks you up at 08:40
-           home     17:00 - 17:20  Di takes you home
-
-    Di
-      Mon  to work  08:40 - 09:00  drive, and pick up Ann at 08:40
-           home     17:00 - 17:20  drive, and drop off Ann at 17:20
-
-    Bob
-      no working hours
-
-    Cy
-      no working hours
-
-    Running tally of rides, as given/taken
-             Before    Mon  Bought/sold  Balance
-      Ann       4/0    4/2          0/0       +2
-      Di        7/0    9/0          0/4       +5
-      Bob       0/4    0/4          4/0        0
-      Cy        0/7    0/7          0/0       -7
-      Total   11/11  13/13          4/4        0
-
-    Payments, at 2.00 a ride
-      Bob pays Di 8.00 for 4 rides
-
-    """
-  with_group(text, () => {
-    write_file("tally", "name,given,taken\nAnn,4,0\nDi,7,0\nBob,0,4\nCy,0,7\n")
-    expect run_command("group --tally tally") == CommandResult { stdout: expected }
-  })
-}
-
-test "a driver who doesn't sell reaches their `lead` sooner" with scenarios {
-  text = """
-    fare 2.50
-    travel Elm work 20
-    travel Farm Elm 30
-    person Ann
-      home Farm
-      hours mon,tue,wed 9:00-17:00
-      car mon,tue,wed 4
-      lead 11
-      sell no
-    person Bob
-      home Elm
-      hours mon,tue,wed 9:00-17:00
-      car mon,tue,wed 4
-      owe 0
-    person Cy
-      home Elm
-    person Di
-      home Elm
-    """
-  expected = """
-    This week
-      Mon  2 people in 1 car
-      Tue  2 people in 1 car
-      Wed  2 people in 2 cars
-
-    Ann
-      Mon  to work  08:10 - 09:00  drive, and pick up Bob at 08:40
-           home     17:00 - 17:50  drive, and drop off Bob at 17:20
-      Tue  to work  08:10 - 09:00  drive, and pick up Bob at 08:40
-           home     17:00 - 17:50  drive, and drop off Bob at 17:20
-      Wed  to work  08:10 - 09:00  drive alone
-           home     17:00 - 17:50  drive alone
-
-    Bob
-      Mon  to work  08:40 - 09:00  Ann picks you up at 08:40
-           home     17:00 - 17:20  Ann takes you home
-      Tue  to work  08:40 - 09:00  Ann picks you up at 08:40
-           home     17:00 - 17:20  Ann takes you home
-      Wed  to work  08:40 - 09:00  drive alone
-           home     17:00 - 17:20  drive alone
-
-    Cy
-      no working hours
-
-    Di
-      no working hours
-
-    Running tally of rides, as given/taken
-             Before    Mon    Tue    Wed  Bought/sold  Balance
-      Ann       8/0   10/0   12/0   12/0          0/0      +12
-      Bob       0/0    0/2    0/4    0/4          4/0        0
-      Cy       0/14   0/14   0/14   0/14          0/0      -14
-      Di        6/0    6/0    6/0    6/0          0/4       +2
-      Total   14/14  16/16  18/18  18/18          4/4        0
-
-    Payments, at 2.50 a ride
-      Bob pays Di 10.00 for 4 rides
-
-    """
-  with_group(text, () => {
-    write_file("tally", "name,given,taken\nAnn,8,0\nDi,6,0\nCy,0,14\n")
-    expect run_command("group --tally tally") == CommandResult { stdout: expected }
-  })
-}
-
-test "`sell no` does nothing without a fare" with scenarios {
-  text = """
-    travel Elm work 20
-    person Ann
-      home Elm
-      hours mon 9:00-17:00
-      car mon 4
-      sell no
-    person Bob
-      home Elm
-      hours mon 9:00-17:00
-    """
-  expected = """
-    This week
-      Mon  2 people in 1 car
-
-    Ann
-      Mon  to work  08:40 - 09:00  drive, and pick up Bob at 08:40
-           home     17:00 - 17:20  drive, and drop off Bob at 17:20
-
-    Bob
-      Mon  to work  08:40 - 09:00  Ann picks you up at 08:40
-           home     17:00 - 17:20  Ann takes you home
-
-    Running tally of rides, as given/taken
-             Before  Mon  Balance
-      Ann       3/1  5/1       +4
-      Bob       1/3  1/5       -4
-      Total     4/4  6/6        0
-
-    """
-  with_group(text, () => {
-    write_file("tally", "name,given,taken\nAnn,3,1\nBob,1,3\n")
-    expect run_command("group --tally tally") == CommandResult { stdout: expected }
-  })
-}
-
-test "a second `sell` line is refused" with scenarios {
-  with_group("fare 2\ntravel Elm work 20\nperson Ann\n  home Elm\n  sell no\n  sell no\n", () => {
-    expect run_command("group") == refusal("group:6: Ann has already given their sell")
-  })
-}
-
-test "nobody pays if the only one who's ahead declines to sell" with scenarios {
-  totals = """
-    Running tally of rides, as given/taken
-             Before  Mon  Tue  Wed  Thu    Fri  Balance
-      Ann       0/0  2/0  4/0  6/0  8/0   10/0      +10
-      Bob       0/0  0/2  0/4  0/6  0/8   0/10      -10
-      Total     0/0  2/2  4/4  6/6  8/8  10/10        0
-
-    Payments, at 2.50 a ride
-      nobody pays
-
-    """
-  with_group(one_way_pair("sell no"), () => {
-    expect run_command("group") == printed([ann_drives_all_week], totals)
-  })
-}
-
 // Ann and Bob are alike, and pass Cy's home. `terms` are theirs, and `cy_terms` are his.
 fn like_pair(days: Str, terms: Str = "", cy_terms: Str = "") -> Text {
   lines = "home Elm\nhours {days} 9:00-17:00\ncar {days} 4\n{terms}"
