@@ -2,7 +2,7 @@
 import server/scenarios { check_all_or_nothing, read_file, run_command, write_file, CommandResult }
 import ../main { with_group }
 import ../samples { car_owner, elm, fare, like_neighbors, one_way_pair, worker }
-import ./printout { ann_carries_bob, printed, refusal }
+import ./printout { ann_carries_bob, carries, printed, refusal, rides_with, this_week, week_of }
 
 test "the tally decides who drives, and carries over from week to week" with scenarios {
   with_group(elm + like_neighbors("mon"), () => {
@@ -31,6 +31,15 @@ test "a tally isn't saved over an input, and one that can't be saved is reported
       exit_code: 3,
       stderr: "carpool: the tally wasn't saved: nowhere/week1: no such file or folder\n",
     }
+  })
+}
+
+test "a tally with rows is left as it was, if it's also named as the output" with scenarios {
+  with_group(elm + car_owner("Ann", "mon"), () => {
+    write_file("tally.csv", "name,given,taken\nAnn,0,0\n")
+    expect run_command("group --tally tally.csv --save-tally ./tally.csv")
+      == refusal("./tally.csv is an input, so save the tally under a new name")
+    expect read_file("tally.csv") == "name,given,taken\nAnn,0,0\n"
   })
 }
 
@@ -130,5 +139,28 @@ test "two rows whose names differ only by an invisible character are refused" wi
     write_file("tally.csv", "name,given,taken\nAnn,6,0\nAn\u{ad}n,4,0\nBob,0,10\n")
     expect run_command("group --tally tally.csv")
       == refusal("tally.csv: An\u{ad}n has more than one row")
+  })
+}
+
+test "names that a spreadsheet has to quote or escape keep their rides" with scenarios {
+  sections = [
+    this_week([("Mon", "2 people in 1 car")]),
+    week_of("True", [("Mon", rides_with("Lee, Ann"))]),
+    week_of("Lee, Ann", [("Mon", carries("True"))]),
+  ]
+  totals = """
+    Running tally of rides, as given/taken
+                Before  Mon  Balance
+      True         2/0  2/2        0
+      Lee, Ann     0/2  2/2        0
+      Total        2/2  4/4        0
+
+    """
+  with_group(elm + car_owner("True", "mon") + car_owner("Lee, Ann", "mon"), () => {
+    write_file(
+      "tally",
+      "name,given,taken,note,note\n\"lee,  ann\",0,2,a,b\n'True\u{200b},2,0,c,d\n",
+    )
+    expect run_command("group --tally tally") == printed(sections, totals)
   })
 }

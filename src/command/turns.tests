@@ -215,6 +215,22 @@ test "a like neighbor who has taken three more rides drives, even right at his `
   })
 }
 
+test "like neighbors who are five rides apart go by standings" with scenarios {
+  totals = """
+    Running tally of rides, as given/taken
+                              Before    Mon  Balance
+      Ann                        0/0    2/0       +2
+      Bob                       10/5   10/7       +3
+      Zed (not in the group)     0/5    0/5       -5
+      Total                    10/10  12/12        0
+
+    """
+  with_group(elm + like_neighbors("mon"), () => {
+    write_file("tally", "name,given,taken\nAnn,0,0\nBob,10,5\nZed,0,5\n")
+    expect run_command("group --tally tally") == printed(ann_carries_bob("Mon"), totals)
+  })
+}
+
 test "like neighbors don't swap parts if that would break a `lead`" with scenarios {
   totals = """
     Running tally of rides, as given/taken
