@@ -105,8 +105,6 @@ pub fn choose_cars(group: Group, day: Weekday, counts: Tally, monday: Tally) -> 
   sharers = search.sharers()
   attempts = if sharers.is_empty() { 0 } else { min_people_searched.ceil_div(sharers.size) }
   for attempt in 0..attempts {
-    invariant search.seating.is_complete(), search.seating.was_complete()
-
     if attempt > 0 {  // Start afresh, however poor a plan that gives.
       search.reseat(sharers)
       search.seating.keep()

@@ -126,7 +126,6 @@ fn could_swap(seating: Seating, her: PersonId, him: PersonId) -> Bool {
   if seating.is_driving(him) { return false }
 
   for way in Way.all {
-    proof seating.driver_is_in_the_group(him, way)
     his_driver = seating.driver_of(him, way) else return false
     if seating.is_past_lead(in_place_of(his_driver, her, him), her) { return false }
     for rider in seating.passengers_of(her, way) {

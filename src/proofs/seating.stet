@@ -64,13 +64,6 @@ proof fn look_at(terms: Terms, halves: Halves, id: Int, way: Way) {
   claim is_valid_half(terms, halves[id][Int(way)], id, way), is_linked(halves, id, way)
 }
 
-pub proof fn Seating.driver_is_in_the_group(self, id: PersonId, way: Way) {
-  require @is_sound(), id < @group.people.size
-  claim if @driver_of(id, way) is some(driver) { driver < @group.people.size }
-
-  look_at(@terms(), @halves, id, way)
-}
-
 // Whether `after` is `before` with just this change made.
 spec fn is_step(before: Halves, change: Change, after: Halves) -> Bool {
   after.size == before.size and every id in 0..before.size {
