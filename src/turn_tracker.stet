@@ -118,8 +118,8 @@ fn TurnOwed.could_be_taken(self, seating: Seating) -> Bool {
 }
 
 // Whether he's a passenger, and nobody would pass their `lead` if he swapped parts with this
-// driver.
-fn could_swap(seating: Seating, her: PersonId, him: PersonId) -> Bool {
+// driver. When many turns are owed, the search spends much of its time here.
+inline fn could_swap(seating: Seating, her: PersonId, him: PersonId) -> Bool {
   proved require seating.is_sound(), seating.terms().works(her), him < seating.group.people.size
   claim never panics
 
